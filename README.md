@@ -1,0 +1,3 @@
+# Spectrometer Night Queue
+
+Plans a night on a shared magnetic resonance instrument.

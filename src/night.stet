@@ -1,0 +1,47 @@
+// What the manager enters: the instrument's settings, and the queue of samples with their
+// experiments. Nothing here says when anything runs.
+import json { Json }
+import ./nucleus { Nucleus }
+import ./units { Celsius, Minutes, MinutesOrZero, Time }
+
+pub type Name = Text where not it.is_blank(), "can't be blank"
+
+// Both ends are included.
+pub data Range { low: Celsius, high: Celsius } where low <= high, "low is above high"
+
+pub const any_temperature = Range { low: -273, high: 999 }
+
+pub type DegreesPerMinute = Int where 1 <= it <= 999
+
+pub data Instrument {
+  start: Time = 6 * 60,
+  end: Time = 20 * 60,
+  // How the day's last user leaves it. The probe is empty.
+  temperature: Celsius = 25,
+  nucleus: Nucleus = "1H",
+  // The temperatures at which it can take in a sample.
+  loading_range: Range = Range { low: 5, high: 60 },
+  load_minutes: Minutes = 4,
+  tune_minutes: Minutes = 6,
+  degrees_per_minute: DegreesPerMinute = 2,
+  settle_minutes: MinutesOrZero = 10,
+} where start < end, "the night must start before it ends"
+
+pub data Experiment { name: Name, nucleus: Nucleus, temperature: Celsius, minutes: Minutes }
+
+pub data Sample {
+  name: Name,
+  group: Name,
+  allowed: Range = any_temperature,
+  spoils_at: Time? = none,
+  experiments: List<Experiment> = [],
+}
+
+pub data Night { instrument: Instrument = Instrument {}, samples: List<Sample> = [] }
+
+pub Night is Json { is_saved = true }
+
+pub fn Night.to_json(self) -> Text { json.pretty(json.encode(self)) + "\n" }
+
+// An unknown field is refused, because the next save would drop it.
+pub fn Night.from_json(bytes: [u8]) -> Night { json.decode_saved<Night>(bytes) }

@@ -1,0 +1,18 @@
+import ./fixtures { small_night }
+
+test "a night is the same after it's saved and read back" {
+  expect Night.from_json(small_night().to_json()) == small_night()
+}
+
+test "a file that breaks a rule is refused" {
+  (good, bad) = each(
+    (`"13C"`, `"31C"`),
+    (`"minutes": 120`, `"minutes": 0`),
+    (`"temperature": 80`, `"temperature": -274`),
+    (`"low": 4`, `"low": 31`),
+    (`"end": 1200`, `"end": 360`),
+    (`"Okafor"`, `" "`),
+    (`"spoils_at"`, `"spoils"`),
+  )
+  expect Night.from_json(small_night().to_json().replace(good, bad)) fails json.Error { .. }
+}
