@@ -1,0 +1,60 @@
+import ./fixtures { at, experiment }
+
+const plain = Sample { name: "plain", group: "Okafor" }
+const delicate = Sample { ..plain, allowed: Range { low: 4, high: 30 } }
+
+// Fits an experiment on sample 1, after one on sample `inside`.
+fn slot(inside: Size, temperature: Celsius, sample: Sample, next: Experiment) -> Slot {
+  probe = Probe { free_at: at(22), sample: inside, temperature, nucleus: "1H" }
+  fit(Instrument {}, probe, 1, sample, next)
+}
+
+fn loading(wait: Wait, temperature: Celsius) -> Loading? {
+  Loading { wait, temperature, minutes: 4 }
+}
+
+test "nothing is set up if nothing changes" {
+  expect slot(1, 25, plain, experiment("a", 10)) == Slot {
+    start: at(22),
+    setup: Setup { loading: none, settling: 0, tuning: 0 },
+    end: at(22, 10),
+  }
+}
+
+test "a new sample, nucleus and temperature each take their time" {
+  result = slot(0, 25, plain, experiment("a", 10, "13C", 30))
+  expect result.setup == Setup { loading: loading(0, 25), settling: 13, tuning: 6 }
+  expect result.end == at(22, 33)
+}
+
+test "the empty probe cools or warms before a delicate sample goes in" {
+  expect slot(0, 31, delicate, experiment("a", 10)).setup
+    == Setup { loading: loading(13, 25), settling: 0, tuning: 0 }
+  expect slot(0, -15, delicate, experiment("a", 10)).setup.loading == loading(30, 25)
+  expect slot(0, 30, delicate, experiment("a", 10)).setup.loading == loading(0, 30)
+}
+
+test "between two hot samples, the instrument comes down to where it can load" {
+  expect slot(0, 80, plain, experiment("a", 10, "1H", 80)).setup
+    == Setup { loading: loading(20, 60), settling: 20, tuning: 0 }
+}
+
+test "an experiment outside its sample's range is refused" {
+  expect slot(0, 25, delicate, experiment("a", 10, "1H", 31)) fails Reason.too_hot
+  expect slot(0, 25, delicate, experiment("a", 10, "1H", 3)) fails Reason.too_cold
+  frozen = Sample { ..plain, allowed: Range { low: -80, high: 4 } }
+  expect slot(0, 25, frozen, experiment("a", 10, "1H", -20)) fails Reason.unloadable
+}
+
+test "an experiment may end just as its sample spoils or the night ends, and no later" {
+  fresh = Sample { ..plain, spoils_at: at(23) }
+  expect slot(0, 25, fresh, experiment("a", 56)).end == at(23)
+  expect slot(0, 25, fresh, experiment("a", 57)) fails Reason.spoils
+  expect slot(0, 25, plain, experiment("a", 596)).end == at(8)
+  expect slot(0, 25, plain, experiment("a", 597)) fails Reason.no_time
+}
+
+test "a sample that outlasts the night isn't said to spoil" {
+  lasting = Sample { ..plain, spoils_at: at(9) }
+  expect slot(0, 25, lasting, experiment("a", 700)) fails Reason.no_time
+}
