@@ -1,6 +1,6 @@
 // Nights for the other tests to use. The instrument has its usual settings: it starts at 18:00, at
 // 25 °C and on 1H, and takes 4 minutes to load, 6 to tune, and 10 to settle after 2 °C a minute.
-import ./night { Experiment, Night, Range, Sample }
+import ./night { Experiment, Instrument, Night, Range, Sample }
 import ./nucleus { Nucleus }
 import ./units { Celsius, Minutes, Time }
 
@@ -32,4 +32,70 @@ pub fn small_night() -> Night {
   }
 
   Night { samples: [polymer, enzyme] }
+}
+
+// These have few values, so that neighbors often share one and limits are often just met.
+pub type Three = Int where 0 <= it < 3
+pub type Five = Int where 0 <= it < 5
+
+pub data DrawnExperiment { nucleus: Three, temperature: Five, minutes: u8 }
+
+pub data DrawnSample {
+  group: Five,
+  limits: (Five, Five)?,
+  spoils_at: Time?,
+  experiments: List<DrawnExperiment>,
+}
+
+pub data DrawnNight {
+  times: (Time, Time)?,
+  temperature: Five,
+  nucleus: Three,
+  loading_range: (Five, Five),
+  rate: Five,
+  settle_minutes: Five,
+  samples: List<DrawnSample>,
+}
+
+const temperatures: [Celsius; 5] = [25, 26, -40, 4, 80]
+const nuclei: List<Nucleus> = ["1H", "13C", "2H"]
+const groups = ["Okafor", "Lindqvist", "okafor", "Ávila", "ÁVILA"]
+
+fn drawn_range(ends: (Five, Five)) -> Range {
+  (a, b) = (temperatures[ends.0], temperatures[ends.1])
+  Range { low: min(a, b), high: max(a, b) }
+}
+
+// Each name is the sample's position, or the experiment's, as in "s2" and "s2e0".
+pub fn DrawnNight.night(self) -> Night {
+  var made = Night {}
+  if @times is some((a, b)) and a != b {
+    made.instrument = Instrument { start: min(a, b), end: max(a, b) }
+  }
+
+  made.instrument.temperature = temperatures[@temperature]
+  made.instrument.nucleus = nuclei[@nucleus]
+  made.instrument.loading_range = drawn_range(@loading_range)
+  made.instrument.degrees_per_minute = @rate + 1
+  made.instrument.settle_minutes = @settle_minutes
+  for position, drawn in @samples {
+    var sample = Sample {
+      name: "s{position}",
+      group: groups[drawn.group],
+      spoils_at: drawn.spoils_at,
+    }
+
+    if drawn.limits is some(ends) { sample.allowed = drawn_range(ends) }
+    for index, item in drawn.experiments {
+      name = "s{position}e{index}"
+      minutes = Int(item.minutes) + 1
+      sample.experiments.push(
+        experiment(name, minutes, nuclei[item.nucleus], temperatures[item.temperature])
+      )
+    }
+
+    made.samples.push(sample)
+  }
+
+  made
 }

@@ -1,0 +1,140 @@
+// Goes down the queue, and decides when each experiment runs or why it doesn't.
+import ./night { Experiment, Night, Sample }
+import ./setup { Probe, Reason, Slot, is_loaded_safely, is_setup_from, is_within, setup_minutes }
+
+// Where an experiment is in the queue.
+pub data Place { sample: Size, experiment: Size }
+
+pub data Run { place: Place, slot: Slot }
+pub data LeftOut { place: Place, reason: Reason }
+
+// A plan holds the night that it was made from and can't be edited, so it's never out of date.
+pub type Plan {
+  pub readonly night: Night,
+  pub readonly runs: List<Run>,
+  pub readonly left_out: List<LeftOut>,
+}
+  claim are_sound(@night, @runs)
+  claim @runs.size + @left_out.size == @night.samples.sum(sample => sample.experiments.size)
+
+spec fn are_sound(night: Night, runs: [Run]) -> Bool {
+  (every run in runs { is_queued(night, run.place) }) and every i in 0..runs.size {
+    is_safe(night, runs[i])
+      and is_on_time(night, runs[i])
+      and if i == 0 { opens(night, runs[i]) } else { follows(night, runs[i - 1], runs[i]) }
+  }
+}
+
+spec fn is_queued(night: Night, place: Place) -> Bool {
+  place.sample < night.samples.size
+    and place.experiment < night.samples[place.sample].experiments.size
+}
+
+// **Safe temperatures.** The sample is within its range when it's loaded and when it's measured.
+spec fn is_safe(night: Night, run: Run) -> Bool {
+  sample = night.samples[run.place.sample]
+  is_loaded_safely(night.instrument, sample, run.slot.setup)
+    and is_within(sample.experiments[run.place.experiment].temperature, sample.allowed)
+}
+
+// **On time.** The experiment gets all of its minutes, before morning and before its sample spoils.
+spec fn is_on_time(night: Night, run: Run) -> Bool {
+  sample = night.samples[run.place.sample]
+  measuring = sample.experiments[run.place.experiment].minutes
+  run.slot.end == run.slot.start + setup_minutes(run.slot.setup) + measuring
+    and run.slot.end <= night.instrument.end
+    and (if sample.spoils_at is some(limit) { run.slot.end <= limit })
+}
+
+// **Real setup.** The first run is set up from how the instrument is left in the evening.
+spec fn opens(night: Night, run: Run) -> Bool {
+  instrument = night.instrument
+  is_set_up_after(night, run, Probe {
+    free_at: instrument.start,
+    sample: none,
+    temperature: instrument.temperature,
+    nucleus: instrument.nucleus,
+  })
+}
+
+// Each other run is set up from the run before it, which is earlier in the queue.
+spec fn follows(night: Night, previous: Run, run: Run) -> Bool {
+  experiment = night.samples[previous.place.sample].experiments[previous.place.experiment]
+  is_before(previous.place, run.place.sample, run.place.experiment)
+    and is_set_up_after(night, run, Probe {
+      free_at: previous.slot.end,
+      sample: previous.place.sample,
+      temperature: experiment.temperature,
+      nucleus: experiment.nucleus,
+    })
+}
+
+spec fn is_set_up_after(night: Night, run: Run, probe: Probe) -> Bool {
+  experiment = night.samples[run.place.sample].experiments[run.place.experiment]
+  run.slot.start == probe.free_at
+    and is_setup_from(night.instrument, probe, run.place.sample, experiment, run.slot.setup)
+}
+
+spec fn is_before(place: Place, sample: Int, experiment: Int) -> Bool {
+  place.sample < sample or (place.sample == sample and place.experiment < experiment)
+}
+
+// Returns the instrument as the last of these runs leaves it.
+pub fn probe_after(night: Night, runs: [Run]) -> Probe {
+  last = runs.last() else return Probe {
+    free_at: night.instrument.start,
+    sample: none,
+    temperature: night.instrument.temperature,
+    nucleus: night.instrument.nucleus,
+  }
+
+  experiment = night.samples[last.place.sample].experiments[last.place.experiment]
+  Probe {
+    free_at: last.slot.end,
+    sample: last.place.sample,
+    temperature: experiment.temperature,
+    nucleus: experiment.nucleus,
+  }
+}
+
+// An experiment that can't run is passed over, and those after it still get their turn.
+pub fn Plan.new(take night: Night) -> Plan {
+  claim result.night == night
+
+  var runs = List<Run>(), left_out = List<LeftOut>()
+  for position, sample in night.samples {
+    invariant are_sound(night, runs)
+    invariant if runs.last() is some(last) { is_before(last.place, position, 0) }
+    invariant runs.size + left_out.size
+      == night.samples[..position].sum(done => done.experiments.size)
+
+    for index, experiment in sample.experiments {
+      invariant are_sound(night, runs)
+      invariant if runs.last() is some(last) { is_before(last.place, position, index) }
+      invariant runs.size + left_out.size
+        == night.samples[..position].sum(done => done.experiments.size) + index
+
+      place = Place { sample: position, experiment: index }
+      probe = probe_after(night, runs)
+      slot = setup.fit(night.instrument, probe, position, sample, experiment) catch reason {
+        left_out.push(LeftOut { place, reason })
+        continue
+      }
+
+      runs.push(Run { place, slot })
+    }
+  }
+
+  Plan { night, runs, left_out }
+}
+
+pub fn Plan.sample(self, place: Place) -> read Sample { @night.samples[place.sample] }
+
+pub fn Plan.experiment(self, place: Place) -> read Experiment {
+  @night.samples[place.sample].experiments[place.experiment]
+}
+
+// From the start of the night to the end of the last run.
+pub fn Plan.minutes_used(self) -> Size {
+  if @runs.last() is some(last) { last.slot.end - @night.instrument.start } else { 0 }
+}
