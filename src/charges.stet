@@ -1,0 +1,55 @@
+// Shares the minutes used among the research groups. An experiment's setup is charged with it.
+import unicode
+import ./schedule { Plan, Run }
+
+// `group` is the name as it's first spelled in the queue.
+pub data Charge { group: Text, setup: Size = 0, measuring: Size = 0 }
+
+pub fn Charge.minutes(self) -> Size { @setup + @measuring }
+
+// "Okafor" and "okafor" are one group.
+pub fn group_key(group: Str) -> Text { unicode.name_key(group) }
+
+spec fn minutes_of_group(plan: Plan, runs: [Run], key: Text) -> Int {
+  runs.sum(run => {
+    is_theirs = group_key(plan.night.samples[run.place.sample].group) == key
+    if is_theirs { run.slot.end - run.slot.start } else { 0 }
+  })
+}
+
+// Returns each group's charge by its `group_key`, in the order of the queue. A group that gets no
+// time is listed too.
+pub fn by_group(plan: Plan) -> Map<Text, Charge> {
+  // **Exact charges.** They add up to the minutes used, and each is for that group's own runs.
+  claim result.values().sum(charge => charge.setup + charge.measuring) == plan.minutes_used()
+  claim every key, charge in result {
+    charge.setup + charge.measuring == minutes_of_group(plan, plan.runs, key)
+  }
+
+  var charges = Map<Text, Charge>()
+  for sample in plan.night.samples {
+    _ = charges.get_or_insert(group_key(sample.group), Charge { group: sample.group })
+  }
+
+  for at, run in plan.runs {
+    invariant charges.values().sum(charge => charge.setup + charge.measuring)
+      == if at == 0 { 0 } else { plan.runs[at - 1].slot.end - plan.night.instrument.start }
+    invariant every key: Text {
+      minutes_of_group(plan, plan.runs[..at], key)
+        == if charges.get(key) is some(charge) { charge.setup + charge.measuring } else { 0 }
+    }
+
+    group = plan.sample(run.place).group
+    edit charge = charges.get_or_insert(group_key(group), Charge { group })
+    charge.setup += run.slot.setup.minutes()
+    charge.measuring += plan.experiment(run.place).minutes
+  }
+
+  charges
+}
+
+// Returns a share such as "33.3%", to the nearest tenth.
+pub fn share_text(minutes: Size, total: Size) -> Text {
+  tenths = if total == 0 { 0 } else { (minutes * 2000 + total) / (2 * total) }
+  "{tenths / 10}.{tenths % 10}%"
+}
