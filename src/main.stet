@@ -1,4 +1,4 @@
-// nightqueue FILE
+// nightqueue FILE [--print]
 //
 // Plans a night on a shared spectrometer.
 import cli
@@ -8,10 +8,15 @@ import terminal
 import extra/term_ui as ui
 import ./app { App }
 import ./night { Night }
+import ./schedule { Plan }
+import ./sheet
 import ./view
 
 // Plans a night on the spectrometer. The queue is kept in FILE.
-data Options { file: cli.File }
+data Options {
+  file: cli.File,
+  print: Bool,  // print the run sheet and exit
+}
 
 Options is cli.Cli { file as "FILE" }
 
@@ -32,7 +37,16 @@ fn load(path: Path) -> Night? {
   }
 }
 
-fn edit_queue(path: Path) -> ui.Ending {
+fn print_sheet(path: Path) -> u8 {
+  queue = load(path) else fail Failure { message: "there's no such file: {path}" }
+  io.write_stdout(sheet.to_text(Plan.new(queue))) catch e {
+    fail Failure { message: "can't print the run sheet: {e}" }
+  }
+
+  0
+}
+
+fn edit_queue(path: Path) -> u8 {
   var state = App.new(load(path) else Night {})
   (ending, received) = terminal.full_screen(time_to_stop, screen => with ScreenIo = screen.io() {
     ui.run(edit state, (edit draft, edit provider) => with ui.View = edit provider {
@@ -44,17 +58,16 @@ fn edit_queue(path: Path) -> ui.Ending {
 
   // This takes effect when main returns.
   if received is some(signal) { Signals.exit_with_signal(signal) }
-  ending
+  match ending {
+    :quit => 0
+    :interrupted => 130  // as a shell reports Ctrl-C
+  }
 }
 
 fn main() -> u8 {
   options = cli.read<Options>("nightqueue") catch e { return cli.report(e) }
-  ending = edit_queue(options.file.path()) catch failure {
-    return io.report(1, "nightqueue: {failure.message}")
-  }
-
-  match ending {
-    :quit => 0
-    :interrupted => 130  // as a shell reports Ctrl-C
+  path = options.file.path()
+  (if options.print { print_sheet(path) } else { edit_queue(path) }) catch failure {
+    io.report(1, "nightqueue: {failure.message}")
   }
 }

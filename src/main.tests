@@ -48,3 +48,14 @@ test "it says so if there's no terminal" with scenarios {
     expect result.exit_code == 1 and result.stderr.contains("can't use the terminal")
   })
 }
+
+test "--print writes the run sheet, but not for a file that's missing" with scenarios {
+  scenarios.run(main, autostart: false, () => {
+    missing = run_command("night.json --print")
+    expect missing.exit_code == 1 and missing.stderr.contains("no such file")
+
+    write_file("night.json", small_night().to_json())
+    result = run_command("night.json --print")
+    expect result.exit_code == 0 and result.stdout == sheet.to_text(Plan.new(small_night()))
+  })
+}

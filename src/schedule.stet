@@ -138,3 +138,5 @@ pub fn Plan.experiment(self, place: Place) -> read Experiment {
 pub fn Plan.minutes_used(self) -> Size {
   if @runs.last() is some(last) { last.slot.end - @night.instrument.start } else { 0 }
 }
+
+pub fn Plan.setup_minutes(self) -> Size { @runs.sum(run => run.slot.setup.minutes()) }

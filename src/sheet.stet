@@ -1,0 +1,133 @@
+// The run sheet: what the instrument does through the night, one step to a line.
+import unicode
+import ./charges
+import ./schedule { Plan }
+import ./units { Celsius, Time, celsius_text, clock_text, length_text }
+
+pub type Action =
+  | change_temperature(from: Celsius, to: Celsius)
+  | load(Celsius)
+  | tune
+  | measure
+  | eject
+
+// `run` is a position in the plan's runs.
+pub data Step { run: Size, start: Time, minutes: Size, action: Action }
+
+// Returns the steps of the run at `index`. A sample is ejected as its last run ends, so it's never
+// inside while the temperature changes for the next. The time for that is part of loading.
+pub fn steps_of(plan: Plan, index: Size) -> List<Step> {
+  require index < plan.runs.size
+
+  run = plan.runs[index]
+  setup = run.slot.setup
+  experiment = plan.experiment(run.place)
+  var temperature = schedule.probe_after(plan.night, plan.runs[..index]).temperature
+  var actions = List<(Action, Size)>()
+  if setup.loading is some(load) {
+    actions.push((:change_temperature(temperature, load.temperature), load.wait))
+    actions.push((:load(load.temperature), load.minutes))
+    temperature = load.temperature
+  }
+
+  actions.push((:change_temperature(temperature, experiment.temperature), setup.settling))
+  actions.push((:tune, setup.tuning))
+  actions.push((:measure, experiment.minutes))
+
+  var steps = List<Step>(), start = run.slot.start
+  for (action, minutes) in actions {
+    if minutes > 0 { steps.push(Step { run: index, start, minutes, action }) }
+    start += minutes
+  }
+
+  stays_in = plan.runs.get(index + 1) is some(next) and next.place.sample == run.place.sample
+  if not stays_in {
+    steps.push(Step { run: index, start, minutes: 0, action: :eject })
+  }
+
+  steps
+}
+
+pub fn all_steps(plan: Plan) -> List<Step> {
+  var steps = List<Step>()
+  for index in 0..plan.runs.size { steps.append(steps_of(plan, index)) }
+  steps
+}
+
+pub fn describe(plan: Plan, step: Step) -> Text {
+  place = plan.runs[step.run].place
+  experiment = plan.experiment(place)
+  match step.action {
+    :change_temperature(from, to) =>
+      "{if to > from { "Warm" } else { "Cool" }} from {from} to {celsius_text(to)}"
+    :load(temperature) => "Load {plan.sample(place).name} at {celsius_text(temperature)}"
+    :tune => "Tune to {experiment.nucleus}"
+    :measure =>
+      "Measure {experiment.name} ({experiment.nucleus}, {celsius_text(experiment.temperature)})"
+    :eject => "Eject {plan.sample(place).name}"
+  }
+}
+
+// Returns the time, the length, the step and the group that pays for it.
+pub fn cells(plan: Plan, step: Step) -> List<Text> {
+  if step.minutes == 0 {
+    return [clock_text(step.start), "", describe(plan, step), ""]
+  }
+
+  group = plan.sample(plan.runs[step.run].place).group
+  [clock_text(step.start), length_text(step.minutes), describe(plan, step), group]
+}
+
+pub fn summary(plan: Plan) -> Text {
+  instrument = plan.night.instrument
+  used = plan.minutes_used()
+  hours = "{clock_text(instrument.start)} to {clock_text(instrument.end)}"
+  free = length_text(instrument.end - instrument.start - used)
+  "{hours}: {length_text(used)} used, {length_text(plan.setup_minutes())} of it setup, {free} free"
+}
+
+fn steps_table(plan: Plan) -> Text {
+  var rows: List<List<Text>> = [["Time", "Takes", "Step", "Group"]]
+  for step in all_steps(plan) { rows.push(cells(plan, step)) }
+  unicode.format_table(rows, [:left, :right])
+}
+
+fn charges_table(plan: Plan) -> Text {
+  used = plan.minutes_used()
+  setup = plan.setup_minutes()
+  total = charges.Charge { group: "Total", setup, measuring: used - setup }
+  var rows: List<List<Text>> = [["Group", "Measuring", "Setup", "Charged", "Minutes", "Share"]]
+  for charge in charges.by_group(plan).values() + [total] {
+    rows.push([
+      charge.group,
+      length_text(charge.measuring),
+      length_text(charge.setup),
+      length_text(charge.minutes()),
+      "{charge.minutes()}",
+      charges.share_text(charge.minutes(), used),
+    ])
+  }
+
+  unicode.format_table(rows, [:left, :right, :right, :right, :right, :right])
+}
+
+fn left_out_table(plan: Plan) -> Text {
+  var rows: List<List<Text>> = [["Left out", "Sample", "Group", "Why"]]
+  for item in plan.left_out {
+    sample = plan.sample(item.place)
+    rows.push([plan.experiment(item.place).name, sample.name, sample.group, item.reason.label])
+  }
+
+  unicode.format_table(rows, [])
+}
+
+// Returns the whole sheet as plain text, to print and pin up.
+pub fn to_text(plan: Plan) -> Text {
+  var sections: List<Text> = [
+    "Run sheet, {summary(plan)}\n",
+    steps_table(plan),
+    charges_table(plan),
+  ]
+  if not plan.left_out.is_empty() { sections.push(left_out_table(plan)) }
+  sections.join("\n")
+}
