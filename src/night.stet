@@ -45,3 +45,16 @@ pub fn Night.to_json(self) -> Text { json.pretty(json.encode(self)) + "\n" }
 
 // An unknown field is refused, because the next save would drop it.
 pub fn Night.from_json(bytes: [u8]) -> Night { json.decode_saved<Night>(bytes) }
+
+// Where an experiment is in the queue.
+pub data Place { sample: Size, experiment: Size }
+
+// A line of the queue.
+pub type Item = sample(Size) | experiment(Place)
+
+pub fn Item.sample_position(self) -> Size {
+  match self {
+    :sample(position) => position
+    :experiment(place) => place.sample
+  }
+}

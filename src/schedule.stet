@@ -2,11 +2,8 @@
 import ./night { Experiment, Night, Sample }
 import ./setup { Probe, Reason, Slot, is_loaded_safely, is_setup_from, is_within, setup_minutes }
 
-// Where an experiment is in the queue.
-pub data Place { sample: Size, experiment: Size }
-
-pub data Run { place: Place, slot: Slot }
-pub data LeftOut { place: Place, reason: Reason }
+pub data Run { place: night.Place, slot: Slot }
+pub data LeftOut { place: night.Place, reason: Reason }
 
 // A plan holds the night that it was made from and can't be edited, so it's never out of date.
 pub type Plan {
@@ -25,7 +22,7 @@ spec fn are_sound(night: Night, runs: [Run]) -> Bool {
   }
 }
 
-spec fn is_queued(night: Night, place: Place) -> Bool {
+spec fn is_queued(night: Night, place: night.Place) -> Bool {
   place.sample < night.samples.size
     and place.experiment < night.samples[place.sample].experiments.size
 }
@@ -75,7 +72,7 @@ spec fn is_set_up_after(night: Night, run: Run, probe: Probe) -> Bool {
     and is_setup_from(night.instrument, probe, run.place.sample, experiment, run.slot.setup)
 }
 
-spec fn is_before(place: Place, sample: Int, experiment: Int) -> Bool {
+spec fn is_before(place: night.Place, sample: Int, experiment: Int) -> Bool {
   place.sample < sample or (place.sample == sample and place.experiment < experiment)
 }
 
@@ -114,7 +111,7 @@ pub fn Plan.new(take night: Night) -> Plan {
       invariant runs.size + left_out.size
         == night.samples[..position].sum(done => done.experiments.size) + index
 
-      place = Place { sample: position, experiment: index }
+      place = night.Place { sample: position, experiment: index }
       probe = probe_after(night, runs)
       slot = setup.fit(night.instrument, probe, position, sample, experiment) catch reason {
         left_out.push(LeftOut { place, reason })
@@ -128,9 +125,9 @@ pub fn Plan.new(take night: Night) -> Plan {
   Plan { night, runs, left_out }
 }
 
-pub fn Plan.sample(self, place: Place) -> read Sample { @night.samples[place.sample] }
+pub fn Plan.sample(self, place: night.Place) -> read Sample { @night.samples[place.sample] }
 
-pub fn Plan.experiment(self, place: Place) -> read Experiment {
+pub fn Plan.experiment(self, place: night.Place) -> read Experiment {
   @night.samples[place.sample].experiments[place.experiment]
 }
 

@@ -6,7 +6,8 @@ test "experiments run in order, each after its setup" {
   plan = Plan.new(small_night())
   expect names_run(plan) == ["proton", "hot carbon", "HSQC"]
   expect plan.runs.map(run => run.slot.end) == [at(18, 14), at(20, 58), at(23, 18)]
-  expect plan.left_out == [LeftOut { place: Place { sample: 1, experiment: 1 }, reason: :too_hot }]
+  expect plan.left_out
+    == [LeftOut { place: night.Place { sample: 1, experiment: 1 }, reason: :too_hot }]
   expect plan.minutes_used() == 318
 }
 

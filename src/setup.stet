@@ -21,12 +21,12 @@ pub fn Setup.minutes(self) -> Size {
 }
 
 // Why an experiment is left out. If several apply, it's the first.
-pub table Reason | label: Str {
-  too_hot        | "too hot for the sample"
-  too_cold       | "too cold for the sample"
-  unloadable     | "no safe way to load"
-  spoils         | "sample spoils first"
-  no_time        | "no time left"
+pub table Reason | short: Str     | label: Str {
+  too_hot        | "too hot"      | "too hot for the sample"
+  too_cold       | "too cold"     | "too cold for the sample"
+  unloadable     | "can't load"   | "the instrument can't load within the sample's range"
+  spoils         | "spoils first" | "the sample spoils before it would end"
+  no_time        | "no time"      | "it wouldn't end by morning"
 }
 
 pub data Slot { start: Time, setup: Setup, end: Time }

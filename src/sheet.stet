@@ -48,13 +48,13 @@ pub fn steps_of(plan: Plan, index: Size) -> List<Step> {
   steps
 }
 
-pub fn all_steps(plan: Plan) -> List<Step> {
+fn all_steps(plan: Plan) -> List<Step> {
   var steps = List<Step>()
   for index in 0..plan.runs.size { steps.append(steps_of(plan, index)) }
   steps
 }
 
-pub fn describe(plan: Plan, step: Step) -> Text {
+fn describe(plan: Plan, step: Step) -> Text {
   place = plan.runs[step.run].place
   experiment = plan.experiment(place)
   match step.action {
@@ -69,7 +69,7 @@ pub fn describe(plan: Plan, step: Step) -> Text {
 }
 
 // Returns the time, the length, the step and the group that pays for it.
-pub fn cells(plan: Plan, step: Step) -> List<Text> {
+fn cells(plan: Plan, step: Step) -> List<Text> {
   if step.minutes == 0 {
     return [clock_text(step.start), "", describe(plan, step), ""]
   }
