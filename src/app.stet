@@ -1,17 +1,98 @@
 // The state of the interface, and what the manager can do to it.
 import ./board { Board }
-import ./night { Night }
+import ./night { Direction, Item, Night }
+import ./schedule { Plan }
 import ./sheet
+import ./units { length_text }
 
+type Version { queue: Frozen<Night>, selected: Size }
+
+// What's large is frozen, since the whole App is copied for each key.
 pub type App {
   pub readonly board: Frozen<Board>,
   // One of the board's rows, unless there are none.
-  pub selected: Size = 0,
+  pub readonly selected: Size = 0,
   // The lines of the run sheet, while it's shown in place of the queue.
   pub readonly sheet: Frozen<List<Text>>? = none,
+  // What the last change did.
+  pub readonly notice: Text = "",
+  history: List<Version> = [],
 }
 
 pub fn App.new(take queue: Night) -> App { App { board: Frozen.of(Board.new(queue)) } }
+
+pub fn App.queue(self) -> read Night { @board.plan.night }
+
+pub fn App.selected_item(self) -> Item? { @board.rows.get(@selected)?.item }
+
+pub fn App.select(edit self, row: Size) {
+  if row != @selected { @notice.clear() }
+  @selected = row
+}
+
+pub fn App.step(edit self, direction: Direction) {
+  if night.neighbor(@selected, @board.rows.size, direction) is some(row) { @select(row) }
+}
+
+// Every change to the queue comes through here. It selects `focus`, or else stays on the same line.
+fn App.change_to(edit self, take queue: Night, focus: Item?, done: Str) {
+  if queue != @queue() {
+    @history.push(Version { queue: Frozen.of(@queue()), selected: @selected })
+    @replan(queue, done)
+  }
+
+  rows = @board.rows
+  @selected =
+    rows.find_where(row => some(row.item) == focus) else min(@selected, max(rows.size - 1, 0))
+}
+
+fn App.replan(edit self, take queue: Night, done: Str) {
+  board = Board.new(queue)
+  @notice = "{done}. {difference(@board.plan, board.plan)}"
+  @board = Frozen.of(board)
+}
+
+// Tells the manager whether a change helped.
+fn difference(before: Plan, after: Plan) -> Text {
+  setup = compared(length_text(before.setup_minutes()), length_text(after.setup_minutes()))
+  "Setup {setup}, left out {compared("{before.left_out.size}", "{after.left_out.size}")}."
+}
+
+fn compared(before: Str, after: Str) -> Text {
+  if before == after { "still {after}" } else { "{before} → {after}" }
+}
+
+pub fn App.move(edit self, direction: Direction) {
+  item = @selected_item() else return
+  var queue = copy @queue()
+  moved = queue.move(item, direction)
+  @change_to(queue, moved, "Moved")
+}
+
+pub fn App.transfer(edit self, direction: Direction) {
+  some(:experiment(place)) = @selected_item() else return
+  var queue = copy @queue()
+  moved = queue.transfer(place, direction)
+  done = "Now under {queue.samples[moved.sample].name}"
+  @change_to(queue, Item.experiment(moved), done)
+}
+
+pub fn App.remove(edit self) {
+  item = @selected_item() else return
+  var queue = copy @queue()
+  name = queue.remove(item)
+  @change_to(queue, none, "Deleted {name} (u undoes)")
+}
+
+pub fn App.undo(edit self) {
+  version = @history.pop() else {
+    @notice = "There's nothing to undo."
+    return
+  }
+
+  @replan(copy version.queue.value, "Undone")
+  @selected = version.selected
+}
 
 pub fn App.open_sheet(edit self) {
   var lines = List<Text>()

@@ -58,3 +58,48 @@ pub fn Item.sample_position(self) -> Size {
     :experiment(place) => place.sample
   }
 }
+
+pub type Direction = up | down
+
+// Returns the position next to this one in a list of that size.
+pub fn neighbor(position: Size, size: Size, direction: Direction) -> Size? {
+  match direction {
+    :up => if position > 0 { position - 1 } else { none }
+    :down => if position + 1 < size { position + 1 } else { none }
+  }
+}
+
+// Swaps an item with the next of its kind, and returns where it is now. A sample takes its
+// experiments along, and an experiment stays under its sample.
+pub fn Night.move(edit self, item: Item, direction: Direction) -> Item {
+  match item {
+    :sample(position) => {
+      other = neighbor(position, @samples.size, direction) else return item
+      @samples.swap(position, other)
+      :sample(other)
+    }
+    :experiment(place) => {
+      edit experiments = @samples[place.sample].experiments
+      other = neighbor(place.experiment, experiments.size, direction) else return item
+      experiments.swap(place.experiment, other)
+      :experiment(Place { ..place, experiment: other })
+    }
+  }
+}
+
+// Puts an experiment at the near end of the next sample's, and returns where it is now.
+pub fn Night.transfer(edit self, place: Place, direction: Direction) -> Place {
+  other = neighbor(place.sample, @samples.size, direction) else return place
+  experiment = @samples[place.sample].experiments.remove(place.experiment)
+  index = if direction is :up { @samples[other].experiments.size } else { 0 }
+  @samples[other].experiments.insert(index, experiment)
+  Place { sample: other, experiment: index }
+}
+
+// Returns the name of what was removed.
+pub fn Night.remove(edit self, item: Item) -> Text {
+  match item {
+    :sample(position) => @samples.remove(position).name
+    :experiment(place) => @samples[place.sample].experiments.remove(place.experiment).name
+  }
+}

@@ -1,5 +1,5 @@
 // A Session runs the view with no terminal.
-import ./fixtures { small_night }
+import ./fixtures { DrawnNight, small_night }
 import ./night { Night }
 
 const down = "\x1b[B"
@@ -46,4 +46,56 @@ test "r shows the run sheet, and goes back" {
   var desk = Desk.new(small_night())
   expect has_line(desk.press("r"), "21:38 4m Load enzyme at 20 °C Lindqvist")
   expect desk.press(each("r", escape)).contains("├ HSQC")
+}
+
+// Returns the queue as "sample(experiment experiment) …".
+fn Desk.outline(self) -> Text {
+  @state.queue().samples
+    .map(sample => {
+      "{sample.name}({sample.experiments.map(item => item.name).join(", ")})"
+    })
+    .join(" ")
+}
+
+test "a sample moves with its experiments, and the screen says what that saved" {
+  var desk = Desk.new(small_night())
+  expect has_line(desk.press(each("J", "\x1b[1;2B")), "Moved. Setup 1h38 → 1h30, left out still 1.")
+  expect desk.outline() == "enzyme(HSQC, melt) polymer(proton, hot carbon)"
+  expect desk.state.selected == 3
+}
+
+test "an experiment leaves its sample only by < or >" {
+  var desk = Desk.new(small_night())
+  _ = desk.press("jJJJ")
+  expect desk.outline() == "polymer(hot carbon, proton) enzyme(HSQC, melt)"
+  expect desk.press(">>").contains("Now under enzyme.")
+  expect desk.outline() == "polymer(hot carbon) enzyme(proton, HSQC, melt)"
+  _ = desk.press("jj<<K")
+  expect desk.outline() == "polymer(melt, hot carbon) enzyme(proton, HSQC)"
+}
+
+test "a deletion can be undone" {
+  var desk = Desk.new(small_night())
+  _ = desk.press("jjjjjjjd")
+  expect desk.outline() == "polymer(proton, hot carbon) enzyme(HSQC)" and desk.state.selected == 4
+  _ = desk.press("kkkkkkddd")
+  expect desk.outline() == ""
+  expect has_line(desk.press("uuuu"), "There's nothing to undo.")
+  expect desk.state.queue() == small_night() and desk.state.selected == 5
+}
+
+fn experiment_names(queue: Night) -> List<Text> {
+  queue.samples.flat_map(sample => sample.experiments.map(item => item.name)).sorted()
+}
+
+test "reordering loses no experiment, and can all be undone" (
+  drawn: DrawnNight,
+  choices: List<u8>,
+) {
+  var desk = Desk.new(drawn.night())
+  keys = ["j", "j", "k", "J", "K", "<", ">", "u"]
+  _ = desk.press(choices.map(choice => keys[choice % 8]).join(""))
+  expect experiment_names(desk.state.queue()) == experiment_names(drawn.night())
+  _ = desk.press("u".repeat(choices.size))
+  expect desk.state.queue() == drawn.night()
 }
