@@ -16,6 +16,9 @@ pub type App {
   pub readonly sheet: Frozen<List<Text>>? = none,
   // What the last change did.
   pub readonly notice: Text = "",
+  pub readonly has_unsaved_changes: Bool = false,
+  // Why the last save failed, if it did.
+  pub readonly save_problem: Text? = none,
   history: List<Version> = [],
 }
 
@@ -50,6 +53,7 @@ fn App.replan(edit self, take queue: Night, done: Str) {
   board = Board.new(queue)
   @notice = "{done}. {difference(@board.plan, board.plan)}"
   @board = Frozen.of(board)
+  @has_unsaved_changes = true
 }
 
 // Tells the manager whether a change helped.
@@ -101,3 +105,10 @@ pub fn App.open_sheet(edit self) {
 }
 
 pub fn App.close_sheet(edit self) { @sheet = none }
+
+pub fn App.mark_saved(edit self) {
+  @has_unsaved_changes = false
+  @save_problem = none
+}
+
+pub fn App.mark_save_failed(edit self, take problem: Text) { @save_problem = problem }

@@ -8,6 +8,7 @@ import terminal
 import extra/term_ui as ui
 import ./app { App }
 import ./night { Night }
+import ./queue_file { Problem, QueueFile }
 import ./schedule { Plan }
 import ./sheet
 import ./view
@@ -23,41 +24,52 @@ Options is cli.Cli { file as "FILE" }
 // How long the program has to finish after a signal such as SIGTERM.
 const time_to_stop = 5s
 
-type Failure { message: LogLine }
+const save_interval = 200ms
 
-// Returns none if there's no such file.
-fn load(path: Path) -> Night? {
-  bytes = io.read(path) catch e {
-    if e.reason is :missing { return none }
-    fail Failure { message: "can't read the queue: {e}" }
-  }
+type State { app: App, file: QueueFile }
 
-  Night.from_json(bytes) catch e {
-    fail Failure { message: "that file isn't a valid queue: {e}" }
+fn save_changes(path: Path, edit state: State) {
+  if not state.app.has_unsaved_changes { return }
+  state.file.save(path, state.app.queue())
+  state.app.mark_saved()
+}
+
+// After a failure, the screen says so and the save is tried again.
+fn autosave(path: Path, edit state: State) {
+  if state.app.has_unsaved_changes and ui.every("save", save_interval) {
+    save_changes(path, edit state) catch problem { state.app.mark_save_failed("{problem.message}") }
   }
 }
 
 fn print_sheet(path: Path) -> u8 {
-  queue = load(path) else fail Failure { message: "there's no such file: {path}" }
+  queue = queue_file.read(path) else fail Problem { message: "there's no such file: {path}" }
   io.write_stdout(sheet.to_text(Plan.new(queue))) catch e {
-    fail Failure { message: "can't print the run sheet: {e}" }
+    fail Problem { message: "can't print the run sheet: {e}" }
   }
 
   0
 }
 
 fn edit_queue(path: Path) -> u8 {
-  var state = App.new(load(path) else Night {})
+  queue = queue_file.read(path) else Night {}
+  var state = State { app: App.new(queue), file: QueueFile.holding(queue) }
   (ending, received) = terminal.full_screen(time_to_stop, screen => with ScreenIo = screen.io() {
     ui.run(edit state, (edit draft, edit provider) => with ui.View = edit provider {
-      view.show(edit draft)
+      view.show(edit draft.app)
+      autosave(path, edit draft)
     })
   }) catch e {
-    fail Failure { message: "can't use the terminal: {e}" }
+    fail Problem { message: "can't use the terminal: {e}" }
   }
 
   // This takes effect when main returns.
   if received is some(signal) { Signals.exit_with_signal(signal) }
+
+  save_changes(path, edit state) catch problem {
+    Console.print(state.app.queue().to_json())
+    fail Problem { message: "can't save the queue, so it's printed above: {problem.message}" }
+  }
+
   match ending {
     :quit => 0
     :interrupted => 130  // as a shell reports Ctrl-C
@@ -67,7 +79,7 @@ fn edit_queue(path: Path) -> u8 {
 fn main() -> u8 {
   options = cli.read<Options>("nightqueue") catch e { return cli.report(e) }
   path = options.file.path()
-  (if options.print { print_sheet(path) } else { edit_queue(path) }) catch failure {
-    io.report(1, "nightqueue: {failure.message}")
+  (if options.print { print_sheet(path) } else { edit_queue(path) }) catch problem {
+    io.report(1, "nightqueue: {problem.message}")
   }
 }

@@ -59,3 +59,78 @@ test "--print writes the run sheet, but not for a file that's missing" with scen
     expect result.exit_code == 0 and result.stdout == sheet.to_text(Plan.new(small_night()))
   })
 }
+
+fn saved_order() -> List<Text> {
+  Night.from_json(read_file("night.json") else "").samples.map(sample => sample.name)
+}
+
+test "a change is saved at once, and so is one just before the end" with scenarios {
+  scenarios.run(main, autostart: false, () => {
+    write_file("night.json", small_night().to_json())
+    process = open_queue()
+    press(process, "J", "Moved")
+    expect becomes_true(1s, () => saved_order() == ["enzyme", "polymer"])
+
+    press(process, "d", "Deleted")
+    match each("q", "Ctrl-C", "SIGTERM", "SIGHUP") {
+      "q" => process.type_text("q")
+      "Ctrl-C" => process.type_text("\x03")
+      "SIGTERM" => process.signal(:term)
+      else => process.signal(:hup)
+    }
+
+    expect process.wait_for_exit(2s) is not none and saved_order() == ["enzyme"]
+  })
+}
+
+test "of two copies that change the queue at once, one is saved and the other says so"
+    with scenarios {
+  scenarios.run(main, autostart: false, () => {
+    write_file("night.json", small_night().to_json())
+    (first, second) = (open_queue(), open_queue())
+    first.type_text("J")
+    second.type_text("d")
+    warning = "NOT SAVED: someone else has changed the file"
+    expect becomes_true(
+      3s,
+      () => screen(first).contains(warning) or screen(second).contains(warning),
+    )
+
+    first_lost = screen(first).contains(warning)
+    (winner, loser) = if first_lost { (second, first) } else { (first, second) }
+    winner.type_text("q")
+    loser.type_text("q")
+    expect winner.wait_for_exit(1s) == 0 and loser.wait_for_exit(3s) == 1
+    expect saved_order() == if first_lost { ["enzyme"] } else { ["enzyme", "polymer"] }
+    expect loser.terminal_output().contains(`"name": "enzyme"`)
+  })
+}
+
+test "a save that finds the disk full is tried again" with scenarios {
+  scenarios.run(main, autostart: false, () => {
+    write_file("night.json", small_night().to_json())
+    process = open_queue()
+    scenarios.main_host().edit_disk(disk => disk.free_bytes = 0)
+    press(process, "J", "NOT SAVED")
+    expect saved_order() == ["polymer", "enzyme"]
+
+    scenarios.main_host().edit_disk(disk => disk.free_bytes = 1 << 30)
+    expect becomes_true(1s, () => not screen(process).contains("NOT SAVED"))
+    expect saved_order() == ["enzyme", "polymer"]
+  })
+}
+
+test "a crash or a failing disk leaves the old queue or the new one" with scenarios {
+  scenarios.run(main, autostart: false, () => {
+    write_file("night.json", small_night().to_json())
+    process = open_queue()
+    simulate(() => {
+      process.type_text("J")
+      _ = process.wait_for_exit(1s)
+    })
+
+    process.type_text("q")
+    if process.wait_for_exit(10s) == 0 { expect saved_order() == ["enzyme", "polymer"] }
+    expect saved_order().sorted() == ["enzyme", "polymer"]
+  })
+}

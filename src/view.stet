@@ -6,6 +6,10 @@ import ./queue_table
 import ./sheet
 
 pub fn show(edit state: App) {
+  if state.save_problem is some(problem) {
+    ui.label("NOT SAVED: {problem}", style: Style { color: :red, bold: true, reverse: true })
+  }
+
   if state.sheet is some(text) { sheet_page(edit state, copy text) } else { queue_page(edit state) }
 
   if ui.is_pressed(:char('q'), help: "quit") { ui.quit() }
