@@ -14,6 +14,27 @@ const isotopes = """
   191Ir 195Pt 197Au 199Hg 201Hg 205Tl 203Tl 207Pb 209Bi 235U
   """
 
+const digits = ascii_set("0123456789")
+
 fn is_known(text: Str) -> Bool { isotopes.words().has(text) }
 
 expect Nucleus.of("13C") is not none and Nucleus.of("12C") is none and Nucleus.of("") is none
+
+// Reads "13C", "c13" or "C-13". An element alone, such as "C", is its usual isotope.
+pub fn parse(text: Str) -> Nucleus? {
+  typed = text.lower_ascii()
+  for isotope in isotopes.words() {
+    mass = isotope[..isotope.skip(0, digits)]
+    symbol = isotope[mass.size..].lower_ascii()
+    spellings: List<Text> = ["{mass}{symbol}", "{symbol}{mass}", "{symbol}-{mass}", symbol]
+    if spellings.has(typed) { return Nucleus.of(isotope) }
+  }
+
+  none
+}
+
+test "a nucleus has one spelling, however it's typed" {
+  expect parse(each("13C", "13c", "C13", "c-13", "C")) == "13C"
+  expect parse("n") == "15N" and parse("14n") == "14N" and parse("SN") == "119Sn"
+  expect parse(each("", "13", "31C", "1H13C")) is none
+}

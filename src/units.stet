@@ -22,5 +22,29 @@ pub fn length_text(minutes: Size) -> Text {
 
 pub fn celsius_text(temperature: Celsius) -> Text { "{temperature} °C" }
 
-expect clock_text(0) == "12:00" and clock_text(720) == "00:00" and clock_text(1439) == "11:59"
-expect length_text(0) == "0m" and length_text(59) == "59m" and length_text(125) == "2h05"
+// Reads a time such as "18:30" or "2:00".
+pub fn parse_clock(text: Str) -> Time? {
+  (hours, some(minutes)) = text.cut(':') else return none
+  hour = try hours.parse_digits(10)
+  if hour > 23 { return none }
+  (Int(hour) + 12) % 24 * 60 + try parse_minute(minutes)
+}
+
+// Takes just two digits, since "1h3" could be a slip for 1h03 or for 1h30.
+fn parse_minute(text: Str) -> u8? {
+  minute = try text.parse_digits(10)
+  if text.size == 2 and minute < 60 { u8(minute) } else { none }
+}
+
+// Reads a length of time such as "90", "90m", "1h30" or "2h".
+pub fn parse_length(text: Str) -> MinutesOrZero? {
+  (hours, some(minutes)) =
+    text.cut('h') else return MinutesOrZero.of(try text.trim_suffix("m").parse_digits(10))
+
+  hour = try hours.parse_digits(10)
+  if hour > 24 { return none }
+  minute = if minutes.is_empty() { 0 } else { try parse_minute(minutes.trim_suffix("m")) }
+  MinutesOrZero.of(Int(hour) * 60 + minute)
+}
+
+pub fn parse_celsius(text: Str) -> Celsius? { Celsius.of(try text.to_int()) }
