@@ -1,6 +1,7 @@
 // The state of the interface, and what the manager can do to it.
 import ./board { Board }
-import ./night { Direction, Item, Night }
+import ./form { Form }
+import ./night { Direction, Item, Night, Place }
 import ./schedule { Plan }
 import ./sheet
 import ./units { length_text }
@@ -14,6 +15,8 @@ pub type App {
   pub readonly selected: Size = 0,
   // The lines of the run sheet, while it's shown in place of the queue.
   pub readonly sheet: Frozen<List<Text>>? = none,
+  // While a form is open, nothing else can change the queue.
+  pub form: Form? = none,
   // What the last change did.
   pub readonly notice: Text = "",
   pub readonly has_unsaved_changes: Bool = false,
@@ -86,6 +89,44 @@ pub fn App.remove(edit self) {
   var queue = copy @queue()
   name = queue.remove(item)
   @change_to(queue, none, "Deleted {name} (u undoes)")
+}
+
+// It goes after the selected sample.
+pub fn App.begin_sample(edit self) {
+  position = if @selected_item() is some(item) { item.sample_position() + 1 } else { 0 }
+  @form = Form.for_new_sample(position)
+}
+
+// It goes after the selected experiment, or last under the selected sample.
+pub fn App.begin_experiment(edit self) {
+  place = match @selected_item() {
+    some(:experiment(selected)) => Place { ..selected, experiment: selected.experiment + 1 }
+    some(:sample(sample)) => Place { sample, experiment: @queue().samples[sample].experiments.size }
+    none => {
+      @notice = "An experiment needs a sample. Press s to add one."
+      return
+    }
+  }
+
+  @form = Form.for_new_experiment(@queue(), place)
+}
+
+pub fn App.begin_edit(edit self) {
+  if @selected_item() is some(item) { @form = Form.for_item(@queue(), item) }
+}
+
+// If a field is wrong, the form stays open and says so.
+pub fn App.submit_form(edit self) {
+  var queue = copy @queue()
+  edit filled = @form else return
+  focus = filled.apply(edit queue) catch problem {
+    filled.problem = problem
+    return
+  }
+
+  done = if filled.subject is :new_sample(_) | :new_experiment(_) { "Added" } else { "Changed" }
+  @form = none
+  @change_to(queue, focus, done)
 }
 
 pub fn App.undo(edit self) {

@@ -29,18 +29,22 @@ fn queue_page(edit state: App) {
   state.select(queue_table.show(state.board.value, state.selected))
   ui.separator()
   status_line(state)
+  key_hints([("s", "add sample"), ("e", "add experiment"), ("Enter", "edit"), ("d", "delete")])
   key_hints([
     ("K J", "move"),
     ("< >", "to next sample"),
-    ("d", "delete"),
     ("u", "undo"),
     ("r", "run sheet"),
     ("q", "quit"),
   ])
   queue_keys(edit state)
+  form_dialog(edit state)
 }
 
 fn queue_keys(edit state: App) {
+  if ui.is_pressed(:char('s')) { state.begin_sample() }
+  if ui.is_pressed(:char('e')) { state.begin_experiment() }
+  if ui.is_pressed(:enter) { state.begin_edit() }
   if ui.is_pressed(:char('k')) { state.step(:up) }
   if ui.is_pressed(:char('j')) { state.step(:down) }
   if ui.is_pressed(:char('K')) or ui.is_pressed(:up, mods: :shift) { state.move(:up) }
@@ -75,6 +79,35 @@ fn heading(state: App) {
 
 fn status_line(state: App) {
   if not state.notice.is_empty() { return ui.label(state.notice, style: Style { color: :cyan }) }
-  row = state.board.rows.get(state.selected) else return ui.label("The queue is empty.")
+  row = state.board.rows.get(state.selected)
+    else return ui.label("The queue is empty. Press s to add a sample.")
   ui.label(queue_table.explanation(state.board.value, row))
+}
+
+fn form_dialog(edit state: App) {
+  edit form = state.form else return
+  title = copy form.title
+  var is_submitted = false, is_canceled = false
+  ui.dialog("form", title, width: :fixed(64), () => {
+    for edit entry in form.entries {
+      ui.row(gap: 1, () => {
+        ui.label(entry.field.label, align: :right, width: :fixed(20))
+        hint = if entry.fallback.is_empty() { entry.field.hint } else { entry.fallback }
+        if ui.text_input(entry.field.name, edit entry.typed, placeholder: hint) {
+          is_submitted = true
+        }
+      })
+    }
+
+    problem = if form.problem is some(found) { "{found.field.label} {found.advice}." } else { "" }
+    ui.label(problem, style: Style { color: :red, bold: true })
+    key_hints([("Tab", "next"), ("Ctrl-U", "clear"), ("Enter", "save"), ("Esc", "cancel")])
+    is_canceled = ui.is_pressed(:escape)
+  })
+
+  if is_canceled { state.form = none }
+  if is_submitted {
+    state.submit_form()
+    if state.form?.problem is some(found) { ui.focus(found.field.name) }
+  }
 }

@@ -99,3 +99,44 @@ test "reordering loses no experiment, and can all be undone" (
   _ = desk.press("u".repeat(choices.size))
   expect desk.state.queue() == drawn.night()
 }
+
+test "a night can be typed in from nothing" {
+  var desk = Desk.new(Night {})
+  expect desk.press("e").contains("An experiment needs a sample.")
+  _ = desk.press("spolymer\tOkafor\r")
+  _ = desk.press("eproton\t10\r")
+  _ = desk.press("ehot carbon\t2h\tc\t80\r")
+  _ = desk.press("s enzyme \tLindqvist\t4\t30\t2:00\r")
+  _ = desk.press("eHSQC\t1h30\tn15\t20\r")
+  _ = desk.press("emelt{down}30{down}{down}45\r")
+  expect desk.state.queue() == small_night()
+}
+
+test "editing a sample keeps its experiments, and a blank limit is none" {
+  var desk = Desk.new(small_night())
+  expect desk.press("jjj\r\t\t\t\x15\r").contains("left out 1 → 0.")
+  expect desk.outline() == "polymer(proton, hot carbon) enzyme(HSQC, melt)"
+}
+
+test "a form that's canceled or left as it was changes nothing" {
+  var desk = Desk.new(small_night())
+  _ = desk.press("j".repeat(each(0..6)))
+  _ = desk.press(each("\r\r", "\rqd{escape}"))
+  expect desk.state.form is none and not desk.state.has_unsaved_changes
+  expect not desk.session.has_quit()
+}
+
+test "a wrong field is named, and gets the cursor" {
+  (keys, field, message) = each(
+    ("s\tg\r", "name", "Name can't be blank."),
+    ("sa\r", "group", "Research group can't be blank."),
+    ("sa\tg\tcold\t\r", "lowest", "Lowest °C must be a whole number"),
+    ("sa\tg\t5\t4\t\r", "highest", "Highest °C can't be below 5."),
+    ("sa\tg\t\t\t2am\r", "spoils_at", "Spoils at must be a 24-hour time"),
+    ("ea\t0\t\r", "length", "Takes must be from 1 minute to 24h"),
+    ("ea\t5\t31C\t\r", "nucleus", "Nucleus must be one such as"),
+  )
+  var desk = Desk.new(small_night())
+  expect desk.press(keys).contains(message) and desk.session.focused_name() == field
+  expect desk.state.queue() == small_night()
+}
