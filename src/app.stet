@@ -115,6 +115,8 @@ pub fn App.begin_edit(edit self) {
   if @selected_item() is some(item) { @form = Form.for_item(@queue(), item) }
 }
 
+pub fn App.begin_settings(edit self) { @form = Form.for_instrument(@queue().instrument) }
+
 // If a field is wrong, the form stays open and says so.
 pub fn App.submit_form(edit self) {
   var queue = copy @queue()

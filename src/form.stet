@@ -1,25 +1,43 @@
 // The forms for adding and editing: their fields, and how what's typed gets into the queue.
 import unicode
-import ./night { Experiment, Item, Name, Night, Place, Range, Sample, any_temperature }
+import ./night {
+  DegreesPerMinute, Experiment, Instrument, Item, Name, Night, Place, Range, Sample,
+  any_temperature,
+}
 import ./nucleus { Nucleus }
-import ./units { Celsius, Minutes, Time, clock_text, length_text }
+import ./units { Celsius, Minutes, MinutesOrZero, Time, clock_text, length_text }
 
-pub table Field | label: Str       | hint: Str {
-  name          | "Name"           | ""
-  group         | "Research group" | ""
-  lowest        | "Lowest °C"      | "no limit"
-  highest       | "Highest °C"     | "no limit"
-  spoils_at     | "Spoils at"      | "never, or a time such as 02:30"
-  nucleus       | "Nucleus"        | ""
-  temperature   | "Temperature °C" | ""
-  length        | "Takes"          | "such as 45 or 1h30"
+pub table Field     | label: Str         | hint: Str {
+  name              | "Name"             | ""
+  group             | "Research group"   | ""
+  lowest            | "Lowest °C"        | "no limit"
+  highest           | "Highest °C"       | "no limit"
+  spoils_at         | "Spoils at"        | "never, or a time such as 02:30"
+  nucleus           | "Nucleus"          | ""
+  temperature       | "Temperature °C"   | ""
+  length            | "Takes"            | "such as 45 or 1h30"
+  start             | "Night starts"     | ""
+  end               | "Night ends"       | ""
+  first_nucleus     | "Starts tuned to"  | ""
+  first_temperature | "Starts at °C"     | ""
+  lowest_loading    | "Loads from °C"    | ""
+  highest_loading   | "Loads up to °C"   | ""
+  loading           | "Loading takes"    | ""
+  tuning            | "Tuning takes"     | ""
+  rate              | "Degrees a minute" | ""
+  settling          | "Settling takes"   | ""
 }
 
 // If nothing is typed, the field holds `fallback`, which is shown in place of its hint.
 pub data Entry { field: Field, typed: Text = "", fallback: Text = "" }
 
 // What a form is about. For something new, this has the position that it will get.
-pub type Subject = new_sample(Size) | sample(Size) | new_experiment(Place) | experiment(Place)
+pub type Subject =
+  | new_sample(Size)
+  | sample(Size)
+  | new_experiment(Place)
+  | experiment(Place)
+  | instrument
 
 pub data Invalid { field: Field, advice: Text }
 
@@ -57,6 +75,25 @@ pub fn Form.for_item(queue: Night, item: Item) -> Form {
       title: "Edit experiment on {sample.name}",
       entries: experiment_entries(sample.experiments[place.experiment]),
     }
+  }
+}
+
+pub fn Form.for_instrument(instrument: Instrument) -> Form {
+  Form {
+    subject: :instrument,
+    title: "Instrument",
+    entries: [
+      Entry { field: :start, typed: clock_text(instrument.start) },
+      Entry { field: :end, typed: clock_text(instrument.end) },
+      Entry { field: :first_nucleus, typed: instrument.nucleus },
+      Entry { field: :first_temperature, typed: "{instrument.temperature}" },
+      Entry { field: :lowest_loading, typed: "{instrument.loading_range.low}" },
+      Entry { field: :highest_loading, typed: "{instrument.loading_range.high}" },
+      Entry { field: :loading, typed: length_text(instrument.load_minutes) },
+      Entry { field: :tuning, typed: length_text(instrument.tune_minutes) },
+      Entry { field: :rate, typed: "{instrument.degrees_per_minute}" },
+      Entry { field: :settling, typed: length_text(instrument.settle_minutes) },
+    ],
   }
 }
 
@@ -99,6 +136,10 @@ pub fn Form.apply(self, edit queue: Night) -> Item? {
       queue.samples[place.sample].experiments[place.experiment] = @read_experiment()
       Item.experiment(place)
     }
+    :instrument => {
+      queue.instrument = @read_instrument()
+      none
+    }
   }
 }
 
@@ -118,6 +159,26 @@ fn Form.read_experiment(self) -> Experiment {
     minutes: @minutes(:length),
     nucleus: @nucleus(:nucleus),
     temperature: @celsius(:temperature),
+  }
+}
+
+fn Form.read_instrument(self) -> Instrument {
+  start = @time(:start)
+  end = @time(:end)
+  if end <= start {
+    fail Invalid { field: :end, advice: "must be after {clock_text(start)}, and before noon" }
+  }
+
+  Instrument {
+    start,
+    end,
+    nucleus: @nucleus(:first_nucleus),
+    temperature: @celsius(:first_temperature),
+    loading_range: range(@celsius(:lowest_loading), @celsius(:highest_loading), :highest_loading),
+    load_minutes: @minutes(:loading),
+    tune_minutes: @minutes(:tuning),
+    degrees_per_minute: @rate(:rate),
+    settle_minutes: @minutes_or_zero(:settling),
   }
 }
 
@@ -149,6 +210,18 @@ fn Form.time(self, field: Field) -> Time {
 fn Form.minutes(self, field: Field) -> Minutes {
   if units.parse_length(@text(field)) is some(minutes) and minutes > 0 { return minutes }
   fail Invalid { field, advice: "must be from 1 minute to 24h, such as 45 or 1h30" }
+}
+
+fn Form.minutes_or_zero(self, field: Field) -> MinutesOrZero {
+  units.parse_length(@text(field)) else fail Invalid { field, advice: "must be from 0 to 24h" }
+}
+
+fn Form.rate(self, field: Field) -> DegreesPerMinute {
+  if @text(field).to_int() is some(number) and DegreesPerMinute.of(number) is some(rate) {
+    return rate
+  }
+
+  fail Invalid { field, advice: "must be a whole number from 1 to 999" }
 }
 
 fn Form.nucleus(self, field: Field) -> Nucleus {

@@ -29,7 +29,13 @@ fn queue_page(edit state: App) {
   state.select(queue_table.show(state.board.value, state.selected))
   ui.separator()
   status_line(state)
-  key_hints([("s", "add sample"), ("e", "add experiment"), ("Enter", "edit"), ("d", "delete")])
+  key_hints([
+    ("s", "add sample"),
+    ("e", "add experiment"),
+    ("Enter", "edit"),
+    ("d", "delete"),
+    ("i", "instrument"),
+  ])
   key_hints([
     ("K J", "move"),
     ("< >", "to next sample"),
@@ -45,6 +51,7 @@ fn queue_keys(edit state: App) {
   if ui.is_pressed(:char('s')) { state.begin_sample() }
   if ui.is_pressed(:char('e')) { state.begin_experiment() }
   if ui.is_pressed(:enter) { state.begin_edit() }
+  if ui.is_pressed(:char('i')) { state.begin_settings() }
   if ui.is_pressed(:char('k')) { state.step(:up) }
   if ui.is_pressed(:char('j')) { state.step(:down) }
   if ui.is_pressed(:char('K')) or ui.is_pressed(:up, mods: :shift) { state.move(:up) }
@@ -99,7 +106,7 @@ fn form_dialog(edit state: App) {
       })
     }
 
-    problem = if form.problem is some(found) { "{found.field.label} {found.advice}." } else { "" }
+    problem = if form.problem is some(found) { "{found.field.label}: {found.advice}." } else { "" }
     ui.label(problem, style: Style { color: :red, bold: true })
     key_hints([("Tab", "next"), ("Ctrl-U", "clear"), ("Enter", "save"), ("Esc", "cancel")])
     is_canceled = ui.is_pressed(:escape)

@@ -1,6 +1,6 @@
 // A Session runs the view with no terminal.
-import ./fixtures { DrawnNight, small_night }
-import ./night { Night }
+import ./fixtures { DrawnNight, at, small_night }
+import ./night { Instrument, Night, Range }
 
 const down = "\x1b[B"
 const escape = "\x1b"
@@ -121,22 +121,43 @@ test "editing a sample keeps its experiments, and a blank limit is none" {
 test "a form that's canceled or left as it was changes nothing" {
   var desk = Desk.new(small_night())
   _ = desk.press("j".repeat(each(0..6)))
-  _ = desk.press(each("\r\r", "\rqd{escape}"))
+  _ = desk.press(each("\r\r", "i\r", "\rqd{escape}"))
   expect desk.state.form is none and not desk.state.has_unsaved_changes
   expect not desk.session.has_quit()
 }
 
 test "a wrong field is named, and gets the cursor" {
   (keys, field, message) = each(
-    ("s\tg\r", "name", "Name can't be blank."),
-    ("sa\r", "group", "Research group can't be blank."),
-    ("sa\tg\tcold\t\r", "lowest", "Lowest °C must be a whole number"),
-    ("sa\tg\t5\t4\t\r", "highest", "Highest °C can't be below 5."),
-    ("sa\tg\t\t\t2am\r", "spoils_at", "Spoils at must be a 24-hour time"),
-    ("ea\t0\t\r", "length", "Takes must be from 1 minute to 24h"),
-    ("ea\t5\t31C\t\r", "nucleus", "Nucleus must be one such as"),
+    ("s\tg\r", "name", "Name: can't be blank."),
+    ("sa\r", "group", "Research group: can't be blank."),
+    ("sa\tg\tcold\t\r", "lowest", "Lowest °C: must be a whole number"),
+    ("sa\tg\t5\t4\t\r", "highest", "Highest °C: can't be below 5."),
+    ("sa\tg\t\t\t2am\r", "spoils_at", "Spoils at: must be a 24-hour time"),
+    ("ea\t0\t\r", "length", "Takes: must be from 1 minute to 24h"),
+    ("ea\t5\t31C\t\r", "nucleus", "Nucleus: must be one such as"),
+    ("i\t\x1513:00\r", "end", "Night ends: must be after 18:00, and before noon."),
+    ("i\t\t\t\t\x1561\r", "highest_loading", "Loads up to °C: can't be below 61."),
+    ("i{"\t".repeat(8)}\x150\r", "rate", "Degrees a minute: must be a whole number from 1"),
   )
   var desk = Desk.new(small_night())
   expect desk.press(keys).contains(message) and desk.session.focused_name() == field
   expect desk.state.queue() == small_night()
+}
+
+test "each of the instrument's settings can be changed" {
+  var desk = Desk.new(small_night())
+  typed = ["19:30", "7:00", "f", "22", "-10", "50", "3", "7", "5", "0"]
+  screen = desk.press("i\x15{typed.join("\t\x15")}\r")
+  expect screen.contains("19:30 to 07:00")
+    and desk.state.queue().instrument == Instrument {
+      start: at(19, 30),
+      end: at(7),
+      nucleus: "19F",
+      temperature: 22,
+      loading_range: Range { low: -10, high: 50 },
+      load_minutes: 3,
+      tune_minutes: 7,
+      degrees_per_minute: 5,
+      settle_minutes: 0,
+    }
 }
