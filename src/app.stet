@@ -2,7 +2,7 @@
 import ./board { Board }
 import ./form { Form }
 import ./night { Direction, Item, Night, Place }
-import ./schedule { Plan }
+import ./schedule { Plan, Run }
 import ./sheet
 import ./units { length_text }
 
@@ -30,6 +30,10 @@ pub fn App.new(take queue: Night) -> App { App { board: Frozen.of(Board.new(queu
 pub fn App.queue(self) -> read Night { @board.plan.night }
 
 pub fn App.selected_item(self) -> Item? { @board.rows.get(@selected)?.item }
+
+pub fn App.selected_runs(self) -> [Run] {
+  if @board.rows.get(@selected) is some(row) { @board.runs_of(row) } else { [] }
+}
 
 pub fn App.select(edit self, row: Size) {
   if row != @selected { @notice.clear() }

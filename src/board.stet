@@ -11,6 +11,9 @@ pub type Board {
   pub readonly plan: Plan,
   pub readonly rows: List<Row>,
   pub readonly charges: Map<Text, Charge>,
+  // Each group's place in the alphabet, by its key. Reordering doesn't change it, so it gives the
+  // group's color.
+  pub readonly group_ranks: Map<Text, Size>,
 }
 
 pub fn Board.new(take queue: Night) -> Board {
@@ -31,7 +34,10 @@ pub fn Board.new(take queue: Night) -> Board {
     rows[heading].end_run = next_run
   }
 
-  Board { charges: charges.by_group(plan), plan, rows }
+  by_group = charges.by_group(plan)
+  var group_ranks = Map<Text, Size>()
+  for rank, key in by_group.keys().sorted() { group_ranks[key] = rank }
+  Board { plan, rows, charges: by_group, group_ranks }
 }
 
 pub fn Board.runs_of(self, row: Row) -> [Run] { @plan.runs[row.first_run..row.end_run] }

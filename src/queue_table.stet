@@ -4,6 +4,7 @@ import extra/tui { Style }
 import ./board { Board, Row }
 import ./night { Place, Range, Sample, any_temperature }
 import ./sheet
+import ./timeline
 import ./units { clock_text, length_text }
 
 table Column  | title: Str | width: ui.Length | align: ui.Align {
@@ -34,7 +35,11 @@ fn cell(board: Board, row: Row, column: Column) {
     :experiment(place) => experiment_cell(board, row, place, column)
   }
 
-  color: tui.Color = if row.reason is not none { :red } else { :usual }
+  color: tui.Color = match row.item {
+    :sample(position) => timeline.color_of(board, board.plan.night.samples[position].group)
+    :experiment(_) => if row.reason is not none { :red } else { :usual }
+  }
+
   ui.label(text, style: Style { color, bold: row.item is :sample(_) }, align: column.align)
 }
 

@@ -4,6 +4,7 @@ import extra/tui { Style }
 import ./app { App }
 import ./queue_table
 import ./sheet
+import ./timeline
 
 pub fn show(edit state: App) {
   if state.save_problem is some(problem) {
@@ -25,9 +26,10 @@ fn sheet_page(edit state: App, text: Frozen<List<Text>>) {
 
 fn queue_page(edit state: App) {
   heading(state)
-  ui.separator()
+  timeline.show(state.board.value, state.selected_runs())
   state.select(queue_table.show(state.board.value, state.selected))
   ui.separator()
+  timeline.legend(state.board.value)
   status_line(state)
   key_hints([
     ("s", "add sample"),

@@ -161,3 +161,31 @@ test "each of the instrument's settings can be changed" {
       settle_minutes: 0,
     }
 }
+
+test "the bar shows setup, measuring and free time to scale, and marks the selection" {
+  var desk = Desk.new(small_night())
+  desk.session.resize((84, 24))  // Each column is ten minutes.
+  screen = desk.press("jj")
+  lines = screen.lines()
+  expect lines[1].starts_with("▏18:00      ▏20:00")
+  expect lines[2] == "█░░░░░{"█".repeat(12)}░░░░░{"█".repeat(9)}{"·".repeat(52)}"
+  expect lines[3] == "─{"▲".repeat(17)}{"─".repeat(66)}"
+  expect screen.replace("\u{a0}", " ").contains("█ Okafor 2h58 56.0%  █ Lindqvist 2h20 44.0%")
+}
+
+test "any keys work on a screen of any size" (
+  drawn: DrawnNight,
+  size: (u8, u8),
+  choices: List<u8>,
+) {
+  var desk = Desk.new(drawn.night())
+  desk.session.resize((Int(size.0), Int(size.1) / 4))
+  keys = ["j", "k", "J", "K", "<", ">", "d", "u", "r", "s", "e", "i", "\r", "\t", "5", escape][..]
+    + ["sa\tb\r", "ea\t5\r", "\x1b[F", "\x15"]
+  for choice in choices.first_items(40) {
+    _ = desk.press(keys[choice % keys.size])
+    expect desk.state.selected < desk.state.board.rows.size or desk.state.selected == 0
+  }
+
+  expect Night.from_json(desk.state.queue().to_json()) == desk.state.queue()
+}
