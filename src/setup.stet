@@ -77,21 +77,54 @@ pub spec fn setup_minutes(setup: Setup) -> Int {
 
 fn temperature_wait(instrument: Instrument, from: Celsius, to: Celsius) -> Wait {
   claim is_wait_for(instrument, from, to, result)
+  claim every other: Wait {
+    if is_wait_for(instrument, from, to, other) { other == result }
+  }
 
   if from == to { return 0 }
   (to - from).abs().ceil_div(instrument.degrees_per_minute) + instrument.settle_minutes
 }
 
-// Loads at once if that's safe, and otherwise as near to the target as is safe.
-fn loading_temperature(first: Range, second: Range, now: Celsius, target: Celsius) -> Celsius? {
-  claim (result is none) == (first.high < second.low or second.high < first.low)
-  claim if result is some(chosen) { is_within(chosen, first) and is_within(chosen, second) }
-  claim if is_within(now, first) and is_within(now, second) { result == some(now) }
+// Returns the safe temperature for loading that makes the waits around it shortest.
+fn loading_temperature(
+  instrument: Instrument,
+  allowed: Range,
+  now: Celsius,
+  target: Celsius,
+) -> Celsius? {
+  claim if result is some(chosen) {
+    is_within(chosen, allowed) and is_within(chosen, instrument.loading_range)
+  }
 
-  low = max(first.low, second.low)
-  high = min(first.high, second.high)
+  claim every other: Celsius {
+    if is_within(other, allowed) and is_within(other, instrument.loading_range) {
+      result is some(chosen)
+        and waits_via(instrument, now, chosen, target) <= waits_via(instrument, now, other, target)
+    }
+  }
+
+  low = max(allowed.low, instrument.loading_range.low)
+  high = min(allowed.high, instrument.loading_range.high)
   if low > high { return none }
-  if low <= now <= high { now } else { target.clamp(low, high) }
+
+  // Loading at once, or else nearest to the target, is best unless rounding favors another.
+  var best: Celsius = if low <= now <= high { now } else { target.clamp(low, high) }
+  for stop in low..high + 1 {
+    invariant low <= best <= high
+    invariant every other in low..stop {
+      waits_via(instrument, now, best, target) <= waits_via(instrument, now, other, target)
+    }
+
+    if waits_via(instrument, now, stop, target) < waits_via(instrument, now, best, target) {
+      best = stop
+    }
+  }
+
+  best
+}
+
+fn waits_via(instrument: Instrument, from: Celsius, stop: Celsius, to: Celsius) -> Size {
+  temperature_wait(instrument, from, stop) + temperature_wait(instrument, stop, to)
 }
 
 // Returns none if there's no temperature at which the sample can be loaded.
@@ -109,8 +142,7 @@ fn work_out(
     return Setup { loading: none, settling, tuning }
   }
 
-  temperature =
-    try loading_temperature(sample.allowed, instrument.loading_range, probe.temperature, target)
+  temperature = try loading_temperature(instrument, sample.allowed, probe.temperature, target)
 
   wait = temperature_wait(instrument, probe.temperature, temperature)
   Setup {
@@ -137,6 +169,18 @@ pub fn fit(
       and result.end == result.start + setup_minutes(result.setup) + experiment.minutes
       and result.end <= instrument.end
       and (if sample.spoils_at is some(limit) { result.end <= limit })
+  }
+
+  // **No needless refusal.** It runs if there's any safe setup that would end in time.
+  claim every other: Setup {
+    end = probe.free_at + setup_minutes(other) + experiment.minutes
+    if is_setup_from(instrument, probe, position, experiment, other)
+        and is_loaded_safely(instrument, sample, other)
+        and is_within(experiment.temperature, sample.allowed)
+        and end <= instrument.end
+        and (if sample.spoils_at is some(limit) { end <= limit }) {
+      succeeds
+    }
   }
 
   if experiment.temperature > sample.allowed.high { fail Reason.too_hot }

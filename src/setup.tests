@@ -58,3 +58,10 @@ test "a sample that outlasts the night isn't said to spoil" {
   lasting = Sample { ..plain, spoils_at: at(9) }
   expect slot(0, 25, lasting, experiment("a", 700)) fails Reason.no_time
 }
+
+// Loading at 25 °C would round both ramps up, and take a minute more.
+test "a sample is loaded where the waits before and after are shortest" {
+  instrument = Instrument { loading_range: Range { low: 4, high: 25 } }
+  probe = Probe { free_at: at(22), sample: 0, temperature: -40, nucleus: "1H" }
+  expect fit(instrument, probe, 1, plain, experiment("a", 10, "1H", 80)).setup.minutes() == 84
+}

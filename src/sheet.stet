@@ -2,6 +2,7 @@
 import unicode
 import ./charges
 import ./schedule { Plan }
+import ./setup { is_within }
 import ./units { Celsius, Time, celsius_text, clock_text, length_text }
 
 pub type Action =
@@ -14,24 +15,35 @@ pub type Action =
 // `run` is a position in the plan's runs.
 pub data Step { run: Size, start: Time, minutes: Size, action: Action }
 
+spec fn is_safe_step(plan: Plan, index: Int, action: Action) -> Bool {
+  if action is :load(temperature) {
+    is_within(temperature, plan.night.samples[plan.runs[index].place.sample].allowed)
+      and is_within(temperature, plan.night.instrument.loading_range)
+  }
+}
+
 // Returns the steps of the run at `index`. A sample is ejected as its last run ends, so it's never
 // inside while the temperature changes for the next. The time for that is part of loading.
 pub fn steps_of(plan: Plan, index: Size) -> List<Step> {
   require index < plan.runs.size
 
+  // The sheet accounts for every minute of the run, and only ever says to load where that's safe.
+  claim result.sum(step => step.minutes) == plan.runs[index].slot.end - plan.runs[index].slot.start
+  claim every step in result { is_safe_step(plan, index, step.action) }
+
   run = plan.runs[index]
-  setup = run.slot.setup
+  waits = run.slot.setup
   experiment = plan.experiment(run.place)
   var temperature = schedule.probe_after(plan.night, plan.runs[..index]).temperature
   var actions = List<(Action, Size)>()
-  if setup.loading is some(load) {
+  if waits.loading is some(load) {
     actions.push((:change_temperature(temperature, load.temperature), load.wait))
     actions.push((:load(load.temperature), load.minutes))
     temperature = load.temperature
   }
 
-  actions.push((:change_temperature(temperature, experiment.temperature), setup.settling))
-  actions.push((:tune, setup.tuning))
+  actions.push((:change_temperature(temperature, experiment.temperature), waits.settling))
+  actions.push((:tune, waits.tuning))
   actions.push((:measure, experiment.minutes))
 
   var steps = List<Step>(), start = run.slot.start
@@ -94,8 +106,8 @@ fn steps_table(plan: Plan) -> Text {
 
 fn charges_table(plan: Plan) -> Text {
   used = plan.minutes_used()
-  setup = plan.setup_minutes()
-  total = charges.Charge { group: "Total", setup, measuring: used - setup }
+  waiting = plan.setup_minutes()
+  total = charges.Charge { group: "Total", setup: waiting, measuring: used - waiting }
   var rows: List<List<Text>> = [["Group", "Measuring", "Setup", "Charged", "Minutes", "Share"]]
   for charge in charges.by_group(plan).values() + [total] {
     rows.push([
