@@ -1,0 +1,35 @@
+#!/usr/bin/env python3
+# Prints the sheets for the example, and for a queue that's far larger than any night's.
+import json
+import os
+import subprocess
+from pathlib import Path
+
+
+def sheet(path):
+    command = [os.environ["PROGRAM"], str(path), "--print"]
+    return subprocess.run(command, check=True, capture_output=True, timeout=60).stdout.decode()
+
+
+example = Path(__file__).resolve().parent.parent / "examples" / "thursday.json"
+assert "13h40 used, 3h50 of it setup, 20m free" in sheet(example)
+
+samples = [
+    {
+        "name": f"s{i}",
+        "group": f"g{i % 500}",
+        "experiments": [
+            {"name": f"e{j}", "nucleus": "1H", "temperature": 25, "minutes": 1} for j in range(5)
+        ],
+    }
+    for i in range(10_000)
+]
+instrument = {"start": 0, "end": 1439, "load_minutes": 1, "loading_range": {"low": -273, "high": 999}}
+Path("large.json").write_text(json.dumps({"instrument": instrument, "samples": samples}))
+_, steps, charges, left_out = [part.splitlines()[1:] for part in sheet("large.json").split("\n\n")]
+
+# 239 samples take six minutes each, and the five that are left hold a load and four experiments.
+measured = sum("Measure" in line for line in steps)
+assert measured == 239 * 5 + 4 and measured + len(left_out) == 50_000
+minutes = [int(line.split()[-2]) for line in charges]
+assert len(minutes) == 501 and sum(minutes[:-1]) == minutes[-1] == 1439
