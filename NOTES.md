@@ -19,3 +19,32 @@
 5. Experiments run one at a time, in the manager's order, and are over by morning.
 6. No experiment goes missing: it's on the run sheet, or listed with the reason why not.
 7. The manager's work isn't lost, to a slip of the finger, a crash or a second copy of the program.
+
+## Other rules
+- An experiment that can't run is passed over, and later ones still run if they fit. The program
+  never reorders the queue, and never cuts an experiment short.
+- A night lies between two noons. So 12:00 to 23:59 is this evening, and 00:00 to 11:59 is tomorrow.
+  A sample that lasts past noon tomorrow needs no time to spoil.
+- A file holds one night and no date. To use it for another, delete what was measured and check the
+  times to spoil.
+- The probe starts empty. Waits never overlap, and come in this order: change the empty probe's
+  temperature, load, change the temperature, tune.
+- A change of temperature takes its degrees divided by the rate, rounded up to a minute, and then
+  the time to settle. Loading alone needs no settling.
+- A sample is loaded at the safe temperature that makes the waits shortest. In a tie, that's the
+  present one, or else the nearest to the experiment's.
+- A sample is ejected as its last experiment ends, at whatever temperature that had. This takes no
+  time of its own, since the time for loading covers the exchange.
+- Another isotope of the same element, such as 2H after 1H, needs tuning too. An element typed
+  alone, such as C, is its usual isotope.
+- Temperatures are whole degrees from -273 to 999 °C, and limits include their ends. Lengths of time
+  are whole minutes, up to 24 hours.
+- Groups whose names differ only in case are one group. Samples with one name are still separate.
+- Percentages are of the minutes used, and are rounded to a tenth, so they may not add up to 100.0.
+- An experiment's "When" includes its setup.
+- Undo goes back as far as the start of this run of the program.
+- A change is saved within a fifth of a second. If saving fails, or someone else has changed the
+  file, the screen says NOT SAVED and it's tried again. If it still fails at the end, the queue is
+  printed as JSON, and the exit code is 1.
+- A file that isn't a valid queue is refused and left alone. In the file, a time is the number of
+  minutes after noon.
