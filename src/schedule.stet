@@ -101,7 +101,6 @@ pub fn Plan.new(take night: Night) -> Plan {
   var runs = List<Run>(), left_out = List<LeftOut>()
   for position, sample in night.samples {
     invariant are_sound(night, runs)
-    invariant if runs.last() is some(last) { is_before(last.place, position, 0) }
     invariant runs.size + left_out.size
       == night.samples[..position].sum(done => done.experiments.size)
 

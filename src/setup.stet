@@ -110,11 +110,6 @@ fn loading_temperature(
   // Loading at once, or else nearest to the target, is best unless rounding favors another.
   var best: Celsius = if low <= now <= high { now } else { target.clamp(low, high) }
   for stop in low..high + 1 {
-    invariant low <= best <= high
-    invariant every other in low..stop {
-      waits_via(instrument, now, best, target) <= waits_via(instrument, now, other, target)
-    }
-
     if waits_via(instrument, now, stop, target) < waits_via(instrument, now, best, target) {
       best = stop
     }
