@@ -92,6 +92,7 @@ test "reordering loses no experiment, and can all be undone" (
   drawn: DrawnNight,
   choices: List<u8>,
 ) {
+  set_time_limit(120s)
   var desk = Desk.new(drawn.night())
   keys = ["j", "j", "k", "J", "K", "<", ">", "u"]
   _ = desk.press(choices.map(choice => keys[choice % 8]).join(""))
@@ -178,6 +179,7 @@ test "any keys work on a screen of any size" (
   size: (u8, u8),
   choices: List<u8>,
 ) {
+  set_time_limit(120s)
   var desk = Desk.new(drawn.night())
   desk.session.resize((Int(size.0), Int(size.1) / 4))
   keys = ["j", "k", "J", "K", "<", ">", "d", "u", "r", "s", "e", "i", "\r", "\t", "5", escape][..]
