@@ -1,6 +1,8 @@
 // Goes down the queue, and decides when each experiment runs or why it doesn't.
 import ./night { Experiment, Night, Sample }
-import ./setup { Probe, Reason, Slot, is_loaded_safely, is_setup_from, is_within, setup_minutes }
+import ./setup {
+  Probe, Reason, Slot, is_best_setup, is_loaded_safely, is_setup_from, is_within, setup_minutes,
+}
 
 pub data Run { place: night.Place, slot: Slot }
 pub data LeftOut { place: night.Place, reason: Reason }
@@ -67,9 +69,11 @@ spec fn follows(night: Night, previous: Run, run: Run) -> Bool {
 }
 
 spec fn is_set_up_after(night: Night, run: Run, probe: Probe) -> Bool {
-  experiment = night.samples[run.place.sample].experiments[run.place.experiment]
+  sample = night.samples[run.place.sample]
+  experiment = sample.experiments[run.place.experiment]
   run.slot.start == probe.free_at
     and is_setup_from(night.instrument, probe, run.place.sample, experiment, run.slot.setup)
+    and is_best_setup(night.instrument, probe, run.place.sample, sample, experiment, run.slot.setup)
 }
 
 spec fn is_before(place: night.Place, sample: Int, experiment: Int) -> Bool {

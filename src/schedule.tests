@@ -44,7 +44,7 @@ fn model_wait(queue: Night, from: Int, to: Int) -> Int {
 }
 
 // A plain version of the rules, which tries every temperature for loading. Returns when each
-// experiment that runs ends, and why each other one doesn't.
+// experiment that runs ends and how warm it's loaded, and why each other one doesn't run.
 fn model(queue: Night) -> Map<Text, Text> {
   instrument = queue.instrument
   var outcomes = Map<Text, Text>(), inside = "", now: Int = instrument.start
@@ -56,15 +56,16 @@ fn model(queue: Night) -> Map<Text, Text> {
     }
 
     for item in sample.experiments {
-      waits = safe.map(stop => {
-        model_wait(queue, temperature, stop) + model_wait(queue, stop, item.temperature)
+      choices = safe.map(stop => {
+        waits = model_wait(queue, temperature, stop) + model_wait(queue, stop, item.temperature)
+        (waits, stop != temperature, (stop - item.temperature).abs(), stop)
       })
 
       outcomes[item.name] = if item.temperature > sample.allowed.high {
         "too_hot"
       } else if item.temperature < sample.allowed.low {
         "too_cold"
-      } else if waits.min() is some(shortest) {
+      } else if choices.min() is some((shortest, _, _, stop)) {
         direct = model_wait(queue, temperature, item.temperature)
         var end = now
           + item.minutes
@@ -72,8 +73,9 @@ fn model(queue: Night) -> Map<Text, Text> {
         end += if inside == sample.name { direct } else { shortest + instrument.load_minutes }
         deadline = min(sample.spoils_at else instrument.end, instrument.end)
         if end <= deadline {
+          loading = if inside == sample.name { "" } else { ", loaded at {stop}" }
           (now, inside, temperature, tuned) = (end, sample.name, item.temperature, item.nucleus)
-          "{end}"
+          "{end}{loading}"
         } else if deadline < instrument.end {
           "spoils"
         } else {
@@ -93,7 +95,16 @@ test "the plan is the plain version's, whose setup is the shortest that's safe" 
 ) {
   plan = Plan.new(drawn.night())
   var outcomes = Map<Text, Text>()
-  for run in plan.runs { outcomes[plan.experiment(run.place).name] = "{run.slot.end}" }
+  for run in plan.runs {
+    loading = if run.slot.setup.loading is some(load) {
+      ", loaded at {load.temperature}"
+    } else {
+      ""
+    }
+
+    outcomes[plan.experiment(run.place).name] = "{run.slot.end}{loading}"
+  }
+
   for item in plan.left_out {
     outcomes[plan.experiment(item.place).name] = item.reason.name
   }

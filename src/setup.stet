@@ -75,6 +75,33 @@ pub spec fn setup_minutes(setup: Setup) -> Int {
     + setup.tuning
 }
 
+// **The best setup.** No safe setup is shorter. Of those that are as short, it loads at the present
+// temperature, or else at the nearest to the experiment's.
+pub spec fn is_best_setup(
+  instrument: Instrument,
+  probe: Probe,
+  position: Int,
+  sample: Sample,
+  experiment: Experiment,
+  setup: Setup,
+) -> Bool {
+  opaque
+  every other: Setup {
+    if is_setup_from(instrument, probe, position, experiment, other)
+        and is_loaded_safely(instrument, sample, other) {
+      is_tie = setup_minutes(setup) == setup_minutes(other)
+      setup_minutes(setup) <= setup_minutes(other)
+        and if is_tie and setup.loading is some(ours) and other.loading is some(theirs) {
+          wins_tie(ours.temperature, theirs.temperature, probe.temperature, experiment.temperature)
+        }
+    }
+  }
+}
+
+spec fn wins_tie(chosen: Int, other: Int, now: Int, target: Int) -> Bool {
+  chosen == now or (other != now and (chosen - target).abs() <= (other - target).abs())
+}
+
 fn temperature_wait(instrument: Instrument, from: Celsius, to: Celsius) -> Wait {
   claim is_wait_for(instrument, from, to, result)
   claim every other: Wait {
@@ -85,7 +112,20 @@ fn temperature_wait(instrument: Instrument, from: Celsius, to: Celsius) -> Wait 
   (to - from).abs().ceil_div(instrument.degrees_per_minute) + instrument.settle_minutes
 }
 
-// Returns the safe temperature for loading that makes the waits around it shortest.
+spec fn is_as_good(
+  instrument: Instrument,
+  now: Celsius,
+  target: Celsius,
+  chosen: Celsius,
+  other: Celsius,
+) -> Bool {
+  ours = waits_via(instrument, now, chosen, target)
+  theirs = waits_via(instrument, now, other, target)
+  ours < theirs or (ours == theirs and wins_tie(chosen, other, now, target))
+}
+
+// Returns the safe temperature for loading that makes the waits around it shortest. In a tie,
+// that's the present one, or else the nearest to the target.
 fn loading_temperature(
   instrument: Instrument,
   allowed: Range,
@@ -98,8 +138,7 @@ fn loading_temperature(
 
   claim every other: Celsius {
     if is_within(other, allowed) and is_within(other, instrument.loading_range) {
-      result is some(chosen)
-        and waits_via(instrument, now, chosen, target) <= waits_via(instrument, now, other, target)
+      result is some(chosen) and is_as_good(instrument, now, target, chosen, other)
     }
   }
 
@@ -107,12 +146,19 @@ fn loading_temperature(
   high = min(allowed.high, instrument.loading_range.high)
   if low > high { return none }
 
-  // Loading at once, or else nearest to the target, is best unless rounding favors another.
-  var best: Celsius = if low <= now <= high { now } else { target.clamp(low, high) }
+  // Both ramps are rounded up, so the shortest isn't always the nearest, and each has to be tried.
+  var best: Celsius = if low <= now <= high { now } else { low }
+  var shortest = waits_via(instrument, now, best, target)
   for stop in low..high + 1 {
-    if waits_via(instrument, now, stop, target) < waits_via(instrument, now, best, target) {
-      best = stop
+    invariant low <= best <= high and shortest == waits_via(instrument, now, best, target)
+    invariant if low <= now <= high { is_as_good(instrument, now, target, best, now) }
+    invariant every other: Celsius {
+      if low <= other < stop { is_as_good(instrument, now, target, best, other) }
     }
+
+    waits = waits_via(instrument, now, stop, target)
+    is_nearer = best != now and (stop - target).abs() < (best - target).abs()
+    if waits < shortest or (waits == shortest and is_nearer) { (best, shortest) = (stop, waits) }
   }
 
   best
@@ -159,6 +205,7 @@ pub fn fit(
   claim if succeeds {
     is_setup_from(instrument, probe, position, experiment, result.setup)
       and is_loaded_safely(instrument, sample, result.setup)
+      and is_best_setup(instrument, probe, position, sample, experiment, result.setup)
       and is_within(experiment.temperature, sample.allowed)
       and result.start == probe.free_at
       and result.end == result.start + setup_minutes(result.setup) + experiment.minutes

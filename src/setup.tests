@@ -65,3 +65,16 @@ test "a sample is loaded where the waits before and after are shortest" {
   probe = Probe { free_at: at(22), sample: 0, temperature: -40, nucleus: "1H" }
   expect fit(instrument, probe, 1, plain, experiment("a", 10, "1H", 80)).setup.minutes() == 84
 }
+
+// Every odd temperature from 5 to 59 °C takes 85 minutes here, and the even ones take 86.
+test "of loading temperatures that are as quick, the nearest to the experiment's is chosen" {
+  expect slot(0, -45, plain, experiment("a", 10, "1H", 85)).setup
+    == Setup { loading: loading(62, 59), settling: 23, tuning: 0 }
+  expect slot(0, 85, plain, experiment("a", 10, "1H", -46)).setup.loading == loading(50, 5)
+  expect slot(0, 86, plain, experiment("a", 10, "1H", -44)).setup.loading == loading(50, 6)
+}
+
+test "the present temperature wins a tie for loading" {
+  expect slot(0, 20, plain, experiment("a", 10, "1H", 30)).setup
+    == Setup { loading: loading(0, 20), settling: 15, tuning: 0 }
+}
