@@ -1,6 +1,7 @@
 // Shares the minutes used among the research groups. An experiment's setup is charged with it.
 import unicode
 import ./schedule { Plan, Run }
+import ./setup { setup_minutes }
 
 // `group` is the name as it's first spelled in the queue.
 pub data Charge { group: Text, setup: Size = 0, measuring: Size = 0 }
@@ -17,6 +18,24 @@ spec fn minutes_of_group(plan: Plan, runs: [Run], key: Text) -> Int {
   })
 }
 
+spec fn measuring_of_group(plan: Plan, runs: [Run], key: Text) -> Int {
+  runs.sum(run => {
+    sample = plan.night.samples[run.place.sample]
+    if group_key(sample.group) == key {
+      sample.experiments[run.place.experiment].minutes
+    } else {
+      0
+    }
+  })
+}
+
+spec fn setup_of_group(plan: Plan, runs: [Run], key: Text) -> Int {
+  runs.sum(run => {
+    is_theirs = group_key(plan.night.samples[run.place.sample].group) == key
+    if is_theirs { setup_minutes(run.slot.setup) } else { 0 }
+  })
+}
+
 // Returns each group's charge by its `group_key`, in the order of the queue. A group that gets no
 // time is listed too.
 pub fn by_group(plan: Plan) -> Map<Text, Charge> {
@@ -26,8 +45,25 @@ pub fn by_group(plan: Plan) -> Map<Text, Charge> {
     charge.setup + charge.measuring == minutes_of_group(plan, plan.runs, key)
   }
 
+  // **The split.** Measuring is the time that a group asked for, and setup is the waits before it.
+  claim every key, charge in result {
+    charge.measuring == measuring_of_group(plan, plan.runs, key)
+      and charge.setup == setup_of_group(plan, plan.runs, key)
+  }
+
+  // Each column adds up to the total that the sheet prints below it.
+  spec all_setup = plan.runs.sum(run => setup_minutes(run.slot.setup))
+  claim result.values().sum(charge => charge.setup) == all_setup
+  claim result.values().sum(charge => charge.measuring) == plan.minutes_used() - all_setup
+
+  // Every group is listed, and no charge is under another group's name.
+  claim every sample in plan.night.samples { result.has(group_key(sample.group)) }
+  claim every key, charge in result { group_key(charge.group) == key }
+
   var charges = Map<Text, Charge>()
-  for sample in plan.night.samples {
+  for at, sample in plan.night.samples {
+    invariant every done in plan.night.samples[..at] { charges.has(group_key(done.group)) }
+
     _ = charges.get_or_insert(group_key(sample.group), Charge { group: sample.group })
   }
 
@@ -38,6 +74,20 @@ pub fn by_group(plan: Plan) -> Map<Text, Charge> {
       minutes_of_group(plan, plan.runs[..at], key)
         == if charges.get(key) is some(charge) { charge.setup + charge.measuring } else { 0 }
     }
+
+    invariant charges.values().sum(charge => charge.setup)
+      == plan.runs[..at].sum(done => setup_minutes(done.slot.setup))
+    invariant every key: Text {
+      measuring_of_group(plan, plan.runs[..at], key)
+        == if charges.get(key) is some(charge) { charge.measuring } else { 0 }
+    }
+
+    invariant every key: Text {
+      setup_of_group(plan, plan.runs[..at], key)
+        == if charges.get(key) is some(charge) { charge.setup } else { 0 }
+    }
+
+    invariant every sample in plan.night.samples { charges.has(group_key(sample.group)) }
 
     group = plan.sample(run.place).group
     edit charge = charges.get_or_insert(group_key(group), Charge { group })

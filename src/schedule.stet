@@ -139,4 +139,8 @@ pub fn Plan.minutes_used(self) -> Size {
   if @runs.last() is some(last) { last.slot.end - @night.instrument.start } else { 0 }
 }
 
-pub fn Plan.setup_minutes(self) -> Size { @runs.sum(run => run.slot.setup.minutes()) }
+pub fn Plan.setup_minutes(self) -> Size {
+  claim result == @runs.sum(run => setup_minutes(run.slot.setup))
+
+  @runs.sum(run => run.slot.setup.minutes())
+}
