@@ -15,6 +15,15 @@ pub type Plan {
 }
   claim are_sound(@night, @runs)
   claim @runs.size + @left_out.size == @night.samples.sum(sample => sample.experiments.size)
+  // **Nothing goes missing.** Each experiment runs once or is left out once, and never both.
+  claim every item in @left_out { is_queued(@night, item.place) }
+  claim every place: night.Place {
+    if is_queued(@night, place) { times_listed(@runs, @left_out, place) == 1 }
+  }
+
+spec fn times_listed(runs: [Run], left_out: [LeftOut], place: night.Place) -> Int {
+  runs.count(run => run.place == place) + left_out.count(item => item.place == place)
+}
 
 spec fn are_sound(night: Night, runs: [Run]) -> Bool {
   (every run in runs { is_queued(night, run.place) }) and every i in 0..runs.size {
@@ -108,11 +117,23 @@ pub fn Plan.new(take night: Night) -> Plan {
     invariant runs.size + left_out.size
       == night.samples[..position].sum(done => done.experiments.size)
 
+    invariant every item in left_out { is_queued(night, item.place) }
+    invariant every place: night.Place {
+      is_done = is_queued(night, place) and is_before(place, position, 0)
+      times_listed(runs, left_out, place) == if is_done { 1 } else { 0 }
+    }
+
     for index, experiment in sample.experiments {
       invariant are_sound(night, runs)
       invariant if runs.last() is some(last) { is_before(last.place, position, index) }
       invariant runs.size + left_out.size
         == night.samples[..position].sum(done => done.experiments.size) + index
+
+      invariant every item in left_out { is_queued(night, item.place) }
+      invariant every other: night.Place {
+        is_done = is_queued(night, other) and is_before(other, position, index)
+        times_listed(runs, left_out, other) == if is_done { 1 } else { 0 }
+      }
 
       place = night.Place { sample: position, experiment: index }
       probe = probe_after(night, runs)
