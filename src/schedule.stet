@@ -1,7 +1,8 @@
 // Goes down the queue, and decides when each experiment runs or why it doesn't.
 import ./night { Experiment, Night, Sample }
 import ./setup {
-  Probe, Reason, Slot, is_best_setup, is_loaded_safely, is_setup_from, is_within, setup_minutes,
+  Probe, Reason, Slot, can_load, is_impossible, reason_for, is_best_setup, is_loaded_safely,
+  is_setup_from, is_within, setup_minutes,
 }
 
 pub data Run { place: night.Place, slot: Slot }
@@ -20,6 +21,7 @@ pub type Plan {
   claim every place: night.Place {
     if is_queued(@night, place) { times_listed(@runs, @left_out, place) == 1 }
   }
+  claim every item in @left_out { is_rightly_left_out(@night, @runs, item) }
 
 spec fn times_listed(runs: [Run], left_out: [LeftOut], place: night.Place) -> Int {
   runs.count(run => run.place == place) + left_out.count(item => item.place == place)
@@ -55,26 +57,31 @@ spec fn is_on_time(night: Night, run: Run) -> Bool {
 }
 
 // **Real setup.** The first run is set up from how the instrument is left in the evening.
-spec fn opens(night: Night, run: Run) -> Bool {
-  instrument = night.instrument
-  is_set_up_after(night, run, Probe {
-    free_at: instrument.start,
-    sample: none,
-    temperature: instrument.temperature,
-    nucleus: instrument.nucleus,
-  })
-}
+spec fn opens(night: Night, run: Run) -> Bool { is_set_up_after(night, run, evening_probe(night)) }
 
 // Each other run is set up from the run before it, which is earlier in the queue.
 spec fn follows(night: Night, previous: Run, run: Run) -> Bool {
-  experiment = night.samples[previous.place.sample].experiments[previous.place.experiment]
   is_before(previous.place, run.place.sample, run.place.experiment)
-    and is_set_up_after(night, run, Probe {
-      free_at: previous.slot.end,
-      sample: previous.place.sample,
-      temperature: experiment.temperature,
-      nucleus: experiment.nucleus,
-    })
+    and is_set_up_after(night, run, probe_left_by(night, previous))
+}
+
+spec fn evening_probe(night: Night) -> Probe {
+  Probe {
+    free_at: night.instrument.start,
+    sample: none,
+    temperature: night.instrument.temperature,
+    nucleus: night.instrument.nucleus,
+  }
+}
+
+spec fn probe_left_by(night: Night, run: Run) -> Probe {
+  experiment = night.samples[run.place.sample].experiments[run.place.experiment]
+  Probe {
+    free_at: run.slot.end,
+    sample: run.place.sample,
+    temperature: experiment.temperature,
+    nucleus: experiment.nucleus,
+  }
 }
 
 spec fn is_set_up_after(night: Night, run: Run, probe: Probe) -> Bool {
@@ -83,6 +90,17 @@ spec fn is_set_up_after(night: Night, run: Run, probe: Probe) -> Bool {
   run.slot.start == probe.free_at
     and is_setup_from(night.instrument, probe, run.place.sample, experiment, run.slot.setup)
     and is_best_setup(night.instrument, probe, run.place.sample, sample, experiment, run.slot.setup)
+}
+
+// **Every experiment gets its turn.** One is left out only if it's impossible after the runs that
+// are ahead of it in the queue, and it has the true reason.
+spec fn is_rightly_left_out(night: Night, runs: [Run], item: LeftOut) -> Bool {
+  sample = night.samples[item.place.sample]
+  experiment = sample.experiments[item.place.experiment]
+  ahead = runs.last_where(run => is_before(run.place, item.place.sample, item.place.experiment))
+  probe = if ahead is some(run) { probe_left_by(night, run) } else { evening_probe(night) }
+  is_impossible(night.instrument, probe, item.place.sample, sample, experiment)
+    and item.reason == reason_for(night.instrument, sample, experiment)
 }
 
 spec fn is_before(place: night.Place, sample: Int, experiment: Int) -> Bool {
@@ -118,6 +136,9 @@ pub fn Plan.new(take night: Night) -> Plan {
       == night.samples[..position].sum(done => done.experiments.size)
 
     invariant every item in left_out { is_queued(night, item.place) }
+    invariant every item in left_out { item.place.sample < position }
+    invariant every item in left_out { is_rightly_left_out(night, runs, item) }
+    invariant every run in runs { can_load(night.instrument, night.samples[run.place.sample]) }
     invariant every place: night.Place {
       is_done = is_queued(night, place) and is_before(place, position, 0)
       times_listed(runs, left_out, place) == if is_done { 1 } else { 0 }
@@ -130,6 +151,9 @@ pub fn Plan.new(take night: Night) -> Plan {
         == night.samples[..position].sum(done => done.experiments.size) + index
 
       invariant every item in left_out { is_queued(night, item.place) }
+      invariant every item in left_out { is_before(item.place, position, index) }
+      invariant every item in left_out { is_rightly_left_out(night, runs, item) }
+      invariant every run in runs { can_load(night.instrument, night.samples[run.place.sample]) }
       invariant every other: night.Place {
         is_done = is_queued(night, other) and is_before(other, position, index)
         times_listed(runs, left_out, other) == if is_done { 1 } else { 0 }

@@ -102,6 +102,40 @@ spec fn wins_tie(chosen: Int, other: Int, now: Int, target: Int) -> Bool {
   chosen == now or (other != now and (chosen - target).abs() <= (other - target).abs())
 }
 
+// **No needless refusal.** Whether there's no safe way to run the experiment next that ends in
+// time.
+pub spec fn is_impossible(
+  instrument: Instrument,
+  probe: Probe,
+  position: Int,
+  sample: Sample,
+  experiment: Experiment,
+) -> Bool {
+  opaque
+  not is_within(experiment.temperature, sample.allowed) or every setup: Setup {
+    end = probe.free_at + setup_minutes(setup) + experiment.minutes
+    if is_setup_from(instrument, probe, position, experiment, setup)
+        and is_loaded_safely(instrument, sample, setup) {
+      end > instrument.end or (sample.spoils_at is some(limit) and end > limit)
+    }
+  }
+}
+
+// Whether some temperature is in both ranges.
+pub spec fn can_load(instrument: Instrument, sample: Sample) -> Bool {
+  sample.allowed.low <= instrument.loading_range.high
+    and instrument.loading_range.low <= sample.allowed.high
+}
+
+// Returns the reason to give for an experiment that's impossible. If its temperatures allow it to
+// run, it must be too late, for whichever of morning and spoiling comes first.
+pub spec fn reason_for(instrument: Instrument, sample: Sample, experiment: Experiment) -> Reason {
+  if experiment.temperature > sample.allowed.high { return :too_hot }
+  if experiment.temperature < sample.allowed.low { return :too_cold }
+  if not can_load(instrument, sample) { return :unloadable }
+  if sample.spoils_at is some(limit) and limit < instrument.end { :spoils } else { :no_time }
+}
+
 fn temperature_wait(instrument: Instrument, from: Celsius, to: Celsius) -> Wait {
   claim is_wait_for(instrument, from, to, result)
   claim every other: Wait {
@@ -213,16 +247,14 @@ pub fn fit(
       and (if sample.spoils_at is some(limit) { result.end <= limit })
   }
 
-  // **No needless refusal.** It runs if there's any safe setup that would end in time.
-  claim every other: Setup {
-    end = probe.free_at + setup_minutes(other) + experiment.minutes
-    if is_setup_from(instrument, probe, position, experiment, other)
-        and is_loaded_safely(instrument, sample, other)
-        and is_within(experiment.temperature, sample.allowed)
-        and end <= instrument.end
-        and (if sample.spoils_at is some(limit) { end <= limit }) {
-      succeeds
-    }
+  claim if fails {
+    is_impossible(instrument, probe, position, sample, experiment)
+  }
+
+  // A sample that's in the probe already was loadable, if the probe comes from a plan.
+  claim if fails Reason(reason)
+      and (probe.sample != some(position) or can_load(instrument, sample)) {
+    reason == reason_for(instrument, sample, experiment)
   }
 
   if experiment.temperature > sample.allowed.high { fail Reason.too_hot }

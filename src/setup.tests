@@ -78,3 +78,18 @@ test "the present temperature wins a tie for loading" {
   expect slot(0, 20, plain, experiment("a", 10, "1H", 30)).setup
     == Setup { loading: loading(0, 20), settling: 15, tuning: 0 }
 }
+
+test "a sample that spoils just as the night ends is out of time, and not spoiled" {
+  expect slot(
+    0,
+    25,
+    Sample { ..plain, spoils_at: at(8) },
+    experiment("a", 597),
+  ) fails Reason.no_time
+  expect slot(
+    0,
+    25,
+    Sample { ..plain, spoils_at: at(7, 59) },
+    experiment("a", 597),
+  ) fails Reason.spoils
+}
