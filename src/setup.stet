@@ -36,7 +36,7 @@ pub spec fn is_within(temperature: Int, range: Range) -> Bool {
 }
 
 // A part of a minute counts as a whole one.
-spec fn is_wait_for(instrument: Instrument, from: Int, to: Int, wait: Int) -> Bool {
+pub spec fn is_wait_for(instrument: Instrument, from: Int, to: Int, wait: Int) -> Bool {
   ramp = wait - instrument.settle_minutes
   rate = instrument.degrees_per_minute
   if from == to { wait == 0 } else { (ramp - 1) * rate < (to - from).abs() <= ramp * rate }

@@ -1,8 +1,12 @@
 // The run sheet: what the instrument does through the night, one step to a line.
+part sheet_rules
+
 import unicode
 import ./charges
+import ./night { Instrument, Night }
+import ./nucleus { Nucleus }
 import ./schedule { Plan }
-import ./setup { is_within }
+import ./setup { is_wait_for, is_within }
 import ./units { Celsius, Time, celsius_text, clock_text, length_text }
 
 pub type Action =
@@ -22,6 +26,12 @@ spec fn is_safe_step(plan: Plan, index: Int, action: Action) -> Bool {
   }
 }
 
+// A wait that takes no time isn't a step.
+fn add_step(edit steps: List<Step>, edit now: Time, run: Size, action: Action, minutes: Size) {
+  if minutes > 0 { steps.push(Step { run, start: now, minutes, action }) }
+  now += minutes
+}
+
 // Returns the steps of the run at `index`. A sample is ejected as its last run ends, so it's never
 // inside while the temperature changes for the next. The time for that is part of loading.
 pub fn steps_of(plan: Plan, index: Size) -> List<Step> {
@@ -31,38 +41,68 @@ pub fn steps_of(plan: Plan, index: Size) -> List<Step> {
   claim result.sum(step => step.minutes) == plan.runs[index].slot.end - plan.runs[index].slot.start
   claim every step in result { is_safe_step(plan, index, step.action) }
 
+  // They take the instrument from where the last run left it to where the next one needs it.
+  claim follow(plan, machine_before(plan, index), result) == some(machine_before(plan, index + 1))
+
   run = plan.runs[index]
   waits = run.slot.setup
   experiment = plan.experiment(run.place)
   var temperature = schedule.probe_after(plan.night, plan.runs[..index]).temperature
-  var actions = List<(Action, Size)>()
+  var steps = List<Step>(), now: Time = run.slot.start
+  spec first = machine_before(plan, index)
+  prove first.now == now and first.temperature == temperature and first.measured == index
+  prove first.inside == if waits.loading is none { some(run.place.sample) } else { none }
+  prove is_unharmed(plan.night, first)
+  prove waits.tuning
+    == if first.nucleus == experiment.nucleus { 0 } else { plan.night.instrument.tune_minutes }
   if waits.loading is some(load) {
-    actions.push((:change_temperature(temperature, load.temperature), load.wait))
-    actions.push((:load(load.temperature), load.minutes))
+    prove is_wait_for(plan.night.instrument, temperature, load.temperature, load.wait)
+    preparing = Action.change_temperature(temperature, load.temperature)
+    add_step(edit steps, edit now, index, preparing, load.wait)
     temperature = load.temperature
+    prove follow(plan, first, steps) == some(Machine { ..first, now, temperature })
+    add_step(edit steps, edit now, index, :load(temperature), load.minutes)
   }
 
-  actions.push((:change_temperature(temperature, experiment.temperature), waits.settling))
-  actions.push((:tune, waits.tuning))
-  actions.push((:measure, experiment.minutes))
-
-  var steps = List<Step>(), start = run.slot.start
-  for (action, minutes) in actions {
-    if minutes > 0 { steps.push(Step { run: index, start, minutes, action }) }
-    start += minutes
-  }
+  spec loaded = Machine { ..first, now, temperature, inside: run.place.sample }
+  prove follow(plan, first, steps) == some(loaded)
+  prove is_wait_for(plan.night.instrument, temperature, experiment.temperature, waits.settling)
+  settling = Action.change_temperature(temperature, experiment.temperature)
+  add_step(edit steps, edit now, index, settling, waits.settling)
+  spec settled = Machine { ..loaded, now, temperature: experiment.temperature }
+  prove follow(plan, first, steps) == some(settled)
+  add_step(edit steps, edit now, index, :tune, waits.tuning)
+  spec tuned = Machine { ..settled, now, nucleus: experiment.nucleus }
+  prove follow(plan, first, steps) == some(tuned)
+  add_step(edit steps, edit now, index, :measure, experiment.minutes)
+  prove follow(plan, first, steps) == some(Machine { ..tuned, now, measured: index + 1 })
 
   stays_in = plan.runs.get(index + 1) is some(next) and next.place.sample == run.place.sample
   if not stays_in {
-    steps.push(Step { run: index, start, minutes: 0, action: :eject })
+    steps.push(Step { run: index, start: now, minutes: 0, action: :eject })
   }
 
   steps
 }
 
 fn all_steps(plan: Plan) -> List<Step> {
+  // **A safe sheet.** Each step can be taken after those before it, and no sample is ever out of
+  // its range while it's inside. By the end, every run is measured and the probe is empty.
+  claim follow(plan, evening_machine(plan.night.instrument), result) is some(morning)
+    and morning.measured == plan.runs.size
+    and morning.inside is none
+    and morning.now == plan.night.instrument.start + plan.minutes_used()
+
   var steps = List<Step>()
-  for index in 0..plan.runs.size { steps.append(steps_of(plan, index)) }
+  for index in 0..plan.runs.size {
+    invariant follow(plan, evening_machine(plan.night.instrument), steps)
+      == some(machine_before(plan, index))
+
+    next = steps_of(plan, index)
+    proof follow_joined(plan, evening_machine(plan.night.instrument), steps, next)
+    steps.append(next)
+  }
+
   steps
 }
 
