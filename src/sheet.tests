@@ -1,5 +1,5 @@
-import ./fixtures { DrawnNight, small_night }
-import ./night { Range, Sample }
+import ./fixtures { DrawnNight, at, experiment, small_night }
+import ./night { Place, Range, Sample }
 
 test "the sheet has the steps, the charges and what's left out" {
   expect to_text(Plan.new(small_night())) == """
@@ -39,7 +39,15 @@ test "a name can't put an escape code or a line of its own on the sheet" {
 
 fn has(range: Range, temperature: Int) -> Bool { range.low <= temperature <= range.high }
 
-// Plays the part of the instrument, which knows only the words on the sheet and the queue.
+// Returns the words of each row of the printed table that begins with this heading.
+fn table_rows(text: Str, heading: Str) -> List<List<Str>> {
+  section = text.split_text("\n\n").first_where(part => part.starts_with(heading)) else return []
+  section.lines()[1..].map(line => line.words().list())
+}
+
+fn minutes_in(length: Str) -> Int { units.parse_length(length) else panic("not a length") }
+
+// Plays the part of the instrument, which knows only the printed words and the queue.
 test "following the sheet harms no sample, and measures each as it was asked for" (
   drawn: DrawnNight,
 ) {
@@ -47,15 +55,27 @@ test "following the sheet harms no sample, and measures each as it was asked for
   plan = Plan.new(queue)
   var now: Int = queue.instrument.start, temperature: Int = queue.instrument.temperature
   var tuned: Text = queue.instrument.nucleus, inside: Sample? = none, measured = 0
-  for step in all_steps(plan) {
-    expect step.start == now
-    now += step.minutes
-    match describe(plan, step).words().list()[..] {
-      ["Warm" | "Cool", "from", from, "to", to, _] => {
+  var payers = List<Text>()  // These are the groups of the waits since the last measurement.
+  text = to_text(plan)
+  for row in table_rows(text, "Time") {
+    expect units.parse_clock(row[0]) == now
+    if row[1..] is ["Eject", name] {
+      expect inside is some(sample) and sample.name == name
+      inside = none
+      continue
+    }
+
+    (length, words, group) = (row[1], row[2..row.size - 1], row[row.size - 1])
+    now += minutes_in(length)
+    payers.push(group)
+    match words {
+      [verb, "from", from, "to", to, "°C"] => {
+        target = to.to_int() else panic("not a number")
         expect from.to_int() == temperature
-        temperature = to.to_int() else panic("not a number")
+          and verb == if target > temperature { "Warm" } else { "Cool" }
+        temperature = target
       }
-      ["Load", name, "at", shown, _] => {
+      ["Load", name, "at", shown, "°C"] => {
         expect inside is none and shown.to_int() == temperature
         expect has(queue.instrument.loading_range, temperature)
         inside = queue.samples.first_where(sample => sample.name == name) else panic("no sample")
@@ -64,16 +84,15 @@ test "following the sheet harms no sample, and measures each as it was asked for
         expect nucleus != tuned
         tuned = nucleus
       }
-      ["Measure", name, ..] => {
+      ["Measure", name, nucleus, shown, "°C)"] => {
         sample = inside else panic("the probe is empty")
         asked = sample.experiments.first_where(item => item.name == name) else panic("wrong sample")
         expect asked.temperature == temperature and asked.nucleus == tuned
-        expect asked.minutes == step.minutes and now <= (sample.spoils_at else now)
+        expect shown.to_int() == temperature and nucleus == "({tuned},"
+        expect asked.minutes == minutes_in(length) and now <= (sample.spoils_at else now)
+        expect payers.all(payer => payer == sample.group)
+        payers.clear()
         measured += 1
-      }
-      ["Eject", name] => {
-        expect inside is some(sample) and sample.name == name
-        inside = none
       }
       else => panic("not a step")
     }
@@ -81,6 +100,72 @@ test "following the sheet harms no sample, and measures each as it was asked for
     if inside is some(sample) { expect has(sample.allowed, temperature) }
   }
 
-  expect inside is none and measured == plan.runs.size
+  expect inside is none and measured == plan.runs.size and payers.is_empty()
   expect now <= queue.instrument.end and now - queue.instrument.start == plan.minutes_used()
+}
+
+// Checks the bill as a group would, by adding up the steps that have its name.
+test "each printed charge is the sum of that group's printed steps" (drawn: DrawnNight) {
+  queue = drawn.night()
+  text = to_text(Plan.new(queue))
+  steps = table_rows(text, "Time").filter(row => row[1] != "Eject")
+  used = steps.sum(row => minutes_in(row[1]))
+  rows = table_rows(text, "Group")
+  var groups = List<Text>()
+  for sample in queue.samples { groups.push_unique(unicode.lower(sample.group)) }
+  expect rows.map(row => unicode.lower(row[0])) == groups + ["total"]
+
+  for row in rows {
+    [group, measuring, setup, charged, minutes, share] = row[..] else panic("not a charge")
+    theirs = steps.filter(
+      step => group == "Total" or unicode.lower(step[step.size - 1]) == unicode.lower(group)
+    )
+    due = theirs.sum(step => minutes_in(step[1]))
+    due_measuring = theirs.sum(step => if step[2] == "Measure" { minutes_in(step[1]) } else { 0 })
+    expect minutes_in(measuring) == due_measuring and minutes_in(setup) == due - due_measuring
+    expect minutes_in(charged) == due and minutes.to_int() == due
+
+    // It's within half a tenth of the exact percentage.
+    tenths = share.replace(".", "").trim_suffix("%").to_int() else panic("not a share")
+    expect if used == 0 { tenths == 0 } else { 2 * (tenths * used - 1000 * due).abs() <= used }
+  }
+}
+
+test "each experiment is printed once, as measured or as left out with its reason" (
+  drawn: DrawnNight,
+) {
+  queue = drawn.night()
+  plan = Plan.new(queue)
+  text = to_text(plan)
+  measured = table_rows(text, "Time").filter(row => row[2] == "Measure").map(row => row[3])
+  left_out = table_rows(text, "Left out").map(row => row.join(" "))
+  expect measured.size + left_out.size == queue.samples.sum(sample => sample.experiments.size)
+  for position, sample in queue.samples {
+    for index, item in sample.experiments {
+      place = Place { sample: position, experiment: index }
+      expect match plan.left_out.first_where(left => left.place == place) {
+        some(left) => left_out.has("{item.name} {sample.name} {sample.group} {left.reason.label}")
+        none => measured.has(item.name)
+      }
+    }
+  }
+}
+
+test "each reason for leaving an experiment out has its own words" {
+  sample = Sample { name: "s", group: "g", experiments: [experiment("e", 900)] }
+  (refused, why) = each(
+    (Sample { ..sample, allowed: Range { low: 5, high: 24 } }, "too hot for the sample"),
+    (Sample { ..sample, allowed: Range { low: 26, high: 60 } }, "too cold for the sample"),
+    (
+      Sample {
+        ..sample,
+        allowed: Range { low: 61, high: 90 },
+        experiments: [experiment("e", 5, "1H", 70)],
+      },
+      "the instrument can't load within the sample's range",
+    ),
+    (Sample { ..sample, spoils_at: at(2) }, "the sample spoils before it would end"),
+    (sample, "it wouldn't end by morning"),
+  )
+  expect to_text(Plan.new(Night { samples: [refused] })).ends_with("  {why}\n")
 }
