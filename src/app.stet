@@ -24,8 +24,27 @@ pub type App {
   pub readonly save_problem: Text? = none,
   history: List<Version> = [],
 }
+  // **No change is forgotten.** Whatever changes the queue marks it as unsaved, until it's saved.
+  claim every method except [mark_saved] {
+    if @board.plan.night != old @board.plan.night or old @has_unsaved_changes {
+      @has_unsaved_changes
+    }
+  }
 
-pub fn App.new(take queue: Night) -> App { App { board: Frozen.of(Board.new(queue)) } }
+  // **Every change can be undone.** The queue that it replaces is put on top of the earlier ones.
+  claim every method except [undo, replan] {
+    was = old @board.plan.night
+    queues_in(@history)
+      == queues_in(old @history) + if @board.plan.night == was { [] } else { [was] }
+  }
+
+spec fn queues_in(history: [Version]) -> [Night] { history.map(version => version.queue.value) }
+
+pub fn App.new(take queue: Night) -> App {
+  claim result.queue() == queue and not result.has_unsaved_changes
+
+  App { board: Frozen.of(Board.new(queue)) }
+}
 
 pub fn App.queue(self) -> read Night { @board.plan.night }
 
@@ -46,6 +65,8 @@ pub fn App.step(edit self, direction: Direction) {
 
 // Every change to the queue comes through here. It selects `focus`, or else stays on the same line.
 fn App.change_to(edit self, take queue: Night, focus: Item?, done: Str) {
+  claim @queue() == queue
+
   if queue != @queue() {
     @history.push(Version { queue: Frozen.of(@queue()), selected: @selected })
     @replan(queue, done)
@@ -136,6 +157,13 @@ pub fn App.submit_form(edit self) {
 }
 
 pub fn App.undo(edit self) {
+  // It brings back the queue from before the last change, and keeps those before that.
+  claim if (old @history).is_empty() {
+    @queue() == (old self).queue() and @history.is_empty()
+  } else {
+    queues_in(@history) + [@queue()] == queues_in(old @history)
+  }
+
   version = @history.pop() else {
     @notice = "There's nothing to undo."
     return

@@ -17,6 +17,8 @@ pub type Board {
 }
 
 pub fn Board.new(take queue: Night) -> Board {
+  claim result.plan.night == queue
+
   plan = Plan.new(queue)
   reasons = Map.of(plan.left_out, item => (item.place, item.reason))
   var rows = List<Row>(), next_run = 0

@@ -69,9 +69,33 @@ pub fn neighbor(position: Size, size: Size, direction: Direction) -> Size? {
   }
 }
 
+// **Reordering loses nothing.** The settings are the same, and so are the samples and experiments.
+spec fn is_reordering(before: Night, after: Night) -> Bool {
+  after.instrument == before.instrument
+    and is_permutation(after.samples.map(s => emptied(s)), before.samples.map(s => emptied(s)))
+    and every experiment: Experiment {
+      copies_in(after, experiment) == copies_in(before, experiment)
+    }
+}
+
+spec fn emptied(sample: Sample) -> Sample { Sample { ..sample, experiments: [] } }
+
+spec fn copies_in(night: Night, experiment: Experiment) -> Int {
+  night.samples.sum(sample => sample.experiments.count_of(experiment))
+}
+
 // Swaps an item with the next of its kind, and returns where it is now. A sample takes its
 // experiments along, and an experiment stays under its sample.
 pub fn Night.move(edit self, item: Item, direction: Direction) -> Item {
+  claim is_reordering(old self, self)
+  claim if item is :sample(_) {
+    is_permutation(@samples, old @samples)
+  } else {
+    every position, sample in @samples {
+      is_permutation(sample.experiments, (old @samples)[position].experiments)
+    }
+  }
+
   match item {
     :sample(position) => {
       other = neighbor(position, @samples.size, direction) else return item
@@ -89,6 +113,8 @@ pub fn Night.move(edit self, item: Item, direction: Direction) -> Item {
 
 // Puts an experiment at the near end of the next sample's, and returns where it is now.
 pub fn Night.transfer(edit self, place: Place, direction: Direction) -> Place {
+  claim is_reordering(old self, self)
+
   other = neighbor(place.sample, @samples.size, direction) else return place
   experiment = @samples[place.sample].experiments.remove(place.experiment)
   index = if direction is :up { @samples[other].experiments.size } else { 0 }
