@@ -8,7 +8,7 @@ import terminal
 import extra/term_ui as ui
 import ./app { App }
 import ./night { Night }
-import ./queue_file { Problem, QueueFile }
+import ./queue_file { Problem, QueueFile, Versions }
 import ./schedule { Plan }
 import ./sheet
 import ./view
@@ -26,18 +26,27 @@ const time_to_stop = 5s
 
 const save_interval = 200ms
 
-type State { app: App, file: QueueFile }
+// Nothing else can clear the mark that a change is unsaved.
+claim never uses App.mark_saved except [save_changes]
 
-fn save_changes(path: Path, edit state: State) {
-  if not state.app.has_unsaved_changes { return }
-  state.file.save(path, state.app.queue())
-  state.app.mark_saved()
+fn save_changes(path: Path, edit state: App) {
+  // **Saved means saved.** The mark is only cleared once this very queue has been written.
+  claim state.queue() == (old state).queue()
+  claim if (old state).has_unsaved_changes and not state.has_unsaved_changes {
+    any queue_file.save(_, queue) returned _ { queue == state.queue() }
+  }
+
+  claim if succeeds { not state.has_unsaved_changes }
+
+  if not state.has_unsaved_changes { return }
+  queue_file.save(path, state.queue())
+  state.mark_saved()
 }
 
 // After a failure, the screen says so and the save is tried again.
-fn autosave(path: Path, edit state: State) {
-  if state.app.has_unsaved_changes and ui.every("save", save_interval) {
-    save_changes(path, edit state) catch problem { state.app.mark_save_failed("{problem.message}") }
+fn autosave(path: Path, edit state: App) {
+  if state.has_unsaved_changes and ui.every("save", save_interval) {
+    save_changes(path, edit state) catch problem { state.mark_save_failed("{problem.message}") }
   }
 }
 
@@ -52,10 +61,14 @@ fn print_sheet(path: Path) -> u8 {
 
 fn edit_queue(path: Path) -> u8 {
   queue = queue_file.read(path) else Night {}
-  var state = State { app: App.new(queue), file: QueueFile.holding(queue) }
+  with Versions = QueueFile.holding(queue) { run_screen(path, App.new(queue)) }
+}
+
+fn run_screen(path: Path, take opened: App) -> u8 {
+  var state = opened
   (ending, received) = terminal.full_screen(time_to_stop, screen => with ScreenIo = screen.io() {
     ui.run(edit state, (edit draft, edit provider) => with ui.View = edit provider {
-      view.show(edit draft.app)
+      view.show(edit draft)
       autosave(path, edit draft)
     })
   }) catch e {
@@ -66,7 +79,7 @@ fn edit_queue(path: Path) -> u8 {
   if received is some(signal) { Signals.exit_with_signal(signal) }
 
   save_changes(path, edit state) catch problem {
-    Console.print(state.app.queue().to_json())
+    Console.print(state.queue().to_json())
     fail Problem { message: "can't save the queue, so it's printed above: {problem.message}" }
   }
 

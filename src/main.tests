@@ -71,7 +71,10 @@ test "a change is saved at once, and so is one just before the end" with scenari
     press(process, "J", "Moved")
     expect becomes_true(1s, () => saved_order() == ["enzyme", "polymer"])
 
-    press(process, "d", "Deleted")
+    // `press` would wait so long that the timer had saved this one too.
+    process.type_text("d")
+    scenarios.wait(50ms)
+    expect screen(process).contains("Deleted") and saved_order() == ["enzyme", "polymer"]
     match each("q", "Ctrl-C", "SIGTERM", "SIGHUP") {
       "q" => process.type_text("q")
       "Ctrl-C" => process.type_text("\x03")
@@ -132,5 +135,109 @@ test "a crash or a failing disk leaves the old queue or the new one" with scenar
     process.type_text("q")
     if process.wait_for_exit(10s) == 0 { expect saved_order() == ["enzyme", "polymer"] }
     expect saved_order().sorted() == ["enzyme", "polymer"]
+  })
+}
+
+test "a change is saved within a fifth of a second, even while keys keep coming" with scenarios {
+  // The manager does nothing more, walks down the queue, or types a name into a form.
+  (first, repeated) = each(("", ""), ("", "j"), ("s", "a"))
+  scenarios.run(main, autostart: false, () => {
+    write_file("night.json", small_night().to_json())
+    process = open_queue()
+    process.type_text("J{first}")
+    for _ in 0..21 {
+      process.type_text(repeated)
+      expect process.wait_for_exit(10ms) is none
+    }
+
+    expect saved_order() == ["enzyme", "polymer"]
+  })
+}
+
+test "a change is saved when the terminal goes away" with scenarios {
+  scenarios.run(main, autostart: false, () => {
+    write_file("night.json", small_night().to_json())
+    process = open_queue()
+    process.type_text("J")
+    scenarios.wait(50ms)
+    expect screen(process).contains("Moved") and saved_order() == ["polymer", "enzyme"]
+
+    (closes_input, closes_output) = each((true, false), (false, true), (true, true))
+    if closes_output { process.close_output() }
+    if closes_input { process.close_input() } else { process.type_text("jq") }
+    expect process.wait_for_exit(10s) is not none and saved_order() == ["enzyme", "polymer"]
+  })
+}
+
+test "a copy that only looks at the queue leaves another's changes alone" with scenarios {
+  scenarios.run(main, autostart: false, () => {
+    write_file("night.json", small_night().to_json())
+    (reader, writer) = (open_queue(), open_queue())
+    writer.type_text("Jq")
+    expect writer.wait_for_exit(1s) == 0
+
+    press(reader, "jr", "Run sheet")
+    reader.type_text("q")
+    expect reader.wait_for_exit(1s) == 0 and saved_order() == ["enzyme", "polymer"]
+  })
+}
+
+test "what someone else writes is never replaced, and our queue is printed whole" with scenarios {
+  // The first is a queue that this copy has held, but has since saved over.
+  theirs = each(small_night().to_json(), Night {}.to_json(), "half an edit \{")
+  scenarios.run(main, autostart: false, () => {
+    write_file("night.json", small_night().to_json())
+    process = open_queue()
+    press(process, "J", "Moved")
+    expect becomes_true(1s, () => saved_order() == ["enzyme", "polymer"])
+
+    write_file("night.json", theirs)
+    press(process, "d", "NOT SAVED")
+    process.type_text("q")
+    expect process.wait_for_exit(3s) == 1 and read_file("night.json") == theirs
+
+    ours = Night { samples: [small_night().samples[1]] }
+    expect process.terminal_output().replace("\r\n", "\n").contains(ours.to_json())
+  })
+}
+
+test "of two copies that start a new file, the second doesn't replace the first's" with scenarios {
+  scenarios.run(main, autostart: false, () => {
+    (first, second) = (open_queue(), open_queue())
+    first.type_text("spolymer\tOkafor\rq")
+    expect first.wait_for_exit(1s) == 0
+
+    second.type_text("senzyme\tLindqvist\rq")
+    expect second.wait_for_exit(3s) == 1 and saved_order() == ["polymer"]
+  })
+}
+
+test "a file that can't be read isn't taken for an empty queue" with scenarios {
+  scenarios.run(main, autostart: false, () => {
+    write_file("night.json/inside", "")
+    result = run_command("night.json", has_terminal: true)
+    expect result.exit_code == 1 and result.stderr.contains("can't read the queue")
+  })
+}
+
+// A save can fail after it has replaced the file, which mustn't look like someone else's change.
+test "once a failing disk recovers, the next change is saved" with scenarios {
+  scenarios.run(main, autostart: false, () => {
+    write_file("night.json", small_night().to_json())
+    process = open_queue()
+    simulate(() => {
+      process.type_text("J")
+      _ = process.wait_for_exit(300ms)
+    })
+
+    // The simulation may have killed it, or sent a SIGTERM that it's still acting on.
+    has_ended = process.exit_code() is not none
+    process.type_text("dq")
+    exit_code = process.wait_for_exit(10s)
+    if has_ended or exit_code == 143 {
+      expect saved_order().sorted() == ["enzyme", "polymer"]
+    } else {
+      expect exit_code == 0 and saved_order() == ["enzyme"]
+    }
   })
 }

@@ -11,6 +11,9 @@ pub data Problem { message: LogLine }
 // then each save that has failed since, as one can fail after it has replaced the file.
 pub type QueueFile { ours: List<Frozen<Night>> }
 
+// A panic rolls back the screen's state but not the file, so this is kept outside that state.
+pub shared port Versions = QueueFile { is_ours, note_attempt, note_saved }
+
 fn parse(bytes: [u8]) -> Night {
   Night.from_json(bytes) catch e {
     fail Problem { message: "that file isn't a valid queue: {e}" }
@@ -30,10 +33,12 @@ pub fn read(path: Path) -> Night? {
 pub fn QueueFile.holding(take queue: Night) -> QueueFile { QueueFile { ours: [Frozen.of(queue)] } }
 
 // Fails, and leaves the file alone, if that would replace someone else's changes.
-pub fn QueueFile.save(edit self, path: Path, queue: Night) {
-  if not @is_ours(queue) { @ours.push(Frozen.of(queue)) }
+pub fn save(path: Path, queue: Night) {
+  claim if succeeds { io.update returned _ }
+
+  Versions.note_attempt(queue)
   io.update(path, wait: max_wait, contents => {
-    if contents is some(bytes) and not @is_ours(parse(bytes)) {
+    if contents is some(bytes) and not Versions.is_ours(parse(bytes)) {
       fail Problem { message: "someone else has changed the file" }
     }
 
@@ -42,7 +47,13 @@ pub fn QueueFile.save(edit self, path: Path, queue: Night) {
     fail Problem { message: "{e}" }
   }
 
-  @ours = [Frozen.of(queue)]
+  Versions.note_saved(queue)
 }
+
+fn QueueFile.note_attempt(edit self, queue: Night) {
+  if not @is_ours(queue) { @ours.push(Frozen.of(queue)) }
+}
+
+fn QueueFile.note_saved(edit self, queue: Night) { @ours = [Frozen.of(queue)] }
 
 fn QueueFile.is_ours(self, queue: Night) -> Bool { @ours.any(known => known.value == queue) }
