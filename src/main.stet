@@ -50,6 +50,18 @@ fn autosave(path: Path, edit state: App) {
   }
 }
 
+fn save_or_print(path: Path, edit state: App) {
+  claim if succeeds { not state.has_unsaved_changes }
+  claim if fails {
+    any Console.print(text) returned _ { text == state.queue().to_json() }
+  }
+
+  save_changes(path, edit state) catch problem {
+    Console.print(state.queue().to_json())
+    fail Problem { message: "can't save the queue, so it's printed above: {problem.message}" }
+  }
+}
+
 fn print_sheet(path: Path) -> u8 {
   queue = queue_file.read(path) else fail Problem { message: "there's no such file: {path}" }
   io.write_stdout(sheet.to_text(Plan.new(queue))) catch e {
@@ -65,6 +77,9 @@ fn edit_queue(path: Path) -> u8 {
 }
 
 fn run_screen(path: Path, take opened: App) -> u8 {
+  // However the screen closes, what's still unsaved gets a last try.
+  claim after ui.run returned _ { save_or_print called }
+
   var state = opened
   (ending, received) = terminal.full_screen(time_to_stop, screen => with ScreenIo = screen.io() {
     ui.run(edit state, (edit draft, edit provider) => with ui.View = edit provider {
@@ -78,11 +93,7 @@ fn run_screen(path: Path, take opened: App) -> u8 {
   // This takes effect when main returns.
   if received is some(signal) { Signals.exit_with_signal(signal) }
 
-  save_changes(path, edit state) catch problem {
-    Console.print(state.queue().to_json())
-    fail Problem { message: "can't save the queue, so it's printed above: {problem.message}" }
-  }
-
+  save_or_print(path, edit state)
   match ending {
     :quit => 0
     :interrupted => 130  // as a shell reports Ctrl-C
