@@ -31,6 +31,15 @@ test "experiments are nested under their samples, with their setup and times" {
   expect has_line(screen, "└ melt 1H 45 30m too hot")
 }
 
+test "a limit on one side is shown as that" {
+  (allowed, shown) =
+    each((Range { low: -273, high: 30 }, "≤30"), (Range { low: 4, high: 999 }, "≥4"))
+  var queue = small_night()
+  queue.samples[1].allowed = allowed
+  var desk = Desk.new(queue)
+  expect desk.press("").contains(" {shown}  02:00 ")
+}
+
 test "the selected row is explained" {
   var desk = Desk.new(small_night())
   expect has_line(desk.press(""), "Runs 2 of 2 experiments, in 2h58.")
@@ -84,6 +93,19 @@ test "a deletion can be undone" {
   expect desk.state.queue() == small_night() and desk.state.selected == 5
 }
 
+test "d deletes what's selected, and nothing else" {
+  (row, left) = each(
+    (0, "enzyme(HSQC, melt)"),
+    (1, "polymer(hot carbon) enzyme(HSQC, melt)"),
+    (2, "polymer(proton) enzyme(HSQC, melt)"),
+    (3, "polymer(proton, hot carbon)"),
+    (4, "polymer(proton, hot carbon) enzyme(melt)"),
+  )
+  var desk = Desk.new(small_night())
+  _ = desk.press("{"j".repeat(row)}d")
+  expect desk.outline() == left
+}
+
 fn experiment_names(queue: Night) -> List<Text> {
   queue.samples.flat_map(sample => sample.experiments.map(item => item.name)).sorted()
 }
@@ -127,6 +149,16 @@ test "a form that's canceled or left as it was changes nothing" {
   expect not desk.session.has_quit()
 }
 
+// A form remembers its item by position, so it would edit the wrong one after a move or an undo.
+test "while a form is open, no key changes the queue behind it" {
+  var desk = Desk.new(small_night())
+  _ = desk.press("J")
+  before = copy desk.state.queue()
+  _ = desk.press(each("\r", "j\r", "s", "e", "i"))
+  _ = desk.press(each("u", "d", "K", "<", "\x1b[3~", "\x1b[1;2A"))
+  expect desk.state.form is not none and desk.state.queue() == before
+}
+
 test "a wrong field is named, and gets the cursor" {
   (keys, field, message) = each(
     ("s\tg\r", "name", "Name: can't be blank."),
@@ -139,6 +171,7 @@ test "a wrong field is named, and gets the cursor" {
     ("i\t\x1513:00\r", "end", "Night ends: must be after 18:00, and before noon."),
     ("i\t\t\t\t\x1561\r", "highest_loading", "Loads up to °C: can't be below 61."),
     ("i{"\t".repeat(8)}\x150\r", "rate", "Degrees a minute: must be a whole number from 1"),
+    ("i{"\t".repeat(9)}\x1525h\r", "settling", "Settling takes: must be from 0 to 24h."),
   )
   var desk = Desk.new(small_night())
   expect desk.press(keys).contains(message) and desk.session.focused_name() == field
