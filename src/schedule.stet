@@ -1,8 +1,8 @@
 // Goes down the queue, and decides when each experiment runs or why it doesn't.
 import ./night { Experiment, Night, Sample }
 import ./setup {
-  Probe, Reason, Slot, can_load, is_impossible, reason_for, is_best_setup, is_loaded_safely,
-  is_setup_from, is_within, setup_minutes,
+  Probe, Reason, Slot, can_load, is_best_setup, is_impossible, is_loaded_safely, is_setup_from,
+  is_within, reason_for, setup_minutes,
 }
 
 pub data Run { place: night.Place, slot: Slot }

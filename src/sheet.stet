@@ -49,6 +49,8 @@ pub fn steps_of(plan: Plan, index: Size) -> List<Step> {
   experiment = plan.experiment(run.place)
   var temperature = schedule.probe_after(plan.night, plan.runs[..index]).temperature
   var steps = List<Step>(), now: Time = run.slot.start
+
+  // The proof follows the instrument a step at a time. Stating these facts makes it much quicker.
   spec first = machine_before(plan, index)
   prove first.now == now and first.temperature == temperature and first.measured == index
   prove first.inside == if waits.loading is none { some(run.place.sample) } else { none }
