@@ -23,6 +23,9 @@
 ## Other rules
 - An experiment that can't run is passed over, and later ones still run if they fit. The program
   never reorders the queue, and never cuts an experiment short.
+- An experiment that's left out gets the first reason that applies: too hot, too cold, can't be
+  loaded, or too late. If it's too late, the sample is said to spoil only if it does so before the
+  night ends.
 - A night lies between two noons. So 12:00 to 23:59 is this evening, and 00:00 to 11:59 is tomorrow.
   A sample that lasts past noon tomorrow needs no time to spoil.
 - A file holds one night and no date. To use it for another, delete what was measured and check the

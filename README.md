@@ -35,27 +35,51 @@ screen is best at 80 by 24 or more.
 | `q` | Quit. Changes are saved as you make them |
 
 ## What's proved
-For every queue, the plan keeps these rules:
+These hold for every queue. They're about the answers that the program gives, and don't rule out a
+panic.
+
+**The plan** (src/schedule.stet, src/setup.stet)
 - A sample is loaded only at a temperature that's within both its own range and the instrument's
   loading range, and is measured only within its own.
 - Each experiment's setup is worked out from the experiment that really runs before it, or for the
   first, from how the instrument starts. It has exactly the waits that the settings give.
+- No safe setup would be shorter. In a tie, the sample is loaded at the present temperature, or else
+  at the nearest to the experiment's.
 - Experiments run back to back, in the queue's order. Each gets its full time, and ends by morning
   and by the time that its sample spoils.
-- The minutes charged to the groups add up exactly to the minutes used, and each group's are those
-  of its own samples.
-- Given what ran before it, an experiment is accepted if any safe setup would let it end in time.
-  Those that run and those left out add up to the number in the queue.
-- An experiment's steps on the run sheet add up to its minutes, and a step to load names a safe
-  temperature.
+- Every experiment runs once or is listed once as left out, and never both.
+- An experiment is left out only if it's outside its sample's range, or no safe setup would let it
+  end in time after what runs ahead of it. The reason that's recorded is the true one.
+
+**The run sheet's steps** (src/sheet_rules.stet), up to where they're put into words
+- Each step starts at the time and temperature that the steps before it reached, and takes the time
+  that the settings or the experiment give. Together they take exactly the minutes used.
+- A sample goes into an empty probe, at the temperature that the step names, which is a safe one. It
+  stays within its range until it's ejected, given that the temperature doesn't overshoot.
+- Each run is measured once, in order, with its own sample, temperature and nucleus. The probe is
+  empty at the end.
+
+**The charges** (src/charges.stet), up to where they're put into words
+- The minutes charged to the groups add up exactly to the minutes used. Every group is listed, under
+  its own name.
+- A group's measuring is the time of its own experiments that run, and its setup is the waits before
+  them. The groups' setup adds up to the night's. Which spellings are one group is only tested.
+
+**The manager's work** (src/app.stet, src/night.stet, src/main.stet)
+- Reordering loses and repeats no sample or experiment. That it moves the right one is only tested.
+- Every change keeps the queue that it replaces, and undo brings those back, latest first.
+- Every change marks the queue as unsaved, and only a successful save of that queue clears the mark.
+  When the screen closes, what's unsaved is saved or else printed. What a save puts in the file is
+  only tested.
 
 ## What's only tested
-- That the plan gives every experiment its turn, and the right reason for leaving one out. It's
-  compared with a plain version on generated queues.
-- The order and wording of the run sheet's steps, including that a sample is ejected before the
-  temperature changes for the next. A model instrument follows generated sheets to check them.
-- Matching groups' names, the percentages, the screen, the forms, reordering and undo.
-- Reading and saving the file, with a full disk, crashes, signals and two copies at once.
+- The printed sheet: its words, times, groups, percentages and list of what's left out. On generated
+  queues, a model instrument follows the printed steps, and each printed charge is added up again
+  from them. The plan is also compared with a plain version.
+- The screen and its keys, including that each row has its own times or reason, deleting, and that
+  a form gives a sample the limits that were typed.
+- Reading the file, and saving it within a fifth of a second, with a full or failing disk, crashes,
+  signals and a closed terminal. So is never replacing what someone else has saved.
 
 The ranges of numbers and the names of nuclei are checked at run time, as they're typed or read from
 the file. The program doesn't control an instrument. NOTES.md has the choices made where the
