@@ -201,6 +201,24 @@ test "what someone else writes is never replaced, and our queue is printed whole
   })
 }
 
+test "a change that was refused doesn't make another copy's save look like ours" with scenarios {
+  scenarios.run(main, autostart: false, () => {
+    write_file("night.json", small_night().to_json())
+    (first, second) = (open_queue(), open_queue())
+    press(first, "J", "Moved")
+    expect becomes_true(1s, () => saved_order() == ["enzyme", "polymer"])
+
+    // The second copy deletes the polymer, is refused, and backs out. Then the first deletes it.
+    press(second, "d", "NOT SAVED")
+    press(second, "u", "Undone")
+    first.type_text("dq")
+    expect first.wait_for_exit(1s) == 0
+
+    scenarios.wait(1s)
+    expect saved_order() == ["enzyme"] and screen(second).contains("NOT SAVED")
+  })
+}
+
 test "of two copies that start a new file, the second doesn't replace the first's" with scenarios {
   scenarios.run(main, autostart: false, () => {
     (first, second) = (open_queue(), open_queue())
