@@ -259,3 +259,55 @@ test "once a failing disk recovers, the next change is saved" with scenarios {
     }
   })
 }
+
+// Someone else can save any queue, and those that this copy has held are the easiest to mistake.
+type Happening = move | remove | undo | another_saves(u8) | disk_fills | disk_clears
+
+test "a change is saved if the file is as this copy left it, and otherwise never" (
+  happenings: List<Happening>,
+) with scenarios {
+  set_time_limit(120s)
+  scenarios.run(main, autostart: false, () => {
+    write_file("night.json", small_night().to_json())
+    process = open_queue()
+    var ours = App.new(small_night()), is_full = false
+    var in_file = small_night(), as_we_left_it = small_night()
+    var choices: List<Night> = [Night { samples: [small_night().samples[0]] }, small_night()]
+    for happening in happenings.first_items(16) {
+      match happening {
+        :move => {
+          process.type_text("J")
+          ours.move(:down)
+        }
+        :remove => {
+          process.type_text("d")
+          ours.remove()
+        }
+        :undo => {
+          process.type_text("u")
+          ours.undo()
+        }
+        :another_saves(choice) => {
+          in_file = choices[choice % choices.size]
+          write_file("night.json", in_file.to_json())
+        }
+        :disk_fills | :disk_clears => {
+          is_full = happening is :disk_fills
+          scenarios.main_host()
+            .edit_disk(disk => disk.free_bytes = if is_full { 0 } else { 1 << 30 })
+        }
+      }
+
+      choices.push_unique(ours.queue())
+      can_save = in_file == ours.queue() or (in_file == as_we_left_it and not is_full)
+      if ours.has_unsaved_changes and can_save {
+        (in_file, as_we_left_it) = (ours.queue(), ours.queue())
+        ours.mark_saved()
+      }
+
+      scenarios.wait(500ms)
+      expect read_file("night.json") == in_file.to_json()
+      expect screen(process).contains("NOT SAVED") == ours.has_unsaved_changes
+    }
+  })
+}
