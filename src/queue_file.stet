@@ -7,12 +7,12 @@ const max_wait = 2s
 
 pub data Problem { message: LogLine }
 
-// `ours` is what the file may hold if nobody else has changed it: what was last read or saved, and
-// then each save that has failed since, as one can fail after it has replaced the file.
-pub type QueueFile { ours: List<Frozen<Night>> }
+// What the file may hold if nobody else has changed it. `held` is what was last read or saved, and
+// `in_doubt` has each save since then that isn't known to have succeeded or to have left no trace.
+pub type QueueFile { held: Frozen<Night>, in_doubt: List<Frozen<Night>> = [] }
 
 // A panic rolls back the screen's state but not the file, so this is kept outside that state.
-pub shared port Versions = QueueFile { is_ours, note_attempt, note_saved }
+pub shared port Versions = QueueFile { is_ours, note_attempt, note_saved, note_contents }
 
 fn parse(bytes: [u8]) -> Night {
   Night.from_json(bytes) catch e {
@@ -30,7 +30,7 @@ pub fn read(path: Path) -> Night? {
   parse(bytes)
 }
 
-pub fn QueueFile.holding(take queue: Night) -> QueueFile { QueueFile { ours: [Frozen.of(queue)] } }
+pub fn QueueFile.holding(take queue: Night) -> QueueFile { QueueFile { held: Frozen.of(queue) } }
 
 // Fails, and leaves the file alone, if that would replace someone else's changes.
 pub fn save(path: Path, queue: Night) {
@@ -43,17 +43,42 @@ pub fn save(path: Path, queue: Night) {
     }
 
     queue.to_json().into_bytes()
-  }) catch io.Error(e) {
-    fail Problem { message: "{e}" }
+  }) catch e {
+    settle_doubts(path)
+    fail match e {
+      io.Error(error) => Problem { message: "{error}" }
+      Problem(problem) => problem
+    }
   }
 
   Versions.note_saved(queue)
 }
 
-fn QueueFile.note_attempt(edit self, queue: Night) {
-  if not @is_ours(queue) { @ours.push(Frozen.of(queue)) }
+// A save can fail after it has replaced the file, so this looks. One that left no trace has to be
+// forgotten, or the same queue from someone else would later pass for ours.
+fn settle_doubts(path: Path) {
+  bytes = io.read(path) catch e {
+    if e.reason is not :missing { return }  // The doubts remain until it can be read.
+    []
+  }
+
+  Versions.note_contents(bytes)
 }
 
-fn QueueFile.note_saved(edit self, queue: Night) { @ours = [Frozen.of(queue)] }
+fn QueueFile.note_attempt(edit self, queue: Night) {
+  if not @is_ours(queue) { @in_doubt.push(Frozen.of(queue)) }
+}
 
-fn QueueFile.is_ours(self, queue: Night) -> Bool { @ours.any(known => known.value == queue) }
+fn QueueFile.note_saved(edit self, queue: Night) { self = QueueFile.holding(queue) }
+
+fn QueueFile.note_contents(edit self, bytes: [u8]) {
+  if @in_doubt.first_where(tried => tried.value.to_json().bytes == bytes) is some(saved) {
+    @held = saved
+  }
+
+  @in_doubt.clear()
+}
+
+fn QueueFile.is_ours(self, queue: Night) -> Bool {
+  @held.value == queue or @in_doubt.any(tried => tried.value == queue)
+}
