@@ -154,6 +154,16 @@ test "a change is saved within a fifth of a second, even while keys keep coming"
   })
 }
 
+test "a change just before Ctrl-Z is saved while the program is suspended" with scenarios {
+  scenarios.run(main, autostart: false, () => {
+    write_file("night.json", small_night().to_json())
+    process = open_queue()
+    process.type_text("J\x1a")
+    scenarios.wait(1s)
+    expect saved_order() == ["enzyme", "polymer"]
+  })
+}
+
 test "a change is saved when the terminal goes away" with scenarios {
   scenarios.run(main, autostart: false, () => {
     write_file("night.json", small_night().to_json())
