@@ -164,6 +164,18 @@ test "a change just before Ctrl-Z is saved while the program is suspended" with 
   })
 }
 
+// None of these changes the queue, but the terminal's library acts on some of them by itself.
+test "no control key, on any page, keeps a change from being saved in time" with scenarios {
+  (page, alt, key) = (each("", "r", "s"), each("", "\x1b"), each(0..32))
+  scenarios.run(main, autostart: false, () => {
+    write_file("night.json", small_night().to_json())
+    process = open_queue()
+    process.type_text("J{page}{alt}{Char(u8(key))}")
+    _ = process.wait_for_exit(210ms)
+    expect saved_order() == ["enzyme", "polymer"]
+  })
+}
+
 test "a change is saved when the terminal goes away" with scenarios {
   scenarios.run(main, autostart: false, () => {
     write_file("night.json", small_night().to_json())
