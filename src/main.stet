@@ -45,7 +45,14 @@ fn save_changes(path: Path, edit state: App) {
 
 // After a failure, the screen says so and the save is tried again.
 fn autosave(path: Path, edit state: App) {
-  if state.has_unsaved_changes and ui.every("save", save_interval) {
+  // Ctrl-Z suspends the timer too, so it can't wait for that.
+  var is_suspending = false
+  ui.intercept_keys(event => {
+    is_suspending = event is :key(:char('z'), :ctrl)
+    false
+  })
+
+  if state.has_unsaved_changes and (is_suspending or ui.every("save", save_interval)) {
     save_changes(path, edit state) catch problem { state.mark_save_failed("{problem.message}") }
   }
 }
