@@ -40,6 +40,13 @@ test "a limit on one side is shown as that" {
   expect desk.press("").contains(" {shown}  02:00 ")
 }
 
+test "a cold sample's limits are shown in full" {
+  var queue = small_night()
+  queue.samples[1].allowed = Range { low: -100, high: -20 }
+  var desk = Desk.new(queue)
+  expect has_line(desk.press(""), "enzyme Lindqvist -100..-20 02:00 not loaded")
+}
+
 test "the selected row is explained" {
   var desk = Desk.new(small_night())
   expect has_line(desk.press(""), "Runs 2 of 2 experiments, in 2h58.")
