@@ -1,6 +1,7 @@
 // A Session runs the view with no terminal.
-import ./fixtures { DrawnNight, at, small_night }
-import ./night { Instrument, Night, Range }
+import ./fixtures { DrawnNight, at, experiment, small_night }
+import ./night { Experiment, Instrument, Night, Range, Sample }
+import ./units { Celsius, Minutes, MinutesOrZero, Time }
 
 const down = "\x1b[B"
 const escape = "\x1b"
@@ -45,6 +46,27 @@ test "a cold sample's limits are shown in full" {
   queue.samples[1].allowed = Range { low: -100, high: -20 }
   var desk = Desk.new(queue)
   expect has_line(desk.press(""), "enzyme Lindqvist -100..-20 02:00 not loaded")
+}
+
+// The names here are short, so whatever is cut is a number, a nucleus or a reason.
+test "nothing but a long name is ever cut short in the table" (
+  limits: (Celsius, Celsius),
+  temperature: Celsius,
+  minutes: Minutes,
+  spoils_at: Time?,
+  settle_minutes: MinutesOrZero,
+) {
+  allowed = Range { low: min(limits.0, limits.1), high: max(limits.0, limits.1) }
+  experiments: List<Experiment> = [experiment("e", minutes, "119Sn", temperature)]
+  var desk = Desk.new(Night {
+    instrument: Instrument { start: 0, end: 1439, degrees_per_minute: 10, settle_minutes },
+    samples: [
+      Sample { name: "free", group: "g", experiments },
+      Sample { name: "limited", group: "g", allowed, spoils_at, experiments },
+    ],
+  })
+
+  expect not desk.press("").contains("…")
 }
 
 test "the selected row is explained" {
