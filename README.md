@@ -16,12 +16,12 @@ screen is best at 80 by 24 or more.
     ▏18:00     ▏20:00     ▏22:00      ▏00:00     ▏02:00      ▏04:00     ▏06:00
     ░░████████████░░░░░███████████████████░░░░░███░░░░░██░█████░░░░░███████████░██··
     ▲▲▲▲▲▲▲▲▲▲▲▲▲▲──────────────────────────────────────────────────────────────────
-    Sample               Group        Nuc.       °C Spoils Setup Takes         When
-    kinase               Lindqvist            4..30  01:00              18:00-20:23
-    ├ HSQC                             15N       20         +23m  2h00  18:00-20:23
-    └ melt                              1H       45                30m      too hot
-    polyolefin           Okafor                                         20:23-00:34
-    ├ proton                            1H       90         +55m   10m  20:23-21:28
+    Sample                 Group         Nuc.    °C Spoils Setup Takes         When
+    kinase                 Lindqvist          4..30  01:00              18:00-20:23
+    ├ HSQC                                15N    20         +23m  2h00  18:00-20:23
+    └ melt                                 1H    45                30m      too hot
+    polyolefin             Okafor                                       20:23-00:34
+    ├ proton                               1H    90         +55m   10m  20:23-21:28
 
 | Key | What it does |
 |-|-|

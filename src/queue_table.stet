@@ -11,9 +11,9 @@ table Column  | title: Str | width: ui.Length | align: ui.Align {
   item        | "Sample"   | :weighted(2)     | :left
   group       | "Group"    | :fill            | :left
   nucleus     | "Nuc."     | :fixed(5)        | :right
-  temperature | "°C"       | :fixed(8)        | :right
+  temperature | "°C"       | :fit             | :right
   spoils      | "Spoils"   | :fixed(6)        | :right
-  setup       | "Setup"    | :fixed(5)        | :right
+  setup       | "Setup"    | :fit             | :right
   takes       | "Takes"    | :fixed(5)        | :right
   when        | "When"     | :fixed(12)       | :right
 }
