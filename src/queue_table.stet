@@ -64,7 +64,10 @@ fn experiment_cell(board: Board, row: Row, place: Place, column: Column) -> Text
     :temperature => "{experiment.temperature}"
     :setup => if setup > 0 { "+{length_text(setup)}" } else { "" }
     :takes => length_text(experiment.minutes)
-    :when => if row.reason is some(reason) { reason.short } else { span_text(board, row) else "" }
+    :when => match row.reason {
+      some(reason) => reason.short
+      none => span_text(board, row) else panic("an experiment that isn't left out has a run")
+    }
     :group | :spoils => ""
   }
 }
