@@ -8,6 +8,18 @@
   experiment pays for the cooling. Time that's left over in the morning is charged to nobody.
 - **What is "a set time" to spoil?** A time on the clock, so that starting the night later doesn't
   make a sample last longer. An experiment has to be finished by then, and not just started.
+  With no date, 13:00 is today's, so a sample that lasts until tomorrow afternoon is left out as
+  spoiled if that time is typed. The other reading is a length of time from when it was left.
+- **May a sample be ejected outside the instrument's loading range?** It is now, at whatever
+  temperature its last experiment had: 90 °C and -40 °C in the example, whose range is 5 to 60 °C.
+  If that range protects the lift or the probe, the temperature has to change first.
+- **Where should work go when it can't be saved?** It's printed at the end, so it's lost if the
+  terminal is closed while the screen says NOT SAVED. And once someone else has changed the file,
+  there's no way to merge. A rescue file would keep the work, but the program may write only FILE.
+- **Should undo outlast the program?** It doesn't, so a stray `d` and then `q` deletes for good.
+  Keeping earlier queues would need a backup file, or a history in FILE.
+- **Should the run sheet wrap on the screen?** A line that's too wide ends in "…", so at 80 columns
+  long names can hide who pays or why something is left out. `--print` has it all.
 
 ## Rules that must always hold
 1. A sample is never loaded while the instrument is outside the allowed temperature range.
@@ -19,6 +31,7 @@
 5. Experiments run one at a time, in the manager's order, and are over by morning.
 6. No experiment goes missing: it's on the run sheet, or listed with the reason why not.
 7. The manager's work isn't lost, to a slip of the finger, a crash or a second copy of the program.
+   The questions above on undo and on work that can't be saved say where this falls short.
 
 ## Other rules
 - An experiment that can't run is passed over, and later ones still run if they fit. The program
@@ -36,18 +49,20 @@
   the time to settle. Loading alone needs no settling.
 - A sample is loaded at the safe temperature that makes the waits shortest. In a tie, that's the
   present one, or else the nearest to the experiment's.
-- A sample is ejected as its last experiment ends, at whatever temperature that had. This takes no
-  time of its own, since the time for loading covers the exchange.
+- A sample is ejected as its last experiment ends. This takes no time of its own, since the time for
+  loading covers the exchange.
 - Another isotope of the same element, such as 2H after 1H, needs tuning too. An element typed
   alone, such as C, is its usual isotope.
 - Temperatures are whole degrees from -273 to 999 °C, and limits include their ends. Lengths of time
   are whole minutes, up to 24 hours.
-- Groups whose names differ only in case are one group. Samples with one name are still separate.
+- Groups whose names differ only in case are one group. The capital of i is taken to be I, so the
+  Turkish Işık and IŞIK are two. Samples with one name are still separate.
 - Percentages are of the minutes used, and are rounded to a tenth, so they may not add up to 100.0.
 - An experiment's "When" includes its setup.
 - Undo goes back as far as the start of this run of the program.
-- A change is saved within a fifth of a second. If saving fails, or someone else has changed the
-  file, the screen says NOT SAVED and it's tried again. If it still fails at the end, the queue is
-  printed as JSON, and the exit code is 1.
+- A change is saved within a fifth of a second, and before Ctrl-Z suspends the program. If saving
+  fails, or someone else has changed the file, the screen says NOT SAVED and it's tried again. If it
+  still fails at the end, the queue is printed as JSON, and the exit code is 1, or the signal's if
+  one ended the program.
 - A file that isn't a valid queue is refused and left alone. In the file, a time is the number of
   minutes after noon.

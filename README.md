@@ -55,7 +55,8 @@ panic.
 - Each step starts at the time and temperature that the steps before it reached, and takes the time
   that the settings or the experiment give. Together they take exactly the minutes used.
 - A sample goes into an empty probe, at the temperature that the step names, which is a safe one. It
-  stays within its range until it's ejected, given that the temperature doesn't overshoot.
+  stays within its range until it's ejected, given that the temperature doesn't overshoot. It may be
+  ejected outside the instrument's loading range.
 - Each run is measured once, in order, with its own sample, temperature and nucleus. The probe is
   empty at the end.
 
@@ -69,8 +70,8 @@ panic.
 - Reordering loses and repeats no sample or experiment. That it moves the right one is only tested.
 - Every change keeps the queue that it replaces, and undo brings those back, latest first.
 - Every change marks the queue as unsaved, and only a successful save of that queue clears the mark.
-  When the screen closes, what's unsaved is saved or else printed. What a save puts in the file is
-  only tested.
+  When the screen closes, what's unsaved is saved or else printed, which keeps nothing if the
+  terminal itself has been closed. What a save writes, and what it replaces, are only tested.
 
 ## What's only tested
 - The printed sheet: its words, times, groups, percentages and list of what's left out. On generated
@@ -79,7 +80,8 @@ panic.
 - The screen and its keys, including that each row has its own times or reason, deleting, and that
   a form gives a sample the limits that were typed.
 - Reading the file, and saving it within a fifth of a second, with a full or failing disk, crashes,
-  signals and a closed terminal. So is never replacing what someone else has saved.
+  signals, Ctrl-Z and a closed terminal. So is never replacing what someone else has saved, which is
+  compared with a plain model on generated runs.
 
 The ranges of numbers and the names of nuclei are checked at run time, as they're typed or read from
 the file. The program doesn't control an instrument. NOTES.md has the choices made where the
