@@ -333,3 +333,20 @@ test "a change is saved if the file is as this copy left it, and otherwise never
     }
   })
 }
+
+test "a save that replaced the file, but couldn't sync it, still counts as ours" with scenarios {
+  scenarios.run(main, autostart: false, () => {
+    write_file("night.json", small_night().to_json())
+    process = open_queue()
+
+    // The new file is synced, but not the folder that it's then renamed in.
+    scenarios.main_host().edit_disk(disk => disk.syncs_before_failure = 1)
+    press(process, "J", "NOT SAVED")
+    expect saved_order() == ["enzyme", "polymer"]
+
+    press(process, "d", "Deleted")
+    scenarios.main_host().edit_disk(disk => disk.syncs_before_failure = none)
+    process.type_text("q")
+    expect process.wait_for_exit(3s) == 0 and saved_order() == ["enzyme"]
+  })
+}
