@@ -1,28 +1,16 @@
 # Notes
 
 ## Open questions about the spec
-- **Whose range is "its allowed temperature range"?** It could be the sample's or the instrument's.
-  Both are kept: a sample has its own limits, the instrument has a range in which it can load, and a
-  sample is loaded only at a temperature that's inside both.
-- **Who pays for setup?** The group whose experiment needs it. So a group that follows a very hot
-  experiment pays for the cooling. Time that's left over in the morning is charged to nobody.
-- **What is "a set time" to spoil?** A time on the clock, so that starting the night later doesn't
-  make a sample last longer. An experiment has to be finished by then, and not just started.
-  With no date, 13:00 is today's, so a sample that lasts until tomorrow afternoon is left out as
-  spoiled if that time is typed. The other reading is a length of time from when it was left.
 - **May a sample be ejected outside the instrument's loading range?** It is now, at whatever
   temperature its last experiment had: 90 °C and -40 °C in the example, whose range is 5 to 60 °C.
   If that range protects the lift or the probe, the temperature has to change first.
-- **Where should work go when it can't be saved?** It's printed at the end, so it's lost if the
-  terminal is closed while the screen says NOT SAVED. And once someone else has changed the file,
-  there's no way to merge. A rescue file would keep the work, but the program may write only FILE.
 - **Should undo outlast the program?** It doesn't, so a stray `d` and then `q` deletes for good.
   Keeping earlier queues would need a backup file, or a history in FILE.
 - **Should the run sheet wrap on the screen?** A line that's too wide ends in "…", so at 80 columns
   long names can hide who pays or why something is left out. `--print` has it all.
 
 ## Rules that must always hold
-1. A sample is never loaded while the instrument is outside the allowed temperature range.
+1. A sample never goes in outside its own range or the instrument's loading range.
 2. Setup time is always worked out from the experiment that actually comes before, and never from
    one that was left out.
 3. The minutes charged to all groups add up exactly to the minutes used, and each group pays only
@@ -31,9 +19,12 @@
 5. Experiments run one at a time, in the manager's order, and are over by morning.
 6. No experiment goes missing: it's on the run sheet, or listed with the reason why not.
 7. The manager's work isn't lost, to a slip of the finger, a crash or a second copy of the program.
-   The questions above on undo and on work that can't be saved say where this falls short.
+   The question above on undo, and the rule below on failed saves, say where this falls short.
 
 ## Other rules
+- The group whose experiment needs the setup pays for it. So a group that follows a very hot
+  experiment pays for the cooling. Time that's left over in the morning is charged to nobody.
+- A sample spoils at a time on the clock, by which its experiment must have ended.
 - An experiment that can't run is passed over, and later ones still run if they fit. The program
   never reorders the queue, and never cuts an experiment short.
 - An experiment that's left out gets the first reason that applies: too hot, too cold, can't be
@@ -63,6 +54,6 @@
 - A change is saved within a fifth of a second, and before Ctrl-Z suspends the program. If saving
   fails, or someone else has changed the file, the screen says NOT SAVED and it's tried again. If it
   still fails at the end, the queue is printed as JSON, and the exit code is 1, or the signal's if
-  one ended the program.
+  one ended the program. There's no rescue file, so that work is lost if the terminal is closed.
 - A file that isn't a valid queue is refused and left alone. In the file, a time is the number of
   minutes after noon.
