@@ -1,5 +1,5 @@
 import ./fixtures { DrawnNight, at, experiment, small_night }
-import ./night { Place, Range, Sample }
+import ./night { Experiment, Place, Range, Sample }
 
 test "the sheet has the steps, the charges and what's left out" {
   expect to_text(Plan.new(small_night())) == """
@@ -46,6 +46,37 @@ fn table_rows(text: Str, heading: Str) -> List<List<Str>> {
 }
 
 fn minutes_in(length: Str) -> Int { units.parse_length(length) else panic("not a length") }
+
+// Returns the printed steps, with single spaces.
+fn printed_steps(take queue: Night) -> List<Text> {
+  table_rows(to_text(Plan.new(queue)), "Time").map(row => row.join(" "))
+}
+
+const wax = Sample {
+  name: "wax",
+  group: "A",
+  allowed: Range { low: 50, high: 999 },
+  experiments: [Experiment { name: "hot", nucleus: "1H", temperature: 90, minutes: 10 }],
+}
+
+test "a hot sample cools before it's ejected, but no further than it can bear" {
+  enzyme = Sample {
+    name: "enzyme",
+    group: "B",
+    allowed: Range { low: 4, high: 30 },
+    experiments: [experiment("cool", 30, "1H", 20)],
+  }
+
+  expect printed_steps(Night { samples: [wax, enzyme] })[3..] == [
+    "18:57 10m Measure hot (1H, 90 °C) A",
+    "19:07 30m Cool from 90 to 50 °C B",
+    "19:37 Eject wax at 50 °C",
+    "19:37 25m Cool from 50 to 20 °C B",
+    "20:02 4m Load enzyme at 20 °C B",
+    "20:06 30m Measure cool (1H, 20 °C) B",
+    "20:36 Eject enzyme at 20 °C",
+  ]
+}
 
 // Plays the part of the instrument, which knows only the printed words and the queue.
 test "following the sheet harms no sample, and measures each as it was asked for" (
