@@ -92,6 +92,7 @@ test "following the sheet harms no sample, and measures each as it was asked for
     expect units.parse_clock(row[0]) == now
     if row[1..] is ["Eject", name] {
       expect inside is some(sample) and sample.name == name
+      expect has(queue.instrument.loading_range, temperature)
       inside = none
       continue
     }

@@ -47,6 +47,8 @@ spec fn can_take(plan: Plan, machine: Machine, step: Step) -> Bool {
       and (if sample.spoils_at is some(limit) { end <= limit })
     :eject => step.run == machine.measured - 1
       and machine.inside == some(place.sample)
+      and is_within(machine.temperature, sample.allowed)
+      and is_within(machine.temperature, instrument.loading_range)
       and step.minutes == 0
   }
 }
