@@ -1,20 +1,18 @@
 # Notes
 
 ## Open questions about the spec
-- **May a sample be ejected outside the instrument's loading range?** It is now, at whatever
-  temperature its last experiment had: 90 °C and -40 °C in the example, whose range is 5 to 60 °C.
-  If that range protects the lift or the probe, the temperature has to change first.
 - **Should undo outlast the program?** It doesn't, so a stray `d` and then `q` deletes for good.
   Keeping earlier queues would need a backup file, or a history in FILE.
 - **Should the run sheet wrap on the screen?** A line that's too wide ends in "…", so at 80 columns
   long names can hide who pays or why something is left out. `--print` has it all.
 
 ## Rules that must always hold
-1. A sample never goes in outside its own range or the instrument's loading range.
+1. A sample never goes in or comes out outside its own range or the instrument's loading range, and
+   the probe is empty by morning.
 2. Setup time is always worked out from the experiment that actually comes before, and never from
    one that was left out.
-3. The minutes charged to all groups add up exactly to the minutes used, and each group pays only
-   for its own samples.
+3. The minutes charged to all groups add up exactly to the minutes used, with the closing wait among
+   them. Each group pays only for its own experiments, their setup and its own closing wait.
 4. The instrument never spoils a sample by heat, and never measures one that has spoiled.
 5. Experiments run one at a time, in the manager's order, and are over by morning.
 6. No experiment goes missing: it's on the run sheet, or listed with the reason why not.
@@ -29,19 +27,24 @@
   never reorders the queue, and never cuts an experiment short.
 - An experiment that's left out gets the first reason that applies: too hot, too cold, can't be
   loaded, or too late. If it's too late, the sample is said to spoil only if it does so before the
-  night ends.
+  night ends, and before the measuring would.
 - A night lies between two noons. So 12:00 to 23:59 is this evening, and 00:00 to 11:59 is tomorrow.
   A sample that lasts past noon tomorrow needs no time to spoil.
 - A file holds one night and no date. To use it for another, delete what was measured and check the
   times to spoil.
-- The probe starts empty. Waits never overlap, and come in this order: change the empty probe's
-  temperature, load, change the temperature, tune.
+- The probe starts empty. Waits never overlap, and come in this order: change the temperature with
+  the last sample in, eject it, change the empty probe's, load, change the temperature, tune.
 - A change of temperature takes its degrees divided by the rate, rounded up to a minute, and then
-  the time to settle. Loading alone needs no settling.
-- A sample is loaded at the safe temperature that makes the waits shortest. In a tie, that's the
-  present one, or else the nearest to the experiment's.
-- A sample is ejected as its last experiment ends. This takes no time of its own, since the time for
-  loading covers the exchange.
+  the time to settle. Loading or ejecting alone needs no settling.
+- A sample that's at a safe temperature comes out at once. Otherwise the temperature changes first,
+  as part of the next experiment's setup. The lift's own time is covered by the time for loading.
+- The temperatures for ejecting and loading are the safe pair that makes the setup shortest. In a
+  tie, loading is at the temperature that the last experiment left, or else the nearest to the next
+  one's, and ejecting is at the nearest to that.
+- After the night's last experiment, the probe goes to the nearest safe temperature. This closing
+  wait is setup, and that sample's group pays.
+- An experiment runs only if its closing wait, were it last, would end by morning. Only the
+  measuring has to end before the sample spoils.
 - Another isotope of the same element, such as 2H after 1H, needs tuning too. An element typed
   alone, such as C, is its usual isotope.
 - Temperatures are whole degrees from -273 to 999 °C, and limits include their ends. Lengths of time
@@ -49,7 +52,7 @@
 - Groups whose names differ only in case are one group. The capital of i is taken to be I, so the
   Turkish Işık and IŞIK are two. Samples with one name are still separate.
 - Percentages are of the minutes used, and are rounded to a tenth, so they may not add up to 100.0.
-- An experiment's "When" includes its setup.
+- An experiment's "When" includes its setup. The closing wait is on the time bar, and in no row.
 - Undo goes back as far as the start of this run of the program.
 - A change is saved within a fifth of a second, and before Ctrl-Z suspends the program. If saving
   fails, or someone else has changed the file, the screen says NOT SAVED and it's tried again. If it

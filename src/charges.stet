@@ -1,4 +1,5 @@
-// Shares the minutes used among the research groups. An experiment's setup is charged with it.
+// Shares the minutes used among the research groups. An experiment's setup is charged with it, and
+// the closing wait with the last.
 import unicode
 import ./schedule { Plan, Run }
 import ./setup { setup_minutes }
@@ -36,23 +37,31 @@ spec fn setup_of_group(plan: Plan, runs: [Run], key: Text) -> Int {
   })
 }
 
+spec fn closing_of_group(plan: Plan, key: Text) -> Int {
+  last = plan.runs.last() else return 0
+  is_theirs = group_key(plan.night.samples[last.place.sample].group) == key
+  if is_theirs { last.slot.closing.wait } else { 0 }
+}
+
 // Returns each group's charge by its `group_key`, in the order of the queue. A group that gets no
 // time is listed too.
 pub fn by_group(plan: Plan) -> Map<Text, Charge> {
   // **Exact charges.** They add up to the minutes used, and each is for that group's own runs.
   claim result.values().sum(charge => charge.setup + charge.measuring) == plan.minutes_used()
   claim every key, charge in result {
-    charge.setup + charge.measuring == minutes_of_group(plan, plan.runs, key)
+    charge.setup + charge.measuring
+      == minutes_of_group(plan, plan.runs, key) + closing_of_group(plan, key)
   }
 
-  // **The split.** Measuring is the time that a group asked for, and setup is the waits before it.
+  // **The split.** Measuring is the time that a group asked for, and setup is the waits before it,
+  // with the closing wait if its sample is the last.
   claim every key, charge in result {
     charge.measuring == measuring_of_group(plan, plan.runs, key)
-      and charge.setup == setup_of_group(plan, plan.runs, key)
+      and charge.setup == setup_of_group(plan, plan.runs, key) + closing_of_group(plan, key)
   }
 
   // Each column adds up to the total that the sheet prints below it.
-  spec all_setup = plan.runs.sum(run => setup_minutes(run.slot.setup))
+  spec all_setup = plan.runs.sum(run => setup_minutes(run.slot.setup)) + plan.closing_minutes()
   claim result.values().sum(charge => charge.setup) == all_setup
   claim result.values().sum(charge => charge.measuring) == plan.minutes_used() - all_setup
 
@@ -93,6 +102,12 @@ pub fn by_group(plan: Plan) -> Map<Text, Charge> {
     edit charge = charges.get_or_insert(group_key(group), Charge { group })
     charge.setup += run.slot.setup.minutes()
     charge.measuring += plan.experiment(run.place).minutes
+  }
+
+  if plan.runs.last() is some(last) {
+    group = plan.sample(last.place).group
+    edit charge = charges.get_or_insert(group_key(group), Charge { group })
+    charge.setup += last.slot.closing.wait
   }
 
   charges

@@ -109,6 +109,6 @@ fn wait_text(step: sheet.Step) -> Text? {
     :change_temperature(from, to) => "{length} from {from} to {to} °C"
     :load(_) => "{length} to load"
     :tune => "{length} to tune"
-    :measure | :eject => none
+    :measure | :eject(_) => none
   }
 }

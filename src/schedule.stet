@@ -1,8 +1,8 @@
 // Goes down the queue, and decides when each experiment runs or why it doesn't.
 import ./night { Experiment, Night, Sample }
 import ./setup {
-  Probe, Reason, Slot, can_load, is_best_setup, is_impossible, is_loaded_safely, is_setup_from,
-  is_within, reason_for, setup_minutes,
+  Occupant, Probe, Reason, Slot, is_best_setup, is_ejection, is_impossible, is_loaded_safely,
+  is_nearest, is_setup_from, is_within, reason_for, setup_minutes,
 }
 
 pub data Run { place: night.Place, slot: Slot }
@@ -40,19 +40,24 @@ spec fn is_queued(night: Night, place: night.Place) -> Bool {
     and place.experiment < night.samples[place.sample].experiments.size
 }
 
-// **Safe temperatures.** The sample is within its range when it's loaded and when it's measured.
+// **Safe temperatures.** The sample is within its range when it's loaded and when it's measured. If
+// the night ends here, it comes out at the nearest temperature that's safe.
 spec fn is_safe(night: Night, run: Run) -> Bool {
   sample = night.samples[run.place.sample]
+  measured_at = sample.experiments[run.place.experiment].temperature
   is_loaded_safely(night.instrument, sample, run.slot.setup)
-    and is_within(sample.experiments[run.place.experiment].temperature, sample.allowed)
+    and is_within(measured_at, sample.allowed)
+    and is_ejection(night.instrument, sample.allowed, measured_at, run.slot.closing)
+    and is_nearest(night.instrument, sample.allowed, measured_at, run.slot.closing.temperature)
 }
 
-// **On time.** The experiment gets all of its minutes, before morning and before its sample spoils.
+// **On time.** The experiment gets all of its minutes before its sample spoils, and leaves time to
+// eject it by morning.
 spec fn is_on_time(night: Night, run: Run) -> Bool {
   sample = night.samples[run.place.sample]
   measuring = sample.experiments[run.place.experiment].minutes
   run.slot.end == run.slot.start + setup_minutes(run.slot.setup) + measuring
-    and run.slot.end <= night.instrument.end
+    and run.slot.end + run.slot.closing.wait <= night.instrument.end
     and (if sample.spoils_at is some(limit) { run.slot.end <= limit })
 }
 
@@ -78,7 +83,10 @@ spec fn probe_left_by(night: Night, run: Run) -> Probe {
   experiment = night.samples[run.place.sample].experiments[run.place.experiment]
   Probe {
     free_at: run.slot.end,
-    sample: run.place.sample,
+    sample: Occupant {
+      position: run.place.sample,
+      allowed: night.samples[run.place.sample].allowed,
+    },
     temperature: experiment.temperature,
     nucleus: experiment.nucleus,
   }
@@ -100,7 +108,7 @@ spec fn is_rightly_left_out(night: Night, runs: [Run], item: LeftOut) -> Bool {
   ahead = runs.last_where(run => is_before(run.place, item.place.sample, item.place.experiment))
   probe = if ahead is some(run) { probe_left_by(night, run) } else { evening_probe(night) }
   is_impossible(night.instrument, probe, item.place.sample, sample, experiment)
-    and item.reason == reason_for(night.instrument, sample, experiment)
+    and item.reason == reason_for(night.instrument, probe, item.place.sample, sample, experiment)
 }
 
 spec fn is_before(place: night.Place, sample: Int, experiment: Int) -> Bool {
@@ -119,7 +127,10 @@ pub fn probe_after(night: Night, runs: [Run]) -> Probe {
   experiment = night.samples[last.place.sample].experiments[last.place.experiment]
   Probe {
     free_at: last.slot.end,
-    sample: last.place.sample,
+    sample: Occupant {
+      position: last.place.sample,
+      allowed: night.samples[last.place.sample].allowed,
+    },
     temperature: experiment.temperature,
     nucleus: experiment.nucleus,
   }
@@ -138,7 +149,6 @@ pub fn Plan.new(take night: Night) -> Plan {
     invariant every item in left_out { is_queued(night, item.place) }
     invariant every item in left_out { item.place.sample < position }
     invariant every item in left_out { is_rightly_left_out(night, runs, item) }
-    invariant every run in runs { can_load(night.instrument, night.samples[run.place.sample]) }
     invariant every place: night.Place {
       is_done = is_queued(night, place) and is_before(place, position, 0)
       times_listed(runs, left_out, place) == if is_done { 1 } else { 0 }
@@ -153,7 +163,6 @@ pub fn Plan.new(take night: Night) -> Plan {
       invariant every item in left_out { is_queued(night, item.place) }
       invariant every item in left_out { is_before(item.place, position, index) }
       invariant every item in left_out { is_rightly_left_out(night, runs, item) }
-      invariant every run in runs { can_load(night.instrument, night.samples[run.place.sample]) }
       invariant every other: night.Place {
         is_done = is_queued(night, other) and is_before(other, position, index)
         times_listed(runs, left_out, other) == if is_done { 1 } else { 0 }
@@ -179,13 +188,19 @@ pub fn Plan.experiment(self, place: night.Place) -> read Experiment {
   @night.samples[place.sample].experiments[place.experiment]
 }
 
-// From the start of the night to the end of the last run.
+// The wait to eject the night's last sample. It's setup, but no run's.
+pub fn Plan.closing_minutes(self) -> Size {
+  if @runs.last() is some(last) { last.slot.closing.wait } else { 0 }
+}
+
+// From the start of the night until the last sample is out.
 pub fn Plan.minutes_used(self) -> Size {
-  if @runs.last() is some(last) { last.slot.end - @night.instrument.start } else { 0 }
+  last = @runs.last() else return 0
+  last.slot.end + last.slot.closing.wait - @night.instrument.start
 }
 
 pub fn Plan.setup_minutes(self) -> Size {
-  claim result == @runs.sum(run => setup_minutes(run.slot.setup))
+  claim result == @runs.sum(run => setup_minutes(run.slot.setup)) + @closing_minutes()
 
-  @runs.sum(run => run.slot.setup.minutes())
+  @runs.sum(run => run.slot.setup.minutes()) + @closing_minutes()
 }

@@ -43,43 +43,69 @@ fn model_wait(queue: Night, from: Int, to: Int) -> Int {
   if minutes == 0 { 0 } else { minutes + queue.instrument.settle_minutes }
 }
 
-// A plain version of the rules, which tries every temperature for loading. Returns when each
-// experiment that runs ends and how warm it's loaded, and why each other one doesn't run.
+fn model_safe(queue: Night, sample: Sample) -> List<Int> {
+  var safe = List<Int>()
+  for degrees in queue.instrument.loading_range.low..=queue.instrument.loading_range.high {
+    if sample.allowed.low <= degrees <= sample.allowed.high { safe.push(degrees) }
+  }
+
+  safe
+}
+
+// Tries every pair of temperatures for ejecting and loading, and returns the waits and the pair.
+fn model_exchange(
+  queue: Night,
+  now: Int,
+  exits: [Int],
+  entries: [Int],
+  target: Int,
+) -> (Int, Int, Int) {
+  choices = exits.flat_map(exit => entries.map(entry => {
+    waits = model_wait(queue, now, exit)
+      + model_wait(queue, exit, entry)
+      + model_wait(queue, entry, target)
+    (waits, entry != now, (entry - target).abs(), (exit - entry).abs(), exit, entry)
+  }))
+
+  (waits, _, _, _, exit, entry) = choices.min() else panic("there's no way")
+  (waits, exit, entry)
+}
+
+// A plain version of the rules. Returns when each experiment that runs ends, how warm the probe is
+// when it's emptied and loaded for it, how the night would close, and why each other one doesn't
+// run.
 fn model(queue: Night) -> Map<Text, Text> {
   instrument = queue.instrument
   var outcomes = Map<Text, Text>(), inside = "", now: Int = instrument.start
   var temperature: Int = instrument.temperature, tuned: Text = instrument.nucleus
+  var exits: List<Int> = [temperature]
   for sample in queue.samples {
-    var safe = List<Int>()
-    for degrees in instrument.loading_range.low..=instrument.loading_range.high {
-      if sample.allowed.low <= degrees <= sample.allowed.high { safe.push(degrees) }
-    }
-
+    safe = model_safe(queue, sample)
     for item in sample.experiments {
-      choices = safe.map(stop => {
-        waits = model_wait(queue, temperature, stop) + model_wait(queue, stop, item.temperature)
-        (waits, stop != temperature, (stop - item.temperature).abs(), stop)
-      })
-
       outcomes[item.name] = if item.temperature > sample.allowed.high {
         "too_hot"
       } else if item.temperature < sample.allowed.low {
         "too_cold"
-      } else if choices.min() is some((shortest, _, _, stop)) {
-        direct = model_wait(queue, temperature, item.temperature)
-        var end = now
-          + item.minutes
-          + if tuned == item.nucleus { 0 } else { instrument.tune_minutes }
-        end += if inside == sample.name { direct } else { shortest + instrument.load_minutes }
-        deadline = min(sample.spoils_at else instrument.end, instrument.end)
-        if end <= deadline {
-          loading = if inside == sample.name { "" } else { ", loaded at {stop}" }
-          (now, inside, temperature, tuned) = (end, sample.name, item.temperature, item.nucleus)
-          "{end}{loading}"
-        } else if deadline < instrument.end {
-          "spoils"
+      } else if safe.min_by(degrees => (degrees - item.temperature).abs()) is some(nearest) {
+        var end = now + item.minutes, exchange = ""
+        if tuned != item.nucleus { end += instrument.tune_minutes }
+        if inside == sample.name {
+          end += model_wait(queue, temperature, item.temperature)
         } else {
+          (waits, exit, entry) = model_exchange(queue, temperature, exits, safe, item.temperature)
+          end += waits + instrument.load_minutes
+          exchange = "{if inside == "" { "" } else { ", ejected at {exit}" }}, loaded at {entry}"
+        }
+
+        morning = end + model_wait(queue, item.temperature, nearest)
+        if sample.spoils_at is some(limit) and limit < min(end, instrument.end) {
+          "spoils"
+        } else if morning > instrument.end {
           "no_time"
+        } else {
+          (now, inside, temperature, tuned) = (end, sample.name, item.temperature, item.nucleus)
+          exits = if safe.has(temperature) { [temperature] } else { safe }
+          "{end}{exchange}, out by {morning} at {nearest}"
         }
       } else {
         "unloadable"
@@ -96,13 +122,11 @@ test "the plan is the plain version's, whose setup is the shortest that's safe" 
   plan = Plan.new(drawn.night())
   var outcomes = Map<Text, Text>()
   for run in plan.runs {
-    loading = if run.slot.setup.loading is some(load) {
-      ", loaded at {load.temperature}"
-    } else {
-      ""
-    }
-
-    outcomes[plan.experiment(run.place).name] = "{run.slot.end}{loading}"
+    slot = run.slot
+    ejected = slot.setup.ejecting.map(eject => ", ejected at {eject.temperature}") else ""
+    loaded = slot.setup.loading.map(load => ", loaded at {load.temperature}") else ""
+    closed = ", out by {slot.end + slot.closing.wait} at {slot.closing.temperature}"
+    outcomes[plan.experiment(run.place).name] = "{slot.end}{ejected}{loaded}{closed}"
   }
 
   for item in plan.left_out {

@@ -1,23 +1,32 @@
 // The waits between one experiment and the next, and whether the next can run at all.
-import ./night { Experiment, Instrument, Range, Sample }
+import ./night { Experiment, Instrument, Range, Sample, any_temperature }
 import ./nucleus { Nucleus }
 import ./units { Celsius, Minutes, MinutesOrZero, Time }
 
-// The instrument as an experiment leaves it. `sample` is a position in the queue.
-pub data Probe { free_at: Time, sample: Size?, temperature: Celsius, nucleus: Nucleus }
+// The sample that's in the probe. `position` is where it is in the queue.
+pub data Occupant { position: Size, allowed: Range }
+
+// The instrument as an experiment leaves it.
+pub data Probe { free_at: Time, sample: Occupant?, temperature: Celsius, nucleus: Nucleus }
 
 // The longest is a degree a minute across all temperatures, and then a day to settle.
 pub type Wait = Int where 0 <= it <= 1272 + 1440
 
-// The last sample comes out, the empty probe takes `wait` minutes to reach `temperature`, and then
-// the new sample goes in.
+// The probe takes `wait` minutes to reach `temperature`, and then the sample in it comes out.
+pub data Ejecting { wait: Wait, temperature: Celsius }
+
+// The empty probe takes `wait` minutes to reach `temperature`, and then the new sample goes in.
 pub data Loading { wait: Wait, temperature: Celsius, minutes: Minutes }
 
-// These happen in order. There's no loading if the sample is in already.
-pub data Setup { loading: Loading?, settling: Wait, tuning: MinutesOrZero }
+// These happen in order. There's no ejecting or loading if the sample is in already, and no
+// ejecting if the probe is empty.
+pub data Setup { ejecting: Ejecting?, loading: Loading?, settling: Wait, tuning: MinutesOrZero }
 
 pub fn Setup.minutes(self) -> Size {
-  (if @loading is some(load) { load.wait + load.minutes } else { 0 }) + @settling + @tuning
+  (if @ejecting is some(eject) { eject.wait } else { 0 })
+    + (if @loading is some(load) { load.wait + load.minutes } else { 0 })
+    + @settling
+    + @tuning
 }
 
 // Why an experiment is left out. If several apply, it's the first.
@@ -29,10 +38,16 @@ pub table Reason | short: Str     | label: Str {
   no_time        | "no time"      | "it wouldn't end by morning"
 }
 
-pub data Slot { start: Time, setup: Setup, end: Time }
+// The measuring is over at `end`. `closing` only happens if nothing else runs after it.
+pub data Slot { start: Time, setup: Setup, end: Time, closing: Ejecting }
 
 pub spec fn is_within(temperature: Int, range: Range) -> Bool {
   range.low <= temperature <= range.high
+}
+
+// One lift takes samples in and out, so the loading range holds for both.
+pub spec fn can_lift(instrument: Instrument, allowed: Range, temperature: Int) -> Bool {
+  is_within(temperature, allowed) and is_within(temperature, instrument.loading_range)
 }
 
 // A part of a minute counts as a whole one.
@@ -40,6 +55,27 @@ pub spec fn is_wait_for(instrument: Instrument, from: Int, to: Int, wait: Int) -
   ramp = wait - instrument.settle_minutes
   rate = instrument.degrees_per_minute
   if from == to { wait == 0 } else { (ramp - 1) * rate < (to - from).abs() <= ramp * rate }
+}
+
+// **Safe ejecting.** The sample comes out where it can be lifted, and at once if it's there
+// already.
+pub spec fn is_ejection(
+  instrument: Instrument,
+  allowed: Range,
+  from: Int,
+  eject: Ejecting,
+) -> Bool {
+  can_lift(instrument, allowed, eject.temperature)
+    and is_wait_for(instrument, from, eject.temperature, eject.wait)
+    and (if can_lift(instrument, allowed, from) { eject.temperature == from })
+}
+
+// Whether no temperature at which the sample can be lifted is nearer to `from`.
+pub spec fn is_nearest(instrument: Instrument, allowed: Range, from: Int, chosen: Int) -> Bool {
+  opaque
+  every other: Celsius {
+    if can_lift(instrument, allowed, other) { (chosen - from).abs() <= (other - from).abs() }
+  }
 }
 
 // Whether the setup has just the waits that it takes to get from `probe` to the experiment.
@@ -50,33 +86,41 @@ pub spec fn is_setup_from(
   experiment: Experiment,
   setup: Setup,
 ) -> Bool {
-  is_loaded = probe.sample is some(inside) and inside == position
+  is_loaded = probe.sample is some(inside) and inside.position == position
   tuning = if probe.nucleus == experiment.nucleus { 0 } else { instrument.tune_minutes }
+  emptied_at = if setup.ejecting is some(eject) { eject.temperature } else { probe.temperature }
+  is_emptied = match probe.sample {
+    none => setup.ejecting is none
+    some(inside) => setup.ejecting is some(eject)
+      and is_ejection(instrument, inside.allowed, probe.temperature, eject)
+  }
+
   setup.tuning == tuning and match setup.loading {
     none => is_loaded
+      and setup.ejecting is none
       and is_wait_for(instrument, probe.temperature, experiment.temperature, setup.settling)
     some(load) => not is_loaded
+      and is_emptied
       and load.minutes == instrument.load_minutes
-      and is_wait_for(instrument, probe.temperature, load.temperature, load.wait)
+      and is_wait_for(instrument, emptied_at, load.temperature, load.wait)
       and is_wait_for(instrument, load.temperature, experiment.temperature, setup.settling)
   }
 }
 
 pub spec fn is_loaded_safely(instrument: Instrument, sample: Sample, setup: Setup) -> Bool {
-  if setup.loading is some(load) {
-    is_within(load.temperature, sample.allowed)
-      and is_within(load.temperature, instrument.loading_range)
-  }
+  if setup.loading is some(load) { can_lift(instrument, sample.allowed, load.temperature) }
 }
 
 pub spec fn setup_minutes(setup: Setup) -> Int {
-  (if setup.loading is some(load) { load.wait + load.minutes } else { 0 })
+  (if setup.ejecting is some(eject) { eject.wait } else { 0 })
+    + (if setup.loading is some(load) { load.wait + load.minutes } else { 0 })
     + setup.settling
     + setup.tuning
 }
 
 // **The best setup.** No safe setup is shorter. Of those that are as short, it loads at the present
-// temperature, or else at the nearest to the experiment's.
+// temperature, or else at the nearest to the experiment's, and then it ejects at the nearest to
+// that.
 pub spec fn is_best_setup(
   instrument: Instrument,
   probe: Probe,
@@ -93,6 +137,9 @@ pub spec fn is_best_setup(
       setup_minutes(setup) <= setup_minutes(other)
         and if is_tie and setup.loading is some(ours) and other.loading is some(theirs) {
           wins_tie(ours.temperature, theirs.temperature, probe.temperature, experiment.temperature)
+            and if ours.temperature == theirs.temperature {
+              ejects_as_near(setup, other, ours.temperature)
+            }
         }
     }
   }
@@ -102,8 +149,14 @@ spec fn wins_tie(chosen: Int, other: Int, now: Int, target: Int) -> Bool {
   chosen == now or (other != now and (chosen - target).abs() <= (other - target).abs())
 }
 
-// **No needless refusal.** Whether there's no safe way to run the experiment next that ends in
-// time.
+spec fn ejects_as_near(setup: Setup, other: Setup, loading: Int) -> Bool {
+  if setup.ejecting is some(ours) and other.ejecting is some(theirs) {
+    (ours.temperature - loading).abs() <= (theirs.temperature - loading).abs()
+  }
+}
+
+// **No needless refusal.** Whether there's no safe way to run the experiment next that ends before
+// its sample spoils, and leaves time to eject it by morning.
 pub spec fn is_impossible(
   instrument: Instrument,
   probe: Probe,
@@ -116,7 +169,29 @@ pub spec fn is_impossible(
     end = probe.free_at + setup_minutes(setup) + experiment.minutes
     if is_setup_from(instrument, probe, position, experiment, setup)
         and is_loaded_safely(instrument, sample, setup) {
-      end > instrument.end or (sample.spoils_at is some(limit) and end > limit)
+      (sample.spoils_at is some(limit) and end > limit) or every closing: Ejecting {
+        if is_ejection(instrument, sample.allowed, experiment.temperature, closing) {
+          end + closing.wait > instrument.end
+        }
+      }
+    }
+  }
+}
+
+// Whether the measuring would end after `limit`, with any safe setup.
+pub spec fn must_end_after(
+  instrument: Instrument,
+  probe: Probe,
+  position: Int,
+  sample: Sample,
+  experiment: Experiment,
+  limit: Int,
+) -> Bool {
+  opaque
+  every setup: Setup {
+    if is_setup_from(instrument, probe, position, experiment, setup)
+        and is_loaded_safely(instrument, sample, setup) {
+      probe.free_at + setup_minutes(setup) + experiment.minutes > limit
     }
   }
 }
@@ -128,12 +203,25 @@ pub spec fn can_load(instrument: Instrument, sample: Sample) -> Bool {
 }
 
 // Returns the reason to give for an experiment that's impossible. If its temperatures allow it to
-// run, it must be too late, for whichever of morning and spoiling comes first.
-pub spec fn reason_for(instrument: Instrument, sample: Sample, experiment: Experiment) -> Reason {
+// run, it must be too late. That's for spoiling only if the sample spoils before morning, and
+// before the measuring could end.
+pub spec fn reason_for(
+  instrument: Instrument,
+  probe: Probe,
+  position: Int,
+  sample: Sample,
+  experiment: Experiment,
+) -> Reason {
   if experiment.temperature > sample.allowed.high { return :too_hot }
   if experiment.temperature < sample.allowed.low { return :too_cold }
   if not can_load(instrument, sample) { return :unloadable }
-  if sample.spoils_at is some(limit) and limit < instrument.end { :spoils } else { :no_time }
+  if sample.spoils_at is some(limit)
+      and limit < instrument.end
+      and must_end_after(instrument, probe, position, sample, experiment, limit) {
+    return :spoils
+  }
+
+  :no_time
 }
 
 fn temperature_wait(instrument: Instrument, from: Celsius, to: Celsius) -> Wait {
@@ -146,51 +234,97 @@ fn temperature_wait(instrument: Instrument, from: Celsius, to: Celsius) -> Wait 
   (to - from).abs().ceil_div(instrument.degrees_per_minute) + instrument.settle_minutes
 }
 
+fn waits_via(instrument: Instrument, from: Celsius, stop: Celsius, to: Celsius) -> Size {
+  temperature_wait(instrument, from, stop) + temperature_wait(instrument, stop, to)
+}
+
+// Returns the temperatures at which a sample can go in or come out, if there are any.
+fn lift_range(instrument: Instrument, allowed: Range) -> Range? {
+  low = max(allowed.low, instrument.loading_range.low)
+  high = min(allowed.high, instrument.loading_range.high)
+  if low > high { none } else { Range { low, high } }
+}
+
+// Returns where in `exit` to eject, on the way from `now` to `next`. That's at once if it's safe.
+// Otherwise it's where the waits are shortest, and in a tie, the nearest to `next`.
+fn ejecting_temperature(
+  instrument: Instrument,
+  exit: Range,
+  now: Celsius,
+  next: Celsius,
+) -> Celsius {
+  claim is_within(result, exit) and if is_within(now, exit) { result == now }
+  claim every other: Celsius {
+    ours = waits_via(instrument, now, result, next)
+    theirs = waits_via(instrument, now, other, next)
+    if is_within(other, exit) and not is_within(now, exit) {
+      ours < theirs or (ours == theirs and (result - next).abs() <= (other - next).abs())
+    }
+  }
+
+  if exit.low <= now <= exit.high { return now }
+
+  // Both ramps are rounded up, so stopping short, after whole minutes, can save one.
+  nearest = next.clamp(exit.low, exit.high)
+  short = now + (nearest - now) / instrument.degrees_per_minute * instrument.degrees_per_minute
+  is_quicker = exit.low <= short <= exit.high
+    and waits_via(instrument, now, short, next) < waits_via(instrument, now, nearest, next)
+  if is_quicker { short } else { nearest }
+}
+
+// Returns all the waits from `now` to `target`, if the next sample is loaded at `stop`.
+fn exchange_waits(
+  instrument: Instrument,
+  exit: Range,
+  now: Celsius,
+  stop: Celsius,
+  target: Celsius,
+) -> Size {
+  waits_via(instrument, now, ejecting_temperature(instrument, exit, now, stop), stop)
+    + temperature_wait(instrument, stop, target)
+}
+
 spec fn is_as_good(
   instrument: Instrument,
+  exit: Range,
   now: Celsius,
   target: Celsius,
   chosen: Celsius,
   other: Celsius,
 ) -> Bool {
-  ours = waits_via(instrument, now, chosen, target)
-  theirs = waits_via(instrument, now, other, target)
+  ours = exchange_waits(instrument, exit, now, chosen, target)
+  theirs = exchange_waits(instrument, exit, now, other, target)
   ours < theirs or (ours == theirs and wins_tie(chosen, other, now, target))
 }
 
-// Returns the safe temperature for loading that makes the waits around it shortest. In a tie,
-// that's the present one, or else the nearest to the target.
+// Returns where in `entry` to load, so that the waits are shortest, with those for ejecting within
+// `exit`. In a tie, that's the present temperature, or else the nearest to the target.
 fn loading_temperature(
   instrument: Instrument,
-  allowed: Range,
+  exit: Range,
+  entry: Range,
   now: Celsius,
   target: Celsius,
-) -> Celsius? {
-  claim if result is some(chosen) {
-    is_within(chosen, allowed) and is_within(chosen, instrument.loading_range)
-  }
-
+) -> Celsius {
+  claim is_within(result, entry)
   claim every other: Celsius {
-    if is_within(other, allowed) and is_within(other, instrument.loading_range) {
-      result is some(chosen) and is_as_good(instrument, now, target, chosen, other)
-    }
+    if is_within(other, entry) { is_as_good(instrument, exit, now, target, result, other) }
   }
 
-  low = max(allowed.low, instrument.loading_range.low)
-  high = min(allowed.high, instrument.loading_range.high)
-  if low > high { return none }
+  (low, high) = (entry.low, entry.high)
 
-  // Both ramps are rounded up, so the shortest isn't always the nearest, and each has to be tried.
+  // The ramps are rounded up, so the shortest isn't always the nearest, and each has to be tried.
   var best: Celsius = if low <= now <= high { now } else { low }
-  var shortest = waits_via(instrument, now, best, target)
+  var shortest = exchange_waits(instrument, exit, now, best, target)
   for stop in low..high + 1 {
-    invariant low <= best <= high and shortest == waits_via(instrument, now, best, target)
-    invariant if low <= now <= high { is_as_good(instrument, now, target, best, now) }
+    invariant low <= best <= high
+      and shortest == exchange_waits(instrument, exit, now, best, target)
+    invariant if low <= now <= high { is_as_good(instrument, exit, now, target, best, now) }
     invariant every other: Celsius {
-      if low <= other < stop { is_as_good(instrument, now, target, best, other) }
+      if low <= other < stop { is_as_good(instrument, exit, now, target, best, other) }
     }
 
-    waits = waits_via(instrument, now, stop, target)
+    waits = exchange_waits(instrument, exit, now, stop, target)
     is_nearer = best != now and (stop - target).abs() < (best - target).abs()
     if waits < shortest or (waits == shortest and is_nearer) { (best, shortest) = (stop, waits) }
   }
@@ -198,33 +332,39 @@ fn loading_temperature(
   best
 }
 
-fn waits_via(instrument: Instrument, from: Celsius, stop: Celsius, to: Celsius) -> Size {
-  temperature_wait(instrument, from, stop) + temperature_wait(instrument, stop, to)
-}
-
-// Returns none if there's no temperature at which the sample can be loaded.
+// `entry` has the temperatures at which the experiment's sample can be loaded.
 fn work_out(
   instrument: Instrument,
   probe: Probe,
   position: Size,
-  sample: Sample,
+  entry: Range,
   experiment: Experiment,
-) -> Setup? {
-  target = experiment.temperature
+) -> Setup {
+  (now, target) = (probe.temperature, experiment.temperature)
   tuning = if probe.nucleus == experiment.nucleus { 0 } else { instrument.tune_minutes }
-  if probe.sample == some(position) {
-    settling = temperature_wait(instrument, probe.temperature, target)
-    return Setup { loading: none, settling, tuning }
+  if probe.sample is some(inside) and inside.position == position {
+    settling = temperature_wait(instrument, now, target)
+    return Setup { ejecting: none, loading: none, settling, tuning }
   }
 
-  temperature = try loading_temperature(instrument, sample.allowed, probe.temperature, target)
+  exit = match probe.sample {
+    some(inside) => lift_range(instrument, inside.allowed) else panic("what went in can come out")
+    none => any_temperature
+  }
 
-  wait = temperature_wait(instrument, probe.temperature, temperature)
+  temperature = loading_temperature(instrument, exit, entry, now, target)
+  emptied_at = ejecting_temperature(instrument, exit, now, temperature)
+  wait = temperature_wait(instrument, emptied_at, temperature)
   Setup {
+    ejecting: if probe.sample is none { none } else { ejection(instrument, now, emptied_at) },
     loading: Loading { wait, temperature, minutes: instrument.load_minutes },
     settling: temperature_wait(instrument, temperature, target),
     tuning,
   }
+}
+
+fn ejection(instrument: Instrument, from: Celsius, temperature: Celsius) -> Ejecting {
+  Ejecting { wait: temperature_wait(instrument, from, temperature), temperature }
 }
 
 // Fits an experiment in straight after whatever left the probe as it is, or fails with a Reason.
@@ -243,7 +383,9 @@ pub fn fit(
       and is_within(experiment.temperature, sample.allowed)
       and result.start == probe.free_at
       and result.end == result.start + setup_minutes(result.setup) + experiment.minutes
-      and result.end <= instrument.end
+      and is_ejection(instrument, sample.allowed, experiment.temperature, result.closing)
+      and is_nearest(instrument, sample.allowed, experiment.temperature, result.closing.temperature)
+      and result.end + result.closing.wait <= instrument.end
       and (if sample.spoils_at is some(limit) { result.end <= limit })
   }
 
@@ -251,20 +393,21 @@ pub fn fit(
     is_impossible(instrument, probe, position, sample, experiment)
   }
 
-  // A sample that's in the probe already was loadable, if the probe comes from a plan.
-  claim if fails Reason(reason)
-      and (probe.sample != some(position) or can_load(instrument, sample)) {
-    reason == reason_for(instrument, sample, experiment)
+  claim if fails Reason(reason) {
+    reason == reason_for(instrument, probe, position, sample, experiment)
   }
 
-  if experiment.temperature > sample.allowed.high { fail Reason.too_hot }
-  if experiment.temperature < sample.allowed.low { fail Reason.too_cold }
-  setup = work_out(instrument, probe, position, sample, experiment) else fail Reason.unloadable
+  target = experiment.temperature
+  if target > sample.allowed.high { fail Reason.too_hot }
+  if target < sample.allowed.low { fail Reason.too_cold }
+  safe = lift_range(instrument, sample.allowed) else fail Reason.unloadable
+  setup = work_out(instrument, probe, position, safe, experiment)
   end = probe.free_at + setup.minutes() + experiment.minutes
   if sample.spoils_at is some(limit) and limit < instrument.end and end > limit {
     fail Reason.spoils
   }
 
-  if end > instrument.end { fail Reason.no_time }
-  Slot { start: probe.free_at, setup, end }
+  closing = ejection(instrument, target, target.clamp(safe.low, safe.high))
+  if end + closing.wait > instrument.end { fail Reason.no_time }
+  Slot { start: probe.free_at, setup, end, closing }
 }

@@ -3,11 +3,26 @@ import ./fixtures { at, experiment }
 const plain = Sample { name: "plain", group: "Okafor" }
 const delicate = Sample { ..plain, allowed: Range { low: 4, high: 30 } }
 
-// Fits an experiment on sample 1, after one on sample `inside`.
+// Fits an experiment on sample 1, after one on sample `inside`, which has no limits.
 fn slot(inside: Size, temperature: Celsius, sample: Sample, next: Experiment) -> Slot {
-  probe = Probe { free_at: at(22), sample: inside, temperature, nucleus: "1H" }
-  fit(Instrument {}, probe, 1, sample, next)
+  fit(Instrument {}, holding(inside, temperature), 1, sample, next)
 }
+
+fn holding(position: Size, temperature: Celsius, allowed: Range = any_temperature) -> Probe {
+  Probe { free_at: at(22), sample: Occupant { position, allowed }, temperature, nucleus: "1H" }
+}
+
+// Returns the setup for an experiment at `target`, when the probe is empty.
+fn first_setup(
+  temperature: Celsius,
+  target: Celsius,
+  instrument: Instrument = Instrument {},
+) -> Setup {
+  probe = Probe { ..holding(0, temperature), sample: none }
+  fit(instrument, probe, 1, plain, experiment("a", 10, "1H", target)).setup
+}
+
+fn ejecting(wait: Wait, temperature: Celsius) -> Ejecting { Ejecting { wait, temperature } }
 
 fn loading(wait: Wait, temperature: Celsius) -> Loading? {
   Loading { wait, temperature, minutes: 4 }
@@ -16,27 +31,30 @@ fn loading(wait: Wait, temperature: Celsius) -> Loading? {
 test "nothing is set up if nothing changes" {
   expect slot(1, 25, plain, experiment("a", 10)) == Slot {
     start: at(22),
-    setup: Setup { loading: none, settling: 0, tuning: 0 },
+    setup: Setup { ejecting: none, loading: none, settling: 0, tuning: 0 },
     end: at(22, 10),
+    closing: ejecting(0, 25),
   }
 }
 
 test "a new sample, nucleus and temperature each take their time" {
   result = slot(0, 25, plain, experiment("a", 10, "13C", 30))
-  expect result.setup == Setup { loading: loading(0, 25), settling: 13, tuning: 6 }
+  expect result.setup
+    == Setup { ejecting: ejecting(0, 25), loading: loading(0, 25), settling: 13, tuning: 6 }
   expect result.end == at(22, 33)
 }
 
-test "the empty probe cools or warms before a delicate sample goes in" {
+test "the probe cools or warms before a delicate sample goes in" {
   expect slot(0, 31, delicate, experiment("a", 10)).setup
-    == Setup { loading: loading(13, 25), settling: 0, tuning: 0 }
-  expect slot(0, -15, delicate, experiment("a", 10)).setup.loading == loading(30, 25)
+    == Setup { ejecting: ejecting(0, 31), loading: loading(13, 25), settling: 0, tuning: 0 }
+  expect slot(0, -15, delicate, experiment("a", 10)).setup
+    == Setup { ejecting: ejecting(30, 25), loading: loading(0, 25), settling: 0, tuning: 0 }
   expect slot(0, 30, delicate, experiment("a", 10)).setup.loading == loading(0, 30)
 }
 
 test "between two hot samples, the instrument comes down to where it can load" {
   expect slot(0, 80, plain, experiment("a", 10, "1H", 80)).setup
-    == Setup { loading: loading(20, 60), settling: 20, tuning: 0 }
+    == Setup { ejecting: ejecting(20, 60), loading: loading(0, 60), settling: 20, tuning: 0 }
 }
 
 test "an experiment outside its sample's range is refused" {
@@ -62,21 +80,24 @@ test "a sample that outlasts the night isn't said to spoil" {
 // Loading at 25 °C would round both ramps up, and take a minute more.
 test "a sample is loaded where the waits before and after are shortest" {
   instrument = Instrument { loading_range: Range { low: 4, high: 25 } }
-  probe = Probe { free_at: at(22), sample: 0, temperature: -40, nucleus: "1H" }
-  expect fit(instrument, probe, 1, plain, experiment("a", 10, "1H", 80)).setup.minutes() == 84
+  expect first_setup(-40, 80, instrument).minutes() == 84
+  expect fit(instrument, holding(0, -40), 1, plain, experiment("a", 10, "1H", 80)).setup.minutes()
+    == 84
 }
 
 // Every odd temperature from 5 to 59 °C takes 85 minutes here, and the even ones take 86.
 test "of loading temperatures that are as quick, the nearest to the experiment's is chosen" {
+  expect first_setup(-45, 85)
+    == Setup { ejecting: none, loading: loading(62, 59), settling: 23, tuning: 0 }
+  expect first_setup(85, -46).loading == loading(50, 5)
+  expect first_setup(86, -44).loading == loading(50, 6)
   expect slot(0, -45, plain, experiment("a", 10, "1H", 85)).setup
-    == Setup { loading: loading(62, 59), settling: 23, tuning: 0 }
-  expect slot(0, 85, plain, experiment("a", 10, "1H", -46)).setup.loading == loading(50, 5)
-  expect slot(0, 86, plain, experiment("a", 10, "1H", -44)).setup.loading == loading(50, 6)
+    == Setup { ejecting: ejecting(62, 59), loading: loading(0, 59), settling: 23, tuning: 0 }
 }
 
 test "the present temperature wins a tie for loading" {
   expect slot(0, 20, plain, experiment("a", 10, "1H", 30)).setup
-    == Setup { loading: loading(0, 20), settling: 15, tuning: 0 }
+    == Setup { ejecting: ejecting(0, 20), loading: loading(0, 20), settling: 15, tuning: 0 }
 }
 
 test "a sample that spoils just as the night ends is out of time, and not spoiled" {

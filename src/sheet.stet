@@ -6,7 +6,7 @@ import ./charges
 import ./night { Instrument, Night }
 import ./nucleus { Nucleus }
 import ./schedule { Plan }
-import ./setup { is_wait_for, is_within }
+import ./setup { can_lift, is_wait_for, is_within }
 import ./units { Celsius, Time, celsius_text, clock_text, length_text }
 
 pub type Action =
@@ -14,16 +14,18 @@ pub type Action =
   | load(Celsius)
   | tune
   | measure
-  | eject
+  | eject(Celsius)
 
-// `run` is a position in the plan's runs.
+// `run` is a position in the plan's runs: the one that pays, or for an ejection, the one that's
+// done.
 pub data Step { run: Size, start: Time, minutes: Size, action: Action }
 
-spec fn is_safe_step(plan: Plan, index: Int, action: Action) -> Bool {
-  if action is :load(temperature) {
-    is_within(temperature, plan.night.samples[plan.runs[index].place.sample].allowed)
-      and is_within(temperature, plan.night.instrument.loading_range)
-  }
+spec fn is_safe_step(plan: Plan, step: Step) -> Bool {
+  step.run < plan.runs.size
+    and if step.action is :load(temperature) | :eject(temperature) {
+      allowed = plan.night.samples[plan.runs[step.run].place.sample].allowed
+      can_lift(plan.night.instrument, allowed, temperature)
+    }
 }
 
 // A wait that takes no time isn't a step.
@@ -32,16 +34,16 @@ fn add_step(edit steps: List<Step>, edit now: Time, run: Size, action: Action, m
   now += minutes
 }
 
-// Returns the steps of the run at `index`. A sample is ejected as its last run ends, so it's never
-// inside while the temperature changes for the next. The time for that is part of loading.
+// Returns the steps of the run at `index`. If it needs another sample, they begin by ejecting the
+// last one. The time for the lift is part of loading.
 pub fn steps_of(plan: Plan, index: Size) -> List<Step> {
   require index < plan.runs.size
 
-  // The sheet accounts for every minute of the run, and only ever says to load where that's safe.
+  // The sheet accounts for every minute of the run, and only uses the lift where that's safe.
   claim result.sum(step => step.minutes) == plan.runs[index].slot.end - plan.runs[index].slot.start
-  claim every step in result { is_safe_step(plan, index, step.action) }
+  claim every step in result { is_safe_step(plan, step) }
 
-  // They take the instrument from where the last run left it to where the next one needs it.
+  // They take the instrument from where the last run left it to where this one leaves it.
   claim follow(plan, machine_before(plan, index), result) == some(machine_before(plan, index + 1))
 
   run = plan.runs[index]
@@ -53,16 +55,26 @@ pub fn steps_of(plan: Plan, index: Size) -> List<Step> {
   // The proof follows the instrument a step at a time. Stating these facts makes it much quicker.
   spec first = machine_before(plan, index)
   prove first.now == now and first.temperature == temperature and first.measured == index
-  prove first.inside == if waits.loading is none { some(run.place.sample) } else { none }
   prove is_unharmed(plan.night, first)
   prove waits.tuning
     == if first.nucleus == experiment.nucleus { 0 } else { plan.night.instrument.tune_minutes }
+  if waits.ejecting is some(eject) {
+    prove is_wait_for(plan.night.instrument, temperature, eject.temperature, eject.wait)
+    leaving = Action.change_temperature(temperature, eject.temperature)
+    add_step(edit steps, edit now, index, leaving, eject.wait)
+    temperature = eject.temperature
+    prove follow(plan, first, steps) == some(Machine { ..first, now, temperature })
+    steps.push(Step { run: index - 1, start: now, minutes: 0, action: :eject(temperature) })
+  }
+
+  spec inside = if waits.loading is none { some(run.place.sample) } else { none }
+  prove follow(plan, first, steps) == some(Machine { ..first, now, temperature, inside })
   if waits.loading is some(load) {
     prove is_wait_for(plan.night.instrument, temperature, load.temperature, load.wait)
     preparing = Action.change_temperature(temperature, load.temperature)
     add_step(edit steps, edit now, index, preparing, load.wait)
     temperature = load.temperature
-    prove follow(plan, first, steps) == some(Machine { ..first, now, temperature })
+    prove follow(plan, first, steps) == some(Machine { ..first, now, temperature, inside })
     add_step(edit steps, edit now, index, :load(temperature), load.minutes)
   }
 
@@ -77,13 +89,20 @@ pub fn steps_of(plan: Plan, index: Size) -> List<Step> {
   spec tuned = Machine { ..settled, now, nucleus: experiment.nucleus }
   prove follow(plan, first, steps) == some(tuned)
   add_step(edit steps, edit now, index, :measure, experiment.minutes)
-  prove follow(plan, first, steps) == some(Machine { ..tuned, now, measured: index + 1 })
+  steps
+}
 
-  stays_in = plan.runs.get(index + 1) is some(next) and next.place.sample == run.place.sample
-  if not stays_in {
-    steps.push(Step { run: index, start: now, minutes: 0, action: :eject })
-  }
+// Returns the steps that take out the night's last sample.
+fn closing_steps(plan: Plan) -> List<Step> {
+  claim follow(plan, machine_before(plan, plan.runs.size), result) is some(morning)
+    and is_finished(plan, morning)
 
+  last = plan.runs.last() else return []
+  (index, closing) = (plan.runs.size - 1, last.slot.closing)
+  var steps = List<Step>(), now: Time = last.slot.end
+  leaving = Action.change_temperature(plan.experiment(last.place).temperature, closing.temperature)
+  add_step(edit steps, edit now, index, leaving, closing.wait)
+  steps.push(Step { run: index, start: now, minutes: 0, action: :eject(closing.temperature) })
   steps
 }
 
@@ -91,9 +110,7 @@ fn all_steps(plan: Plan) -> List<Step> {
   // **A safe sheet.** Each step can be taken after those before it, and no sample is ever out of
   // its range while it's inside. By the end, every run is measured and the probe is empty.
   claim follow(plan, evening_machine(plan.night.instrument), result) is some(morning)
-    and morning.measured == plan.runs.size
-    and morning.inside is none
-    and morning.now == plan.night.instrument.start + plan.minutes_used()
+    and is_finished(plan, morning)
 
   var steps = List<Step>()
   for index in 0..plan.runs.size {
@@ -105,7 +122,9 @@ fn all_steps(plan: Plan) -> List<Step> {
     steps.append(next)
   }
 
-  steps
+  closing = closing_steps(plan)
+  proof follow_joined(plan, evening_machine(plan.night.instrument), steps, closing)
+  steps + closing
 }
 
 fn describe(plan: Plan, step: Step) -> Text {
@@ -118,7 +137,7 @@ fn describe(plan: Plan, step: Step) -> Text {
     :tune => "Tune to {experiment.nucleus}"
     :measure =>
       "Measure {experiment.name} ({experiment.nucleus}, {celsius_text(experiment.temperature)})"
-    :eject => "Eject {plan.sample(place).name}"
+    :eject(temperature) => "Eject {plan.sample(place).name} at {celsius_text(temperature)}"
   }
 }
 

@@ -11,12 +11,12 @@ test "the sheet has the steps, the charges and what's left out" {
     18:14    38m  Warm from 25 to 80 °C            Okafor
     18:52     6m  Tune to 13C                      Okafor
     18:58   2h00  Measure hot carbon (13C, 80 °C)  Okafor
-    20:58         Eject polymer
     20:58    40m  Cool from 80 to 20 °C            Lindqvist
+    21:38         Eject polymer at 20 °C
     21:38     4m  Load enzyme at 20 °C             Lindqvist
     21:42     6m  Tune to 15N                      Lindqvist
     21:48   1h30  Measure HSQC (15N, 20 °C)        Lindqvist
-    23:18         Eject enzyme
+    23:18         Eject enzyme at 20 °C
 
     Group      Measuring  Setup  Charged  Minutes   Share
     Okafor          2h10    48m     2h58      178   56.0%
@@ -86,12 +86,13 @@ test "following the sheet harms no sample, and measures each as it was asked for
   plan = Plan.new(queue)
   var now: Int = queue.instrument.start, temperature: Int = queue.instrument.temperature
   var tuned: Text = queue.instrument.nucleus, inside: Sample? = none, measured = 0
+  var last_group = ""
   var payers = List<Text>()  // These are the groups of the waits since the last measurement.
   text = to_text(plan)
   for row in table_rows(text, "Time") {
     expect units.parse_clock(row[0]) == now
-    if row[1..] is ["Eject", name] {
-      expect inside is some(sample) and sample.name == name
+    if row[1..] is ["Eject", name, "at", shown, "°C"] {
+      expect inside is some(sample) and sample.name == name and shown.to_int() == temperature
       expect has(queue.instrument.loading_range, temperature)
       inside = none
       continue
@@ -124,6 +125,7 @@ test "following the sheet harms no sample, and measures each as it was asked for
         expect asked.minutes == minutes_in(length) and now <= (sample.spoils_at else now)
         expect payers.all(payer => payer == sample.group)
         payers.clear()
+        last_group = sample.group
         measured += 1
       }
       else => panic("not a step")
@@ -132,7 +134,8 @@ test "following the sheet harms no sample, and measures each as it was asked for
     if inside is some(sample) { expect has(sample.allowed, temperature) }
   }
 
-  expect inside is none and measured == plan.runs.size and payers.is_empty()
+  expect inside is none and measured == plan.runs.size
+  expect payers.size <= 1 and payers.all(payer => payer == last_group)  // This is the closing wait.
   expect now <= queue.instrument.end and now - queue.instrument.start == plan.minutes_used()
 }
 

@@ -23,10 +23,12 @@ spec fn can_take(plan: Plan, machine: Machine, step: Step) -> Bool {
   sample = plan.night.samples[place.sample]
   experiment = sample.experiments[place.experiment]
   is_next = step.run == machine.measured
+  is_latest = step.run == machine.measured - 1
+  is_closing = is_latest and machine.measured == plan.runs.size
   is_ready = machine.inside == some(place.sample) and machine.temperature == experiment.temperature
   end = step.start + step.minutes
   step.start == machine.now and end <= instrument.end and match step.action {
-    :change_temperature(from, to) => is_next
+    :change_temperature(from, to) => (is_next or is_closing)
       and from == machine.temperature
       and from != to
       and is_wait_for(instrument, from, to, step.minutes)
@@ -45,10 +47,11 @@ spec fn can_take(plan: Plan, machine: Machine, step: Step) -> Bool {
       and machine.nucleus == experiment.nucleus
       and step.minutes == experiment.minutes
       and (if sample.spoils_at is some(limit) { end <= limit })
-    :eject => step.run == machine.measured - 1
+    :eject(temperature) => is_latest
       and machine.inside == some(place.sample)
-      and is_within(machine.temperature, sample.allowed)
-      and is_within(machine.temperature, instrument.loading_range)
+      and temperature == machine.temperature
+      and is_within(temperature, sample.allowed)
+      and is_within(temperature, instrument.loading_range)
       and step.minutes == 0
   }
 }
@@ -62,7 +65,7 @@ spec fn after_step(plan: Plan, machine: Machine, step: Step) -> Machine {
     :load(_) => Machine { ..later, inside: run.place.sample }
     :tune => Machine { ..later, nucleus: experiment.nucleus }
     :measure => Machine { ..later, measured: machine.measured + 1 }
-    :eject => Machine { ..later, inside: none }
+    :eject(_) => Machine { ..later, inside: none }
   }
 }
 
@@ -83,19 +86,24 @@ spec fn follow(plan: Plan, start: Machine, steps: [Step]) -> Machine? {
   if can_take(plan, before, last) and is_unharmed(plan.night, after) { after } else { none }
 }
 
-// The instrument between two runs. A sample stays in only if the next run is on it too.
+// The instrument between two runs. The last one's sample is still in.
 spec fn machine_before(plan: Plan, index: Int) -> Machine {
   if not 0 < index <= plan.runs.size { return evening_machine(plan.night.instrument) }
   last = plan.runs[index - 1]
   experiment = plan.night.samples[last.place.sample].experiments[last.place.experiment]
-  stays_in = index < plan.runs.size and plan.runs[index].place.sample == last.place.sample
   Machine {
     now: last.slot.end,
     temperature: experiment.temperature,
     nucleus: experiment.nucleus,
-    inside: if stays_in { last.place.sample } else { none },
+    inside: last.place.sample,
     measured: index,
   }
+}
+
+spec fn is_finished(plan: Plan, machine: Machine) -> Bool {
+  machine.measured == plan.runs.size
+    and machine.inside is none
+    and machine.now == plan.night.instrument.start + plan.minutes_used()
 }
 
 proof fn follow_joined(plan: Plan, start: Machine, first: [Step], second: [Step]) {

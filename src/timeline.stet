@@ -41,8 +41,11 @@ fn column_at(board: Board, minute: Int, columns: Size) -> Int {
 
 fn mark_at(board: Board, minute: Int) -> (Str, Style) {
   runs = board.plan.runs
-  run = runs.get(runs.partition_point(done => done.slot.end <= minute)) else return ("·", faint)
-  is_setup = minute < run.slot.start + run.slot.setup.minutes()
+  if minute >= board.plan.night.instrument.start + board.plan.minutes_used() { return ("·", faint) }
+
+  // The closing wait comes after the end of the last run.
+  run = runs.get(runs.partition_point(done => done.slot.end <= minute)) else runs[runs.size - 1]
+  is_setup = minute < run.slot.start + run.slot.setup.minutes() or minute >= run.slot.end
   color = color_of(board, board.plan.sample(run.place).group)
   (if is_setup { "░" } else { "█" }, Style { color })
 }

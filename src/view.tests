@@ -95,9 +95,9 @@ fn Desk.outline(self) -> Text {
     .join(" ")
 }
 
-test "a sample moves with its experiments, and the screen says what that saved" {
+test "a sample moves with its experiments, and the screen says how the setup changed" {
   var desk = Desk.new(small_night())
-  expect has_line(desk.press(each("J", "\x1b[1;2B")), "Moved. Setup 1h38 → 1h30, left out still 1.")
+  expect has_line(desk.press(each("J", "\x1b[1;2B")), "Moved. Setup 1h38 → 1h50, left out still 1.")
   expect desk.outline() == "enzyme(HSQC, melt) polymer(proton, hot carbon)"
   expect desk.state.selected == 3
 }
