@@ -332,14 +332,60 @@ fn loading_temperature(
   best
 }
 
+// Whether the setup is no shorter than ours for its loading temperature, and in a tie, ejects no
+// nearer.
+spec fn is_no_better(
+  instrument: Instrument,
+  exit: Range,
+  now: Celsius,
+  target: Celsius,
+  other: Setup,
+  load: Loading,
+) -> Bool {
+  ours = exchange_waits(instrument, exit, now, load.temperature, target)
+  theirs = setup_minutes(other) - load.minutes - other.tuning
+  emptied_at = ejecting_temperature(instrument, exit, now, load.temperature)
+  ours <= theirs
+    and if ours == theirs and other.ejecting is some(eject) {
+      (emptied_at - load.temperature).abs() <= (eject.temperature - load.temperature).abs()
+    }
+}
+
+proof fn no_better_exchange(
+  instrument: Instrument,
+  probe: Probe,
+  position: Size,
+  experiment: Experiment,
+  exit: Range,
+  other: Setup,
+) {
+  require some(exit)
+    == if probe.sample is some(inside) {
+      lift_range(instrument, inside.allowed)
+    } else {
+      some(any_temperature)
+    }
+
+  claim if is_setup_from(instrument, probe, position, experiment, other)
+      and other.loading is some(load) {
+    is_no_better(instrument, exit, probe.temperature, experiment.temperature, other, load)
+  }
+}
+
 // `entry` has the temperatures at which the experiment's sample can be loaded.
 fn work_out(
   instrument: Instrument,
   probe: Probe,
   position: Size,
+  sample: Sample,
   entry: Range,
   experiment: Experiment,
 ) -> Setup {
+  proved require lift_range(instrument, sample.allowed) == some(entry)
+  claim is_setup_from(instrument, probe, position, experiment, result)
+    and is_loaded_safely(instrument, sample, result)
+  claim is_best_setup(instrument, probe, position, sample, experiment, result)
+
   (now, target) = (probe.temperature, experiment.temperature)
   tuning = if probe.nucleus == experiment.nucleus { 0 } else { instrument.tune_minutes }
   if probe.sample is some(inside) and inside.position == position {
@@ -355,6 +401,15 @@ fn work_out(
   temperature = loading_temperature(instrument, exit, entry, now, target)
   emptied_at = ejecting_temperature(instrument, exit, now, temperature)
   wait = temperature_wait(instrument, emptied_at, temperature)
+  prove every other: Setup {
+    if is_setup_from(instrument, probe, position, experiment, other)
+        and other.loading is some(load) {
+      is_no_better(instrument, exit, now, target, other, load)
+    }
+  } by {
+    no_better_exchange(instrument, probe, position, experiment, exit, other)
+  }
+
   Setup {
     ejecting: if probe.sample is none { none } else { ejection(instrument, now, emptied_at) },
     loading: Loading { wait, temperature, minutes: instrument.load_minutes },
@@ -365,6 +420,18 @@ fn work_out(
 
 fn ejection(instrument: Instrument, from: Celsius, temperature: Celsius) -> Ejecting {
   Ejecting { wait: temperature_wait(instrument, from, temperature), temperature }
+}
+
+// Ejects at the nearest temperature that's safe, since nothing follows.
+fn closing_after(instrument: Instrument, allowed: Range, exit: Range, now: Celsius) -> Ejecting {
+  proved require lift_range(instrument, allowed) == some(exit)
+  claim is_ejection(instrument, allowed, now, result)
+    and is_nearest(instrument, allowed, now, result.temperature)
+  claim every other: Ejecting {
+    if is_ejection(instrument, allowed, now, other) { result.wait <= other.wait }
+  }
+
+  ejection(instrument, now, now.clamp(exit.low, exit.high))
 }
 
 // Fits an experiment in straight after whatever left the probe as it is, or fails with a Reason.
@@ -401,13 +468,13 @@ pub fn fit(
   if target > sample.allowed.high { fail Reason.too_hot }
   if target < sample.allowed.low { fail Reason.too_cold }
   safe = lift_range(instrument, sample.allowed) else fail Reason.unloadable
-  setup = work_out(instrument, probe, position, safe, experiment)
+  setup = work_out(instrument, probe, position, sample, safe, experiment)
   end = probe.free_at + setup.minutes() + experiment.minutes
   if sample.spoils_at is some(limit) and limit < instrument.end and end > limit {
     fail Reason.spoils
   }
 
-  closing = ejection(instrument, target, target.clamp(safe.low, safe.high))
+  closing = closing_after(instrument, sample.allowed, safe, target)
   if end + closing.wait > instrument.end { fail Reason.no_time }
   Slot { start: probe.free_at, setup, end, closing }
 }

@@ -95,7 +95,9 @@ pub fn steps_of(plan: Plan, index: Size) -> List<Step> {
 // Returns the steps that take out the night's last sample.
 fn closing_steps(plan: Plan) -> List<Step> {
   claim follow(plan, machine_before(plan, plan.runs.size), result) is some(morning)
-    and is_finished(plan, morning)
+    and morning.measured == plan.runs.size
+    and morning.inside is none
+    and morning.now == machine_before(plan, plan.runs.size).now + plan.closing_minutes()
 
   last = plan.runs.last() else return []
   (index, closing) = (plan.runs.size - 1, last.slot.closing)
@@ -110,12 +112,15 @@ fn all_steps(plan: Plan) -> List<Step> {
   // **A safe sheet.** Each step can be taken after those before it, and no sample is ever out of
   // its range while it's inside. By the end, every run is measured and the probe is empty.
   claim follow(plan, evening_machine(plan.night.instrument), result) is some(morning)
-    and is_finished(plan, morning)
+    and morning.measured == plan.runs.size
+    and morning.inside is none
+    and morning.now == plan.night.instrument.start + plan.minutes_used()
 
   var steps = List<Step>()
   for index in 0..plan.runs.size {
     invariant follow(plan, evening_machine(plan.night.instrument), steps)
       == some(machine_before(plan, index))
+    invariant machine_before(plan, index).now >= plan.night.instrument.start
 
     next = steps_of(plan, index)
     proof follow_joined(plan, evening_machine(plan.night.instrument), steps, next)

@@ -100,12 +100,6 @@ spec fn machine_before(plan: Plan, index: Int) -> Machine {
   }
 }
 
-spec fn is_finished(plan: Plan, machine: Machine) -> Bool {
-  machine.measured == plan.runs.size
-    and machine.inside is none
-    and machine.now == plan.night.instrument.start + plan.minutes_used()
-}
-
 proof fn follow_joined(plan: Plan, start: Machine, first: [Step], second: [Step]) {
   claim if follow(plan, start, first) is some(middle) {
     follow(plan, start, first + second) == follow(plan, middle, second)
