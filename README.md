@@ -39,14 +39,15 @@ These hold for every queue. They're about the answers that the program gives, an
 panic.
 
 **The plan** (src/schedule.stet, src/setup.stet)
-- A sample is loaded only at a temperature that's within both its own range and the instrument's
-  loading range, and is measured only within its own.
+- A sample is loaded and ejected only at a temperature that's within both its own range and the
+  instrument's loading range, and is measured only within its own. If it's at such a temperature
+  already, it's ejected there. The night's last is ejected at the nearest one.
 - Each experiment's setup is worked out from the experiment that really runs before it, or for the
   first, from how the instrument starts. It has exactly the waits that the settings give.
 - No safe setup would be shorter. In a tie, the sample is loaded at the present temperature, or else
-  at the nearest to the experiment's.
-- Experiments run back to back, in the queue's order. Each gets its full time, and ends by morning
-  and by the time that its sample spoils.
+  at the nearest to the experiment's, and the one before is ejected at the nearest to that.
+- Experiments run back to back, in the queue's order. Each gets its full time, ends by the time that
+  its sample spoils, and leaves time to eject the sample by morning.
 - Every experiment runs once or is listed once as left out, and never both.
 - An experiment is left out only if it's outside its sample's range, or no safe setup would let it
   end in time after what runs ahead of it. The reason that's recorded is the true one.
@@ -54,17 +55,18 @@ panic.
 **The run sheet's steps** (src/sheet_rules.stet), up to where they're put into words
 - Each step starts at the time and temperature that the steps before it reached, and takes the time
   that the settings or the experiment give. Together they take exactly the minutes used.
-- A sample goes into an empty probe, at the temperature that the step names, which is a safe one. It
-  stays within its range until it's ejected, given that the temperature doesn't overshoot. It may be
-  ejected outside the instrument's loading range.
+- A sample goes into an empty probe. It goes in and comes out at the temperature that the step
+  names, which is within both ranges. It stays within its own range until it's ejected, given that
+  the temperature doesn't overshoot.
 - Each run is measured once, in order, with its own sample, temperature and nucleus. The probe is
-  empty at the end.
+  empty by morning.
 
 **The charges** (src/charges.stet), up to where they're put into words
 - The minutes charged to the groups add up exactly to the minutes used. Every group is listed, under
   its own name.
 - A group's measuring is the time of its own experiments that run, and its setup is the waits before
-  them. The groups' setup adds up to the night's. Which spellings are one group is only tested.
+  them, with the closing wait if its sample is the night's last. The groups' setup adds up to the
+  night's. Which spellings are one group is only tested.
 
 **The manager's work** (src/app.stet, src/night.stet, src/main.stet)
 - Reordering loses and repeats no sample or experiment. That it moves the right one is only tested.

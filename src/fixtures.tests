@@ -34,6 +34,16 @@ pub fn small_night() -> Night {
   Night { samples: [polymer, enzyme] }
 }
 
+const example_json: [u8] = embed "../examples/thursday.json"
+
+pub fn example_night() -> Night { Night.from_json(example_json) }
+
+// The only sample has to warm for 33 minutes before it can come out.
+pub fn ice_night(minutes: Minutes, spoils_at: Time? = none) -> Night {
+  experiments: List<Experiment> = [experiment("cold", minutes, "1H", -40)]
+  Night { samples: [Sample { name: "ice", group: "A", spoils_at, experiments }] }
+}
+
 // These have few values, so that neighbors often share one and limits are often just met.
 pub type Three = Int where 0 <= it < 3
 pub type Five = Int where 0 <= it < 5

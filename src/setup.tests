@@ -114,3 +114,11 @@ test "a sample that spoils just as the night ends is out of time, and not spoile
     experiment("a", 597),
   ) fails Reason.spoils
 }
+
+// Ejecting at 51 °C would round both ramps up, and take a minute more.
+test "a sample is ejected where the waits are shortest, and then nearest to the next loading" {
+  (lowest, expected) = each((50, ejecting(30, 50)), (51, ejecting(29, 52)))
+  probe = holding(0, 90, Range { low: lowest, high: 999 })
+  setup = fit(Instrument {}, probe, 1, delicate, experiment("a", 10, "1H", 20)).setup
+  expect setup.ejecting == expected and setup.minutes() == 55 + 4
+}

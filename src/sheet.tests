@@ -1,4 +1,4 @@
-import ./fixtures { DrawnNight, at, experiment, small_night }
+import ./fixtures { DrawnNight, at, example_night, experiment, ice_night, small_night }
 import ./night { Experiment, Place, Range, Sample }
 
 test "the sheet has the steps, the charges and what's left out" {
@@ -52,14 +52,30 @@ fn printed_steps(take queue: Night) -> List<Text> {
   table_rows(to_text(Plan.new(queue)), "Time").map(row => row.join(" "))
 }
 
-const wax = Sample {
-  name: "wax",
-  group: "A",
-  allowed: Range { low: 50, high: 999 },
-  experiments: [Experiment { name: "hot", nucleus: "1H", temperature: 90, minutes: 10 }],
+fn charged(take queue: Night) -> List<Text> {
+  charges.by_group(Plan.new(queue)).values().map(charge => "{charge.group} {charge.minutes()}")
+}
+
+test "the example's samples come out at 25 °C, and nobody pays more for it" {
+  steps = printed_steps(example_night())
+  expect steps[5..7]
+    == ["22:03 43m Cool from 90 to 25 °C Tanaka", "22:46 Eject polyolefin at 25 °C"]
+  expect steps[15..17]
+    == ["01:51 43m Warm from -40 to 25 °C Moreau", "02:34 Eject Pd catalyst at 25 °C"]
+  expect steps.filter(step => step.contains("Measure")).map(step => step[..5]).join(" ")
+    == "18:47 19:03 22:56 00:25 00:51 02:44 03:15 07:25"
+  expect charged(example_night()) == ["Okafor 243", "Tanaka 253", "Lindqvist 0", "Moreau 324"]
+  expect Plan.new(example_night()).minutes_used() == 820
 }
 
 test "a hot sample cools before it's ejected, but no further than it can bear" {
+  wax = Sample {
+    name: "wax",
+    group: "A",
+    allowed: Range { low: 50, high: 999 },
+    experiments: [experiment("hot", 10, "1H", 90)],
+  }
+
   enzyme = Sample {
     name: "enzyme",
     group: "B",
@@ -67,7 +83,9 @@ test "a hot sample cools before it's ejected, but no further than it can bear" {
     experiments: [experiment("cool", 30, "1H", 20)],
   }
 
-  expect printed_steps(Night { samples: [wax, enzyme] })[3..] == [
+  queue = Night { samples: [wax, enzyme] }
+  expect charged(queue) == ["A 67", "B 89"] and Plan.new(queue).minutes_used() == 156
+  expect printed_steps(queue)[3..] == [
     "18:57 10m Measure hot (1H, 90 °C) A",
     "19:07 30m Cool from 90 to 50 °C B",
     "19:37 Eject wax at 50 °C",
@@ -76,6 +94,24 @@ test "a hot sample cools before it's ejected, but no further than it can bear" {
     "20:06 30m Measure cool (1H, 20 °C) B",
     "20:36 Eject enzyme at 20 °C",
   ]
+}
+
+test "the last sample's group pays for the closing wait, during which it may spoil" {
+  queue = ice_night(20, spoils_at: at(19, 7))
+  expect printed_steps(queue)[3..]
+    == ["19:07 33m Warm from -40 to 5 °C A", "19:40 Eject ice at 5 °C"]
+  expect summary(Plan.new(queue)) == "18:00 to 08:00: 1h40 used, 1h20 of it setup, 12h20 free"
+  expect charged(queue) == ["A 100"]
+}
+
+test "the closing wait may end just as the night does, and no later" {
+  expect printed_steps(ice_night(760)).last() == "08:00 Eject ice at 5 °C"
+  expect summary(Plan.new(ice_night(760))).ends_with(", 0m free")
+
+  // The measuring would end at 07:28, so spoiling then isn't the reason.
+  late = Plan.new(ice_night(761, each(none, some(at(7, 28)))))
+  expect late.minutes_used() == 0 and to_text(late).ends_with("  it wouldn't end by morning\n")
+  expect Plan.new(ice_night(761, at(7, 27))).left_out[0].reason == :spoils
 }
 
 // Plays the part of the instrument, which knows only the printed words and the queue.

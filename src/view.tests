@@ -1,5 +1,5 @@
 // A Session runs the view with no terminal.
-import ./fixtures { DrawnNight, at, experiment, small_night }
+import ./fixtures { DrawnNight, at, experiment, ice_night, small_night }
 import ./night { Experiment, Instrument, Night, Range, Sample }
 import ./units { Celsius, Minutes, MinutesOrZero, Time }
 
@@ -234,6 +234,16 @@ test "the bar shows setup, measuring and free time to scale, and marks the selec
   expect lines[2] == "█░░░░░{"█".repeat(12)}░░░░░{"█".repeat(9)}{"·".repeat(52)}"
   expect lines[3] == "─{"▲".repeat(17)}{"─".repeat(66)}"
   expect screen.replace("\u{a0}", " ").contains("█ Okafor 2h58 56.0%  █ Lindqvist 2h20 44.0%")
+}
+
+test "the closing wait is on the bar, and in no row" {
+  var desk = Desk.new(ice_night(20, spoils_at: at(19, 7)))
+  desk.session.resize((84, 24))  // Each column is ten minutes.
+  screen = desk.press("j")
+  expect screen.lines()[2] == "░░░░░██░░░{"·".repeat(74)}"
+  expect has_line(screen, "ice A 19:07 18:00-19:07")
+  expect has_line(screen, "└ cold 1H -40 +47m 20m 18:00-19:07")
+  expect has_line(screen, "First of the night: 4m to load, 43m from 25 to -40 °C.")
 }
 
 test "any keys work on a screen of any size" (
