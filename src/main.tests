@@ -3,7 +3,7 @@ import extra/tui
 import server/scenarios {
   HostProcess, becomes_true, read_file, run_command, start_command, write_file,
 }
-import ./fixtures { small_night }
+import ./fixtures { example_night, small_night }
 
 fn screen(process: HostProcess) -> Text {
   var pane = tui.Pane.new(80, 24, 0)
@@ -83,6 +83,18 @@ test "a change is saved at once, and so is one just before the end" with scenari
     }
 
     expect process.wait_for_exit(2s) is not none and saved_order() == ["enzyme"]
+  })
+}
+
+test "q warns after a deletion, which can then be undone" with scenarios {
+  scenarios.run(main, autostart: false, () => {
+    write_file("night.json", example_night().to_json())
+    process = open_queue()
+    press(process, "dq", "Deleted polyolefin. u undoes, q quits.")
+    expect process.wait_for_exit(1s) is none
+
+    process.type_text("uq")
+    expect process.wait_for_exit(1s) == 0 and read_file("night.json") == example_night().to_json()
   })
 }
 
