@@ -135,6 +135,29 @@ test "d deletes what's selected, and nothing else" {
   expect desk.outline() == left
 }
 
+fn item_names(queue: Night) -> List<Text> {
+  queue.samples.map(sample => sample.name) + experiment_names(queue)
+}
+
+// Each key of the ASCII range, and those that a terminal sends as a sequence.
+fn every_key() -> List<Text> {
+  named = ["A", "B", "C", "D", "H", "F", "Z", "2~", "3~", "5~", "6~", "1;2A", "1;2B", "15~"]
+  List.filled_by(128, code => "{Char(u8(code))}") + named.map(name => "\x1b[{name}")
+}
+
+test "one stray key and then q never loses a sample or an experiment" {
+  set_time_limit(120s)
+  earlier = each("", "j", "r", "J", "j>", "d", "dq", "du", "snew\tg\r", "enew\t5\r", "dsnew\tg\r")
+  var desk = Desk.new(small_night())
+  _ = desk.press(earlier)
+  before = item_names(desk.state.queue())
+  keys = every_key()
+  _ = desk.press(keys[each(0..keys.size)])
+  _ = desk.press("q")
+  after = item_names(desk.state.queue())
+  if not before.all(name => after.has(name)) { expect not desk.session.has_quit() }
+}
+
 fn experiment_names(queue: Night) -> List<Text> {
   queue.samples.flat_map(sample => sample.experiments.map(item => item.name)).sorted()
 }
