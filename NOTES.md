@@ -1,8 +1,6 @@
 # Notes
 
 ## Open questions about the spec
-- **Should undo outlast the program?** It doesn't, so a stray `d` and then `q` deletes for good.
-  Keeping earlier queues would need a backup file, or a history in FILE.
 - **Should the run sheet wrap on the screen?** A line that's too wide ends in "…", so at 80 columns
   long names can hide who pays or why something is left out. `--print` has it all.
 
@@ -17,7 +15,8 @@
 5. Experiments run one at a time, in the manager's order, and are over by morning.
 6. No experiment goes missing: it's on the run sheet, or listed with the reason why not.
 7. The manager's work isn't lost, to a slip of the finger, a crash or a second copy of the program.
-   The question above on undo, and the rule below on failed saves, say where this falls short.
+   The rule below on failed saves says where this falls short.
+8. One stray key and then `q` never loses a sample or an experiment.
 
 ## Other rules
 - The group whose experiment needs the setup pays for it. So a group that follows a very hot
@@ -54,6 +53,9 @@
 - Percentages are of the minutes used, and are rounded to a tenth, so they may not add up to 100.0.
 - An experiment's "When" includes its setup. The closing wait is on the time bar, and in no row.
 - Undo goes back as far as the start of this run of the program.
+- While a deletion isn't undone, `q` on either page shows the queue with a warning, which names the
+  latest and counts the others. A second `q` straight after quits. Any other key does its usual job,
+  and the next `q` warns again. Ctrl-C and signals don't warn.
 - A change is saved within a fifth of a second, and before Ctrl-Z suspends the program. If saving
   fails, or someone else has changed the file, the screen says NOT SAVED and it's tried again. If it
   still fails at the end, the queue is printed as JSON, and the exit code is 1, or the signal's if

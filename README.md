@@ -32,7 +32,7 @@ screen is best at 80 by 24 or more.
 | Enter, `d`, `u` | Edit, delete, undo |
 | `i` | Set the night's hours and the instrument's waits and loading range |
 | `r` | Show the run sheet, or go back |
-| `q` | Quit. Changes are saved as you make them |
+| `q` | Quit. Changes are saved as you make them. After a deletion it warns first, since undo ends here |
 
 ## What's proved
 These hold for every queue. They're about the answers that the program gives, and don't rule out a

@@ -6,7 +6,8 @@ import ./schedule { Plan, Run }
 import ./sheet
 import ./units { length_text }
 
-type Version { queue: Frozen<Night>, selected: Size }
+// `deleted` names what the next change deleted from this queue, if anything.
+type Version { queue: Frozen<Night>, selected: Size, deleted: Text? }
 
 // What's large is frozen, since the whole App is copied for each key.
 pub type App {
@@ -19,6 +20,8 @@ pub type App {
   pub form: Form? = none,
   // What the last change did.
   pub readonly notice: Text = "",
+  // What quitting would lose, from the q that it answers until the next key.
+  pub readonly quit_warning: Text? = none,
   pub readonly has_unsaved_changes: Bool = false,
   // Why the last save failed, if it did.
   pub readonly save_problem: Text? = none,
@@ -64,11 +67,17 @@ pub fn App.step(edit self, direction: Direction) {
 }
 
 // Every change to the queue comes through here. It selects `focus`, or else stays on the same line.
-fn App.change_to(edit self, take queue: Night, focus: Item?, done: Str) {
+fn App.change_to(
+  edit self,
+  take queue: Night,
+  focus: Item?,
+  done: Str,
+  take deleted: Text? = none,
+) {
   claim @queue() == queue
 
   if queue != @queue() {
-    @history.push(Version { queue: Frozen.of(@queue()), selected: @selected })
+    @history.push(Version { queue: Frozen.of(@queue()), selected: @selected, deleted })
     @replan(queue, done)
   }
 
@@ -113,7 +122,7 @@ pub fn App.remove(edit self) {
   item = @selected_item() else return
   var queue = copy @queue()
   name = queue.remove(item)
-  @change_to(queue, none, "Deleted {name} (u undoes)")
+  @change_to(queue, none, "Deleted {name} (u undoes)", deleted: name)
 }
 
 // It goes after the selected sample.
@@ -172,6 +181,23 @@ pub fn App.undo(edit self) {
   @replan(copy version.queue.value, "Undone")
   @selected = version.selected
 }
+
+// Returns whether to quit. Undo ends with the program, so this first warns of what it could
+// restore.
+pub fn App.ask_to_quit(edit self) -> Bool {
+  if @quit_warning is not none { return true }
+  @quit_warning = @deletion_warning() else return true
+  @close_sheet()
+  false
+}
+
+fn App.deletion_warning(self) -> Text? {
+  names = @history.filter_map(version => version.deleted)
+  others = if names.size > 1 { " and {names.size - 1} more" } else { "" }
+  "Deleted {try names.last()}{others}. u undoes, q quits."
+}
+
+pub fn App.dismiss_warning(edit self) { @quit_warning = none }
 
 pub fn App.open_sheet(edit self) {
   var lines = List<Text>()

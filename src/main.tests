@@ -76,7 +76,7 @@ test "a change is saved at once, and so is one just before the end" with scenari
     scenarios.wait(50ms)
     expect screen(process).contains("Deleted") and saved_order() == ["enzyme", "polymer"]
     match each("q", "Ctrl-C", "SIGTERM", "SIGHUP") {
-      "q" => process.type_text("q")
+      "q" => process.type_text("qq")
       "Ctrl-C" => process.type_text("\x03")
       "SIGTERM" => process.signal(:term)
       else => process.signal(:hup)
@@ -98,6 +98,22 @@ test "q warns after a deletion, which can then be undone" with scenarios {
   })
 }
 
+test "a second q quits with the deletions saved, and so do Ctrl-C and a signal" with scenarios {
+  scenarios.run(main, autostart: false, () => {
+    write_file("night.json", example_night().to_json())
+    process = open_queue()
+    warning = "Deleted Pd catalyst and 1 more. u undoes, q quits."
+    press(process, "ddrq", warning)
+    expect screen(process).contains("├ HSQC")
+    press(process, "j", "First of the night:")
+    press(process, "q", warning)
+    (keys, exit_code) = each(("q", 0), ("\x03", 130), ("", 143))
+    if keys.is_empty() { process.signal(:term) } else { process.type_text(keys) }
+    expect process.wait_for_exit(1s) == exit_code
+    expect saved_order() == ["kinase", "alkaloid", "fluoroarene"]
+  })
+}
+
 test "of two copies that change the queue at once, one is saved and the other says so"
     with scenarios {
   scenarios.run(main, autostart: false, () => {
@@ -113,8 +129,8 @@ test "of two copies that change the queue at once, one is saved and the other sa
 
     first_lost = screen(first).contains(warning)
     (winner, loser) = if first_lost { (second, first) } else { (first, second) }
-    winner.type_text("q")
-    loser.type_text("q")
+    winner.type_text(if first_lost { "qq" } else { "q" })
+    loser.type_text(if first_lost { "q" } else { "qq" })
     expect winner.wait_for_exit(1s) == 0 and loser.wait_for_exit(3s) == 1
     expect saved_order() == if first_lost { ["enzyme"] } else { ["enzyme", "polymer"] }
     expect loser.terminal_output().contains(`"name": "enzyme"`)
@@ -227,7 +243,7 @@ test "what someone else writes is never replaced, and our queue is printed whole
 
     write_file("night.json", theirs)
     press(process, "d", "NOT SAVED")
-    process.type_text("q")
+    process.type_text("qq")
     expect process.wait_for_exit(3s) == 1 and read_file("night.json") == theirs
 
     ours = Night { samples: [small_night().samples[1]] }
@@ -245,7 +261,7 @@ test "a change that was refused doesn't make another copy's save look like ours"
     // The second copy deletes the polymer, is refused, and backs out. Then the first deletes it.
     press(second, "d", "NOT SAVED")
     press(second, "u", "Undone")
-    first.type_text("dq")
+    first.type_text("dqq")
     expect first.wait_for_exit(1s) == 0
 
     scenarios.wait(1s)
@@ -284,7 +300,7 @@ test "once a failing disk recovers, the next change is saved" with scenarios {
 
     // The simulation may have killed it, or sent a SIGTERM that it's still acting on.
     has_ended = process.exit_code() is not none
-    process.type_text("dq")
+    process.type_text("dqq")
     exit_code = process.wait_for_exit(10s)
     if has_ended or exit_code == 143 {
       expect saved_order().sorted() == ["enzyme", "polymer"]
@@ -358,7 +374,7 @@ test "a save that replaced the file, but couldn't sync it, still counts as ours"
 
     press(process, "d", "Deleted")
     scenarios.main_host().edit_disk(disk => disk.syncs_before_failure = none)
-    process.type_text("q")
+    process.type_text("qq")
     expect process.wait_for_exit(3s) == 0 and saved_order() == ["enzyme"]
   })
 }

@@ -13,7 +13,13 @@ pub fn show(edit state: App) {
 
   if state.sheet is some(text) { sheet_page(edit state, copy text) } else { queue_page(edit state) }
 
-  if ui.is_pressed(:char('q'), help: "quit") { ui.quit() }
+  // This sees even the keys that do nothing, and those that the table takes.
+  ui.intercept_keys(event => {
+    if event is not :key(:char('q'), :plain) { state.dismiss_warning() }
+    false
+  })
+
+  if ui.is_pressed(:char('q'), help: "quit") and state.ask_to_quit() { ui.quit() }
 }
 
 fn sheet_page(edit state: App, text: Frozen<List<Text>>) {
@@ -87,6 +93,10 @@ fn heading(state: App) {
 }
 
 fn status_line(state: App) {
+  if state.quit_warning is some(warning) {
+    return ui.text(warning, style: Style { color: :red, bold: true })
+  }
+
   if not state.notice.is_empty() { return ui.label(state.notice, style: Style { color: :cyan }) }
   row = state.board.rows.get(state.selected)
     else return ui.label("The queue is empty. Press s to add a sample.")

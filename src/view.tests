@@ -1,5 +1,5 @@
 // A Session runs the view with no terminal.
-import ./fixtures { DrawnNight, at, experiment, ice_night, small_night }
+import ./fixtures { DrawnNight, at, example_night, experiment, ice_night, small_night }
 import ./night { Experiment, Instrument, Night, Range, Sample }
 import ./units { Celsius, Minutes, MinutesOrZero, Time }
 
@@ -133,6 +133,54 @@ test "d deletes what's selected, and nothing else" {
   var desk = Desk.new(small_night())
   _ = desk.press("{"j".repeat(row)}d")
   expect desk.outline() == left
+}
+
+test "after a warning, any key but q does its usual job, and the next q warns again" {
+  keys = every_key().filter(key => key != "q" and key != "\x03")
+  key = keys[each(0..keys.size)]
+  var warned = Desk.new(small_night()), usual = Desk.new(small_night())
+  _ = warned.press("jddq")
+  _ = usual.press("jdd")
+  expect warned.press(key) == usual.press(key)
+  expect warned.press("q") == usual.press("q") and not warned.session.has_quit()
+}
+
+test "q names the latest deletion that isn't undone, and counts the others" (choices: List<u8>) {
+  var desk = Desk.new(example_night())
+  var changes = List<Text>()  // Each has the name of what it deleted, or is empty.
+  for choice in choices.first_items(30) {
+    key = ["d", "u", "j", "J", ">"][choice % 5]
+    before = copy desk.state.queue()
+    selected = match desk.state.selected_item() {
+      some(:sample(position)) => before.samples[position].name
+      some(:experiment(place)) => before.samples[place.sample].experiments[place.experiment].name
+      none => ""
+    }
+
+    _ = desk.press(key)
+    if key == "u" {
+      _ = changes.pop()
+    } else if desk.state.queue() != before {
+      changes.push(if key == "d" { selected } else { "" })
+    }
+  }
+
+  screen = desk.press(each("q", "rq"))
+  deleted = changes.filter(name => not name.is_empty())
+  expect desk.session.has_quit() == deleted.is_empty()
+  if deleted.last() is some(latest) {
+    more = if deleted.size == 1 { "" } else { " and {deleted.size - 1} more" }
+    expect has_line(screen, "Deleted {latest}{more}. u undoes, q quits.")
+    _ = desk.press("q")
+    expect desk.session.has_quit()
+  }
+}
+
+test "a long name doesn't push the keys out of the warning" {
+  var queue = small_night()
+  queue.samples[0].name = "long ".repeat(20)
+  var desk = Desk.new(queue)
+  expect desk.press("dq").contains("u undoes, q quits.")
 }
 
 fn item_names(queue: Night) -> List<Text> {
