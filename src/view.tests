@@ -183,6 +183,16 @@ test "a long name doesn't push the keys out of the warning" {
   expect desk.press("dq").contains("u undoes, q quits.")
 }
 
+test "q warns after an addition is undone, and U brings it back" {
+  var desk = Desk.new(small_night())
+  _ = desk.press(each("snew\tg\r", "enew\t5\r"))
+  added = copy desk.state.queue()
+  expect has_line(desk.press("uq"), "Undid adding new. U brings it back, q quits.")
+  expect not desk.session.has_quit()
+  _ = desk.press("Uq")
+  expect desk.state.queue() == added and desk.session.has_quit()
+}
+
 fn item_names(queue: Night) -> List<Text> {
   queue.samples.map(sample => sample.name) + experiment_names(queue)
 }
