@@ -56,6 +56,8 @@
 - While a deletion isn't undone, `q` on either page shows the queue with a warning, which names the
   latest and counts the others. A second `q` straight after quits. Any other key does its usual job,
   and the next `q` warns again. Ctrl-C and signals don't warn.
+- `q` also warns if the latest change was an undo that took away a new sample or experiment. Until
+  the queue next changes, `U` brings that back.
 - A change is saved within a fifth of a second, and before Ctrl-Z suspends the program. If saving
   fails, or someone else has changed the file, the screen says NOT SAVED and it's tried again. If it
   still fails at the end, the queue is printed as JSON, and the exit code is 1, or the signal's if

@@ -30,9 +30,10 @@ screen is best at 80 by 24 or more.
 | `<` `>` | Move an experiment to the sample above or below |
 | `s`, `e` | Add a sample, or an experiment |
 | Enter, `d`, `u` | Edit, delete, undo |
+| `U` | Bring back a new sample or experiment that `u` has just taken away |
 | `i` | Set the night's hours and the instrument's waits and loading range |
 | `r` | Show the run sheet, or go back |
-| `q` | Quit. Changes are saved as you make them. After a deletion it warns first, since undo ends here |
+| `q` | Quit. Changes are saved as you make them. It warns first if something would be lost for good |
 
 ## What's proved
 These hold for every queue. They're about the answers that the program gives, and don't rule out a

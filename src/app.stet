@@ -6,8 +6,14 @@ import ./schedule { Plan, Run }
 import ./sheet
 import ./units { length_text }
 
-// `deleted` names what the next change deleted from this queue, if anything.
-type Version { queue: Frozen<Night>, selected: Size, deleted: Text? }
+// An addition or a deletion has the name of its sample or experiment.
+type Change = added(Text) | deleted(Text) | other
+
+// `change` is what was then done to this queue.
+type Version { queue: Frozen<Night>, selected: Size, change: Change }
+
+// The queue as it was before an undo took away the sample or experiment with this name.
+type UndoneAddition { name: Text, queue: Frozen<Night>, item: Item? }
 
 // What's large is frozen, since the whole App is copied for each key.
 pub type App {
@@ -26,6 +32,8 @@ pub type App {
   // Why the last save failed, if it did.
   pub readonly save_problem: Text? = none,
   history: List<Version> = [],
+  // This is kept until the queue next changes.
+  undone_addition: UndoneAddition? = none,
 }
   // **No change is forgotten.** Whatever changes the queue marks it as unsaved, until it's saved.
   claim every method except [mark_saved] {
@@ -72,12 +80,12 @@ fn App.change_to(
   take queue: Night,
   focus: Item?,
   done: Str,
-  take deleted: Text? = none,
+  take change: Change = :other,
 ) {
   claim @queue() == queue
 
   if queue != @queue() {
-    @history.push(Version { queue: Frozen.of(@queue()), selected: @selected, deleted })
+    @history.push(Version { queue: Frozen.of(@queue()), selected: @selected, change })
     @replan(queue, done)
   }
 
@@ -91,6 +99,7 @@ fn App.replan(edit self, take queue: Night, done: Str) {
   @notice = "{done}. {difference(@board.plan, board.plan)}"
   @board = Frozen.of(board)
   @has_unsaved_changes = true
+  @undone_addition = none
 }
 
 // Tells the manager whether a change helped.
@@ -122,7 +131,7 @@ pub fn App.remove(edit self) {
   item = @selected_item() else return
   var queue = copy @queue()
   name = queue.remove(item)
-  @change_to(queue, none, "Deleted {name} (u undoes)", deleted: name)
+  @change_to(queue, none, "Deleted {name} (u undoes)", :deleted(name))
 }
 
 // It goes after the selected sample.
@@ -160,9 +169,14 @@ pub fn App.submit_form(edit self) {
     return
   }
 
-  done = if filled.subject is :new_sample(_) | :new_experiment(_) { "Added" } else { "Changed" }
+  is_new = filled.subject is :new_sample(_) | :new_experiment(_)
   @form = none
-  @change_to(queue, focus, done)
+  if is_new and focus is some(item) {
+    name = copy queue.name_of(item)
+    @change_to(queue, focus, "Added", :added(name))
+  } else {
+    @change_to(queue, focus, "Changed")
+  }
 }
 
 pub fn App.undo(edit self) {
@@ -178,21 +192,41 @@ pub fn App.undo(edit self) {
     return
   }
 
+  undone: UndoneAddition? = if version.change is :added(name) {
+    UndoneAddition { name, queue: Frozen.of(@queue()), item: @selected_item() }
+  } else {
+    none
+  }
+
   @replan(copy version.queue.value, "Undone")
   @selected = version.selected
+  @undone_addition = undone
+}
+
+pub fn App.restore_addition(edit self) {
+  undone = @undone_addition.take() else return
+  @change_to(copy undone.queue.value, undone.item, "Added again", :added(undone.name))
 }
 
 // Returns whether to quit. Undo ends with the program, so this first warns of what it could
 // restore.
 pub fn App.ask_to_quit(edit self) -> Bool {
   if @quit_warning is not none { return true }
-  @quit_warning = @deletion_warning() else return true
+  var warnings = List<Text>()
+  if @undone_addition is some(undone) {
+    warnings.push("Undid adding {undone.name}. U brings it back, q quits.")
+  }
+
+  if @deletion_warning() is some(warning) { warnings.push(warning) }
+  if warnings.is_empty() { return true }
+  @quit_warning = warnings.join("\n")
   @close_sheet()
   false
 }
 
 fn App.deletion_warning(self) -> Text? {
-  names = @history.filter_map(version => version.deleted)
+  names =
+    @history.filter_map(version => if version.change is :deleted(name) { some(name) } else { none })
   others = if names.size > 1 { " and {names.size - 1} more" } else { "" }
   "Deleted {try names.last()}{others}. u undoes, q quits."
 }

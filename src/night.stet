@@ -122,6 +122,13 @@ pub fn Night.transfer(edit self, place: Place, direction: Direction) -> Place {
   Place { sample: other, experiment: index }
 }
 
+pub fn Night.name_of(self, item: Item) -> Str {
+  match item {
+    :sample(position) => @samples[position].name
+    :experiment(place) => @samples[place.sample].experiments[place.experiment].name
+  }
+}
+
 // Returns the name of what was removed.
 pub fn Night.remove(edit self, item: Item) -> Text {
   match item {

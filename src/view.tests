@@ -193,6 +193,21 @@ test "q warns after an addition is undone, and U brings it back" {
   expect desk.state.queue() == added and desk.session.has_quit()
 }
 
+test "U only takes back the latest change, so it can't replace later work" {
+  var desk = Desk.new(small_night())
+  _ = desk.press("Jsnew\tg\ru{each("K", "d", "u", "U")}")
+  later = copy desk.state.queue()
+  _ = desk.press("U")
+  expect desk.state.queue() == later
+}
+
+test "an undone addition doesn't hide the warning of a deletion" {
+  var desk = Desk.new(small_night())
+  screen = desk.press("dsnew\tg\ruq")
+  expect has_line(screen, "Undid adding new. U brings it back, q quits.")
+  expect has_line(screen, "Deleted polymer. u undoes, q quits.")
+}
+
 fn item_names(queue: Night) -> List<Text> {
   queue.samples.map(sample => sample.name) + experiment_names(queue)
 }
@@ -213,7 +228,12 @@ test "one stray key and then q never loses a sample or an experiment" {
   _ = desk.press(keys[each(0..keys.size)])
   _ = desk.press("q")
   after = item_names(desk.state.queue())
-  if not before.all(name => after.has(name)) { expect not desk.session.has_quit() }
+  if before.all(name => after.has(name)) { return }
+
+  // The screen has to stay, and offer a key that brings it back.
+  expect not desk.session.has_quit()
+  _ = desk.press(if desk.press("").contains("U brings it back") { "U" } else { "u" })
+  expect item_names(desk.state.queue()) == before
 }
 
 fn experiment_names(queue: Night) -> List<Text> {
