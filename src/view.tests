@@ -86,6 +86,27 @@ test "r shows the run sheet, and goes back" {
   expect desk.press(each("r", escape)).contains("├ HSQC")
 }
 
+test "a long name hides neither who pays nor why something is left out" {
+  ubiquitin = Sample {
+    name: "ubiquitin K48R mutant in phosphate buffer",
+    group: "Lindqvist",
+    allowed: Range { low: 4, high: 30 },
+    experiments: [
+      experiment("TROSY-HSQC with water flip-back", 120, "15N", 20),
+      experiment("thermal melt, last point", 30, "1H", 45),
+    ],
+  }
+
+  var desk = Desk.new(Night { samples: [ubiquitin] })
+  screen = desk.press("r")
+  for step in ["Load", "Cool", "Tune", "Measure "] {
+    expect screen.lines().any(line => line.contains(step) and line.ends_with(" Lindqvist"))
+  }
+
+  expect "too hot for the sample".words().all(word => screen.contains(word))
+  expect not screen.contains("…")
+}
+
 // Returns the queue as "sample(experiment experiment) …".
 fn Desk.outline(self) -> Text {
   @state.queue().samples
