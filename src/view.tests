@@ -1,6 +1,7 @@
 // A Session runs the view with no terminal.
 import ./fixtures { DrawnNight, at, example_night, experiment, ice_night, small_night }
 import ./night { Experiment, Instrument, Night, Range, Sample }
+import ./schedule { Plan }
 import ./units { Celsius, Minutes, MinutesOrZero, Time }
 
 const down = "\x1b[B"
@@ -105,6 +106,36 @@ test "a long name hides neither who pays nor why something is left out" {
 
   expect "too hot for the sample".words().all(word => screen.contains(word))
   expect not screen.contains("…")
+}
+
+// Returns a name of up to 15 words, which may be wide or too long for any line.
+fn drawn_name(choices: [u8]) -> Text {
+  words: List<Text> = ["a", "buffer", "flip-back,", "Ávila", "試料溶液", "x".repeat(90)]
+  (["n"] + choices.first_items(14).map(choice => words[choice % words.size])).join(" ")
+}
+
+fn sorted_marks(text: Str) -> List<Char> { text.words().list().join("").char_list().sorted() }
+
+test "at 80 columns or more, the screen has all that the printed sheet says" (
+  names: (List<u8>, List<u8>, List<u8>),
+  extra_columns: (u8, u8),
+) {
+  set_time_limit(120s)
+  var queue = small_night()
+  queue.samples[1].name = drawn_name(names.0)
+  queue.samples[1].group = drawn_name(names.1)
+  for edit item in queue.samples[1].experiments { item.name = drawn_name(names.2) }
+  printed = sheet.to_text(Plan.new(queue))
+  var desk = Desk.new(queue)
+  _ = desk.press("r")
+
+  // The terminal is resized while the sheet is open, and is tall enough for all of it.
+  for extra in [extra_columns.0, extra_columns.1] {
+    desk.session.resize((80 + extra / 4, 600))
+    (shown, _) = desk.press("").cut_text("─")
+    expect sorted_marks(shown) == sorted_marks(printed)
+    expect printed.words().all(word => not word.is_ascii() or word.size > 9 or shown.contains(word))
+  }
 }
 
 // Returns the queue as "sample(experiment experiment) …".
