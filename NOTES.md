@@ -1,8 +1,7 @@
 # Notes
 
 ## Open questions about the spec
-- **Should the run sheet wrap on the screen?** A line that's too wide ends in "…", so at 80 columns
-  long names can hide who pays or why something is left out. `--print` has it all.
+None.
 
 ## Rules that must always hold
 1. A sample never goes in or comes out outside its own range or the instrument's loading range, and
@@ -52,6 +51,8 @@
   Turkish Işık and IŞIK are two. Samples with one name are still separate.
 - Percentages are of the minutes used, and are rounded to a tenth, so they may not add up to 100.0.
 - An experiment's "When" includes its setup. The closing wait is on the time bar, and in no row.
+- At 80 columns or more, the run sheet on the screen has all that the printed one says. Cells that
+  are too wide are wrapped within their columns. The printed sheet is never wrapped.
 - Undo goes back as far as the start of this run of the program.
 - While a deletion isn't undone, `q` on either page shows the queue with a warning, which names the
   latest and counts the others. A second `q` straight after quits. Any other key does its usual job,

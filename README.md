@@ -80,7 +80,8 @@ panic.
 - The printed sheet: its words, times, groups, percentages and list of what's left out. On generated
   queues, a model instrument follows the printed steps, and each printed charge is added up again
   from them. The plan is also compared with a plain version.
-- The screen and its keys, including that each row has its own times or reason, deleting, and that
+- The screen and its keys, including that each row has its own times or reason, deleting, the warning
+  before quitting, that the run sheet there has all of the printed one from 80 columns up, and that
   a form gives a sample the limits that were typed.
 - Reading the file, and saving it within a fifth of a second, with a full or failing disk, crashes,
   signals, Ctrl-Z and a closed terminal. So is never replacing what someone else has saved, which is

@@ -15,13 +15,16 @@ type Version { queue: Frozen<Night>, selected: Size, change: Change }
 // The queue as it was before an undo took away the sample or experiment with this name.
 type UndoneAddition { name: Text, queue: Frozen<Night>, item: Item? }
 
+// The run sheet, wrapped to `width` columns. That's none until the screen has said how wide it is.
+pub data SheetPage { width: Size? = none, lines: Frozen<List<Text>> }
+
 // What's large is frozen, since the whole App is copied for each key.
 pub type App {
   pub readonly board: Frozen<Board>,
   // One of the board's rows, unless there are none.
   pub readonly selected: Size = 0,
-  // The lines of the run sheet, while it's shown in place of the queue.
-  pub readonly sheet: Frozen<List<Text>>? = none,
+  // The run sheet, while it's shown in place of the queue.
+  pub readonly sheet: SheetPage? = none,
   // While a form is open, nothing else can change the queue.
   pub form: Form? = none,
   // What the last change did.
@@ -233,10 +236,15 @@ fn App.deletion_warning(self) -> Text? {
 
 pub fn App.dismiss_warning(edit self) { @quit_warning = none }
 
-pub fn App.open_sheet(edit self) {
+pub fn App.open_sheet(edit self) { @sheet = SheetPage { lines: Frozen.of([]) } }
+
+// The sheet is only laid out again if the width has changed.
+pub fn App.fit_sheet(edit self, width: Size) {
+  edit page = @sheet else return
+  if page.width == some(width) { return }
   var lines = List<Text>()
-  for line in sheet.to_text(@board.plan).lines() { lines.push(line) }
-  @sheet = Frozen.of(lines)
+  for line in sheet.to_text(@board.plan, width).lines() { lines.push(line) }
+  page = SheetPage { width, lines: Frozen.of(lines) }
 }
 
 pub fn App.close_sheet(edit self) { @sheet = none }

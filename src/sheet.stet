@@ -2,6 +2,7 @@
 part sheet_rules
 
 import unicode
+import extra/prompt/tables
 import ./charges
 import ./night { Instrument, Night }
 import ./nucleus { Nucleus }
@@ -164,13 +165,15 @@ pub fn summary(plan: Plan) -> Text {
   "{hours}: {length_text(used)} used, {length_text(plan.setup_minutes())} of it setup, {free} free"
 }
 
-fn steps_table(plan: Plan) -> Text {
+data Table { rows: List<List<Text>>, align: List<unicode.Align> }
+
+fn steps_table(plan: Plan) -> Table {
   var rows: List<List<Text>> = [["Time", "Takes", "Step", "Group"]]
   for step in all_steps(plan) { rows.push(cells(plan, step)) }
-  unicode.format_table(rows, [:left, :right])
+  Table { rows, align: [:left, :right] }
 }
 
-fn charges_table(plan: Plan) -> Text {
+fn charges_table(plan: Plan) -> Table {
   used = plan.minutes_used()
   waiting = plan.setup_minutes()
   total = charges.Charge { group: "Total", setup: waiting, measuring: used - waiting }
@@ -186,26 +189,39 @@ fn charges_table(plan: Plan) -> Text {
     ])
   }
 
-  unicode.format_table(rows, [:left, :right, :right, :right, :right, :right])
+  Table { rows, align: [:left, :right, :right, :right, :right, :right] }
 }
 
-fn left_out_table(plan: Plan) -> Text {
+fn left_out_table(plan: Plan) -> Table {
   var rows: List<List<Text>> = [["Left out", "Sample", "Group", "Why"]]
   for item in plan.left_out {
     sample = plan.sample(item.place)
     rows.push([plan.experiment(item.place).name, sample.name, sample.group, item.reason.label])
   }
 
-  unicode.format_table(rows, [])
+  Table { rows, align: [] }
 }
 
-// Returns the whole sheet as plain text, to print and pin up.
-pub fn to_text(plan: Plan) -> Text {
+// A table that's too wide has its widest cells wrapped, so that its columns still line up.
+fn Table.to_text(self, width: Size?) -> Text {
+  text = unicode.format_table(@rows, @align)
+  limit = width else return text
+  if text.lines().all(line => unicode.display_width(line) <= limit) { return text }
+  tables.render(@rows, tables.Options {
+    border: :borderless,
+    align: @align,
+    width: limit,
+    has_header: false,
+  })
+}
+
+// Returns the whole sheet as plain text, to print and pin up, or to show in `width` columns.
+pub fn to_text(plan: Plan, width: Size? = none) -> Text {
   var sections: List<Text> = [
     "Run sheet, {summary(plan)}\n",
-    steps_table(plan),
-    charges_table(plan),
+    steps_table(plan).to_text(width),
+    charges_table(plan).to_text(width),
   ]
-  if not plan.left_out.is_empty() { sections.push(left_out_table(plan)) }
+  if not plan.left_out.is_empty() { sections.push(left_out_table(plan).to_text(width)) }
   sections.join("\n")
 }

@@ -11,7 +11,7 @@ pub fn show(edit state: App) {
     ui.label("NOT SAVED: {problem}", style: Style { color: :red, bold: true, reverse: true })
   }
 
-  if state.sheet is some(text) { sheet_page(edit state, copy text) } else { queue_page(edit state) }
+  if state.sheet is not none { sheet_page(edit state) } else { queue_page(edit state) }
 
   // This sees even the keys that do nothing, and those that the table takes.
   ui.intercept_keys(event => {
@@ -22,9 +22,14 @@ pub fn show(edit state: App) {
   if ui.is_pressed(:char('q'), help: "quit") and state.ask_to_quit() { ui.quit() }
 }
 
-fn sheet_page(edit state: App, text: Frozen<List<Text>>) {
-  lines = text.value
-  ui.scroll_list("sheet", lines.size, i => ui.label(lines[i], style: Style { bold: i == 0 }))
+fn sheet_page(edit state: App) {
+  ui.with_size((columns, _) => {
+    state.fit_sheet(max(columns - 1, 0))  // The list keeps a column for its scroll bar.
+    page = state.sheet else panic("the sheet is open")
+    lines = page.lines.value
+    ui.scroll_list("sheet", lines.size, i => ui.label(lines[i], style: Style { bold: i == 0 }))
+  })
+
   ui.separator()
   if ui.is_pressed(:char('r'), help: "queue") or ui.is_pressed(:escape) { state.close_sheet() }
   ui.key_help()

@@ -138,6 +138,16 @@ test "at 80 columns or more, the screen has all that the printed sheet says" (
   }
 }
 
+test "a wrapped sheet scrolls to its end" {
+  var queue = small_night()
+  queue.samples[1].name = "long ".repeat(200)
+  queue.samples[1].experiments[1].name = "{"melt ".repeat(200)}finish"
+  var desk = Desk.new(queue)
+  expect not desk.press("r").contains("finish")
+  screen = desk.press("\x1b[F")
+  expect screen.contains("finish") and not screen.contains("…")
+}
+
 // Returns the queue as "sample(experiment experiment) …".
 fn Desk.outline(self) -> Text {
   @state.queue().samples
