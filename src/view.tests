@@ -81,6 +81,26 @@ test "the selected row is explained" {
   expect has_line(desk.press(down), "Left out: too hot for the sample.")
 }
 
+test "a sample that spoils before the night starts is said to" {
+  (spoils_at, why) = each(
+    (at(14), "the sample spoils before the night starts"),
+    (at(18), "the sample spoils before the night starts"),
+    (at(18, 1), "the sample spoils before it would end"),
+  )
+  sample = Sample { name: "s", group: "g", spoils_at, experiments: [experiment("e", 10)] }
+  var desk = Desk.new(Night { samples: [sample] })
+  screen = desk.press("j")
+  expect has_line(screen, "Left out: {why}.") and has_line(screen, "└ e 1H 25 10m spoils first")
+  expect has_line(desk.press("r"), "e s g {why}")
+}
+
+test "a sample's form says which times are today, whether or not one is typed" {
+  var desk = Desk.new(small_night())
+  screen = desk.press(each("s", "jjj\r"))
+  expect screen.contains("12:00 to 23:59 means today.")
+  expect screen.contains("Leave the time empty if the sample lasts the night.")
+}
+
 test "r shows the run sheet, and goes back" {
   var desk = Desk.new(small_night())
   expect has_line(desk.press("r"), "21:38 4m Load enzyme at 20 °C Lindqvist")
