@@ -99,7 +99,7 @@ fn model(queue: Night) -> Map<Text, Text> {
 
         morning = end + model_wait(queue, item.temperature, nearest)
         if sample.spoils_at is some(limit) and limit < min(end, instrument.end) {
-          "spoils"
+          if limit > instrument.start { "spoils" } else { "spoiled" }
         } else if morning > instrument.end {
           "no_time"
         } else {

@@ -34,6 +34,7 @@ pub table Reason | short: Str     | label: Str {
   too_hot        | "too hot"      | "too hot for the sample"
   too_cold       | "too cold"     | "too cold for the sample"
   unloadable     | "can't load"   | "the instrument can't load within the sample's range"
+  spoiled        | "spoils first" | "the sample spoils before the night starts"
   spoils         | "spoils first" | "the sample spoils before it would end"
   no_time        | "no time"      | "it wouldn't end by morning"
 }
@@ -218,7 +219,7 @@ pub spec fn reason_for(
   if sample.spoils_at is some(limit)
       and limit < instrument.end
       and must_end_after(instrument, probe, position, sample, experiment, limit) {
-    return :spoils
+    return if limit <= instrument.start { :spoiled } else { :spoils }
   }
 
   :no_time
