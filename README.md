@@ -35,6 +35,9 @@ screen is best at 80 by 24 or more.
 | `r` | Show the run sheet, or go back |
 | `q` | Quit. Changes are saved as you make them. It warns first if something would be lost for good |
 
+A time to spoil has no date. 12:00 to 23:59 means today, and 00:00 to 11:59 means tomorrow, so
+tomorrow afternoon can't be entered. Leave the time empty if the sample lasts the night.
+
 ## What's proved
 These hold for every queue. They're about the answers that the program gives, and don't rule out a
 panic.

@@ -43,6 +43,12 @@ pub data Invalid { field: Field, advice: Text }
 
 pub data Form { subject: Subject, title: Text, entries: List<Entry>, problem: Invalid? = none }
 
+// Returns advice to show below the fields. Unlike a hint, it stays when something is typed.
+pub fn Form.note(self) -> Str? {
+  if @subject is not :new_sample(_) | :sample(_) { return none }
+  "12:00 to 23:59 means today.\nLeave the time empty if the sample lasts the night."
+}
+
 pub fn Form.for_new_sample(position: Size) -> Form {
   fields: List<Field> = [:name, :group, :lowest, :highest, :spoils_at]
   entries = fields.map(field => Entry { field })

@@ -472,7 +472,7 @@ pub fn fit(
   setup = work_out(instrument, probe, position, sample, safe, experiment)
   end = probe.free_at + setup.minutes() + experiment.minutes
   if sample.spoils_at is some(limit) and limit < instrument.end and end > limit {
-    fail Reason.spoils
+    fail if limit <= instrument.start { Reason.spoiled } else { Reason.spoils }
   }
 
   closing = closing_after(instrument, sample.allowed, safe, target)

@@ -235,6 +235,7 @@ test "each reason for leaving an experiment out has its own words" {
       },
       "the instrument can't load within the sample's range",
     ),
+    (Sample { ..sample, spoils_at: at(14) }, "the sample spoils before the night starts"),
     (Sample { ..sample, spoils_at: at(2) }, "the sample spoils before it would end"),
     (sample, "it wouldn't end by morning"),
   )

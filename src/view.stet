@@ -124,6 +124,7 @@ fn form_dialog(edit state: App) {
       })
     }
 
+    if form.note() is some(note) { ui.text(note, style: Style { dim: true }) }
     problem = if form.problem is some(found) { "{found.field.label}: {found.advice}." } else { "" }
     ui.label(problem, style: Style { color: :red, bold: true })
     key_hints([("Tab", "next"), ("Ctrl-U", "clear"), ("Enter", "save"), ("Esc", "cancel")])
