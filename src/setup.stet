@@ -264,6 +264,7 @@ fn ejecting_temperature(
   }
 
   if exit.low <= now <= exit.high { return now }
+  if exit.low <= next <= exit.high { return next }
 
   // Both ramps are rounded up, so stopping short, after whole minutes, can save one.
   nearest = next.clamp(exit.low, exit.high)

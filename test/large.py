@@ -33,3 +33,15 @@ measured = sum("Measure" in line for line in steps)
 assert measured == 239 * 5 + 4 and measured + len(left_out) == 50_000
 minutes = [int(line.split()[-2]) for line in charges]
 assert len(minutes) == 501 and sum(minutes[:-1]) == minutes[-1] == 1439
+
+# At 999 °C, every temperature of the loading range is tried for each sample.
+for sample in samples:
+    for experiment in sample["experiments"]:
+        experiment["temperature"] = 999
+instrument["loading_range"]["high"] = 998
+Path("hot.json").write_text(json.dumps({"instrument": instrument, "samples": samples}))
+ejections = [line for line in sheet("hot.json").splitlines() if "Eject" in line]
+
+# The first sample takes 503 minutes, each other 28, and the closing wait 11.
+assert len(ejections) == 1 + (1439 - 503 - 11) // 28
+assert all(line.endswith("at 998 °C") for line in ejections)
