@@ -1,4 +1,6 @@
 // The waits between one experiment and the next, and whether the next can run at all.
+part setup_lemmas
+
 import ./night { Experiment, Instrument, Range, Sample, any_temperature }
 import ./nucleus { Nucleus }
 import ./units { Celsius, Minutes, MinutesOrZero, Time }
@@ -264,11 +266,13 @@ fn ejecting_temperature(
   }
 
   if exit.low <= now <= exit.high { return now }
+  proof no_stop_saves_time(instrument, now, next)
   if exit.low <= next <= exit.high { return next }
 
   // Both ramps are rounded up, so stopping short, after whole minutes, can save one.
   nearest = next.clamp(exit.low, exit.high)
   short = now + (nearest - now) / instrument.degrees_per_minute * instrument.degrees_per_minute
+  proof rounding_on_the_way(instrument, exit, now, next, nearest, short)
   is_quicker = exit.low <= short <= exit.high
     and waits_via(instrument, now, short, next) < waits_via(instrument, now, nearest, next)
   if is_quicker { short } else { nearest }
@@ -332,46 +336,6 @@ fn loading_temperature(
   }
 
   best
-}
-
-// Whether the setup is no shorter than ours for its loading temperature, and in a tie, ejects no
-// nearer.
-spec fn is_no_better(
-  instrument: Instrument,
-  exit: Range,
-  now: Celsius,
-  target: Celsius,
-  other: Setup,
-  load: Loading,
-) -> Bool {
-  ours = exchange_waits(instrument, exit, now, load.temperature, target)
-  theirs = setup_minutes(other) - load.minutes - other.tuning
-  emptied_at = ejecting_temperature(instrument, exit, now, load.temperature)
-  ours <= theirs
-    and if ours == theirs and other.ejecting is some(eject) {
-      (emptied_at - load.temperature).abs() <= (eject.temperature - load.temperature).abs()
-    }
-}
-
-proof fn no_better_exchange(
-  instrument: Instrument,
-  probe: Probe,
-  position: Size,
-  experiment: Experiment,
-  exit: Range,
-  other: Setup,
-) {
-  require some(exit)
-    == if probe.sample is some(inside) {
-      lift_range(instrument, inside.allowed)
-    } else {
-      some(any_temperature)
-    }
-
-  claim if is_setup_from(instrument, probe, position, experiment, other)
-      and other.loading is some(load) {
-    is_no_better(instrument, exit, probe.temperature, experiment.temperature, other, load)
-  }
 }
 
 // `entry` has the temperatures at which the experiment's sample can be loaded.
