@@ -124,6 +124,8 @@ fn all_steps(plan: Plan) -> List<Step> {
     invariant machine_before(plan, index).now >= plan.night.instrument.start
 
     next = steps_of(plan, index)
+
+    // Following the joined list is following one part and then the other.
     proof follow_joined(plan, evening_machine(plan.night.instrument), steps, next)
     steps.append(next)
   }
