@@ -28,8 +28,8 @@ None.
   night ends, and before the measuring would.
 - A night lies between two noons. So 12:00 to 23:59 is this evening, and 00:00 to 11:59 is tomorrow.
   The sample's form says so, and to leave the time empty if the sample lasts the night.
-- If the reason is spoiling, and the time is at or before the night's start, the sheet and the status
-  line say "the sample spoils before the night starts".
+- If the reason is spoiling, and the time is at or before the night's start, the sheet and the
+  status line say "the sample spoils before the night starts".
 - A file holds one night and no date. To use it for another, delete what was measured and check the
   times to spoil.
 - The probe starts empty. Waits never overlap, and come in this order: change the temperature with

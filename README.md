@@ -33,7 +33,7 @@ screen is best at 80 by 24 or more.
 | `U` | Bring back a new sample or experiment that `u` has just taken away |
 | `i` | Set the night's hours and the instrument's waits and loading range |
 | `r` | Show the run sheet, or go back |
-| `q` | Quit. Changes are saved as you make them. It warns first if something would be lost for good |
+| `q` | Quit. Changes are saved as you make them. It warns first while a deletion isn't undone, or `U` has something to bring back |
 
 A time to spoil has no date. 12:00 to 23:59 means today, and 00:00 to 11:59 means tomorrow, so
 tomorrow afternoon can't be entered. Leave the time empty if the sample lasts the night.
@@ -54,7 +54,8 @@ panic.
   its sample spoils, and leaves time to eject the sample by morning.
 - Every experiment runs once or is listed once as left out, and never both.
 - An experiment is left out only if it's outside its sample's range, or no safe setup would let it
-  end in time after what runs ahead of it. The reason that's recorded is the true one.
+  end before the sample spoils, with time to eject it by morning, after what runs ahead of it. The
+  reason that's recorded is the true one.
 
 **The run sheet's steps** (src/sheet_rules.stet), up to where they're put into words
 - Each step starts at the time and temperature that the steps before it reached, and takes the time
@@ -83,9 +84,9 @@ panic.
 - The printed sheet: its words, times, groups, percentages and list of what's left out. On generated
   queues, a model instrument follows the printed steps, and each printed charge is added up again
   from them. The plan is also compared with a plain version.
-- The screen and its keys, including that each row has its own times or reason, deleting, the warning
-  before quitting, that the run sheet there has all of the printed one from 80 columns up, and that
-  a form gives a sample the limits that were typed.
+- The screen and its keys, including that each row has its own times or reason, the time bar,
+  deleting, and that a form gives a sample the limits that were typed. So is that one stray key and
+  then `q` loses nothing, and that from 80 columns up, the run sheet shows all of the printed one.
 - Reading the file, and saving it within a fifth of a second, with a full or failing disk, crashes,
   signals, Ctrl-Z and a closed terminal. So is never replacing what someone else has saved, which is
   compared with a plain model on generated runs.
