@@ -16,13 +16,18 @@ None.
 7. The manager's work isn't lost, to a slip of the finger, a crash or a second copy of the program.
    The rule below on failed saves says where this falls short.
 8. One stray key and then `q` never loses a sample or an experiment.
+9. A proposal is an allowed order of exactly the same samples and experiments, and is better than
+   the present one. It changes nothing until the manager accepts it.
+10. A proposal never costs a pinned sample its position, or one of its experiments that was going to
+    run.
+11. What a proposal shows is just what the run sheet says once it's accepted.
 
 ## Other rules
 - The group whose experiment needs the setup pays for it. So a group that follows a very hot
   experiment pays for the cooling. Time that's left over in the morning is charged to nobody.
 - A sample spoils at a time on the clock, by which its experiment must have ended.
 - An experiment that can't run is passed over, and later ones still run if they fit. The program
-  never reorders the queue, and never cuts an experiment short.
+  never reorders the queue unasked, and never cuts an experiment short.
 - An experiment that's left out gets the first reason that applies: too hot, too cold, can't be
   loaded, or too late. If it's too late, the sample is said to spoil only if it does so before the
   night ends, and before the measuring would.
@@ -55,8 +60,29 @@ None.
 - An experiment's "When" includes its setup. The closing wait is on the time bar, and in no row.
 - At 80 columns or more, the run sheet on the screen has all that the printed one says. Cells that
   are too wide are wrapped within their columns. The printed sheet is never wrapped.
+- A pin only binds proposals. Editing keeps it, and moving, adding or deleting by hand can still
+  shift a pinned sample. Pinning is saved and undone like any change. Old files have nothing pinned.
+- In an allowed order, samples change places with their own experiments, and an experiment moves
+  only within an unbroken stretch of its sample's at one temperature. One that's left out still ends
+  a stretch. A pinned sample keeps its position, its experiments' order and all that it runs now.
+- The first difference decides which order is better: fewer left out, for any reason, on samples
+  with a time to spoil (even one after morning); fewer groups with nothing measured; fewer left out;
+  more minutes of measuring; less setup, with the closing wait.
+- If the rules on places allow at most 50,000 orders, the best allowed one is proposed. Samples that
+  are empty or alike count separately. A tie goes to the order whose first differing sample is now
+  higher in the queue, and then likewise for the experiments, read from the top of the new order.
+- With more orders, no single allowed move makes the proposal better. A move takes one experiment
+  elsewhere in its stretch, or a block of neighbouring unpinned samples elsewhere among the unpinned.
+- The same queue always gets the same proposal. There's none if nothing is found that beats the
+  present order, or above 60 samples or 200 experiments, and the status line says which.
+- With the usual settings, 30 samples and 80 experiments are searched in under five seconds.
+- During a search the queue stays on the screen and the selection can move. Esc stops the search or
+  drops its proposal, and `q` does that and then acts as usual. Only Enter on the proposal's page
+  changes the queue, as one change that leaves the same item selected.
+- A proposal lists the groups in the present order, spelled as the new run sheet will spell them. Its
+  page scrolls and wraps like the run sheet.
 - Undo goes back as far as the start of this run of the program.
-- While a deletion isn't undone, `q` on either page shows the queue with a warning, which names the
+- While a deletion isn't undone, `q` on any page shows the queue with a warning, which names the
   latest and counts the others. A second `q` straight after quits. Any other key does its usual job,
   and the next `q` warns again. Ctrl-C and signals don't warn.
 - `q` also warns if the latest change was an undo that took away a new sample or experiment. Until
