@@ -137,6 +137,16 @@ pub fn App.remove(edit self) {
   @change_to(queue, none, "Deleted {name} (u undoes)", :deleted(name))
 }
 
+// Pins or unpins the selected sample, or the selected experiment's.
+pub fn App.toggle_pin(edit self) {
+  item = @selected_item() else return
+  var queue = copy @queue()
+  edit sample = queue.samples[item.sample_position()]
+  sample.is_pinned = not sample.is_pinned
+  done = "{if sample.is_pinned { "Pinned" } else { "Unpinned" }} {sample.name}"
+  @change_to(queue, item, done)
+}
+
 // It goes after the selected sample.
 pub fn App.begin_sample(edit self) {
   position = if @selected_item() is some(item) { item.sample_position() + 1 } else { 0 }

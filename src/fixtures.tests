@@ -54,6 +54,7 @@ pub data DrawnSample {
   group: Five,
   limits: (Five, Five)?,
   spoils_at: Time?,
+  is_pinned: Bool,
   experiments: List<DrawnExperiment>,
 }
 
@@ -93,6 +94,7 @@ pub fn DrawnNight.night(self) -> Night {
       name: "s{position}",
       group: groups[drawn.group],
       spoils_at: drawn.spoils_at,
+      is_pinned: drawn.is_pinned,
     }
 
     if drawn.limits is some(ends) { sample.allowed = drawn_range(ends) }

@@ -127,11 +127,12 @@ fn experiment_entries(experiment: Experiment) -> List<Entry> {
 pub fn Form.apply(self, edit queue: Night) -> Item? {
   match @subject {
     :new_sample(position) => {
-      queue.samples.insert(position, @read_sample([]))
+      queue.samples.insert(position, @read_sample(false, []))
       Item.sample(position)
     }
     :sample(position) => {
-      queue.samples[position] = @read_sample(copy queue.samples[position].experiments)
+      was = queue.samples[position]
+      queue.samples[position] = @read_sample(was.is_pinned, copy was.experiments)
       Item.sample(position)
     }
     :new_experiment(place) => {
@@ -149,14 +150,14 @@ pub fn Form.apply(self, edit queue: Night) -> Item? {
   }
 }
 
-fn Form.read_sample(self, take experiments: List<Experiment>) -> Sample {
+fn Form.read_sample(self, is_pinned: Bool, take experiments: List<Experiment>) -> Sample {
   name = @name(:name)
   group = @name(:group)
   low = if @text(:lowest).is_empty() { any_temperature.low } else { @celsius(:lowest) }
   high = if @text(:highest).is_empty() { any_temperature.high } else { @celsius(:highest) }
   allowed = range(low, high, :highest)
   spoils_at: Time? = if @text(:spoils_at).is_empty() { none } else { @time(:spoils_at) }
-  Sample { name, group, allowed, spoils_at, experiments }
+  Sample { name, group, allowed, spoils_at, is_pinned, experiments }
 }
 
 fn Form.read_experiment(self) -> Experiment {

@@ -86,6 +86,16 @@ test "a change is saved at once, and so is one just before the end" with scenari
   })
 }
 
+test "a pin is still there when the file is opened again" with scenarios {
+  scenarios.run(main, autostart: false, () => {
+    write_file("night.json", example_night().to_json())
+    first = open_queue()
+    first.type_text("pq")
+    expect first.wait_for_exit(1s) == 0
+    press(open_queue(), "", "*polyolefin")
+  })
+}
+
 test "q warns after a deletion, which can then be undone" with scenarios {
   scenarios.run(main, autostart: false, () => {
     write_file("night.json", example_night().to_json())

@@ -34,6 +34,8 @@ pub data Sample {
   group: Name,
   allowed: Range = any_temperature,
   spoils_at: Time? = none,
+  // A proposal leaves a pinned sample where it is. The manager can still move it.
+  is_pinned: Bool = false,
   experiments: List<Experiment> = [],
 }
 

@@ -1,7 +1,11 @@
-import ./fixtures { small_night }
+import ./fixtures { example_night, small_night }
 
 test "a night is the same after it's saved and read back" {
   expect Night.from_json(small_night().to_json()) == small_night()
+}
+
+test "a file from before there were pins has nothing pinned" {
+  expect example_night().samples.all(sample => not sample.is_pinned)
 }
 
 test "a file that breaks a rule is refused" {

@@ -45,7 +45,7 @@ fn cell(board: Board, row: Row, column: Column) {
 
 fn sample_cell(board: Board, row: Row, sample: Sample, column: Column) -> Text {
   match column {
-    :item => sample.name
+    :item => if sample.is_pinned { "*{sample.name}" } else { sample.name }
     :group => sample.group
     :temperature => limits_text(sample.allowed)
     :spoils => if sample.spoils_at is some(time) { clock_text(time) } else { "" }

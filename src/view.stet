@@ -47,6 +47,7 @@ fn queue_page(edit state: App) {
     ("e", "add experiment"),
     ("Enter", "edit"),
     ("d", "delete"),
+    ("p", "pin"),
     ("i", "instrument"),
   ])
   key_hints([
@@ -72,6 +73,7 @@ fn queue_keys(edit state: App) {
   if ui.is_pressed(:char('<')) { state.transfer(:up) }
   if ui.is_pressed(:char('>')) { state.transfer(:down) }
   if ui.is_pressed(:char('d')) or ui.is_pressed(:delete) { state.remove() }
+  if ui.is_pressed(:char('p')) { state.toggle_pin() }
   if ui.is_pressed(:char('u')) { state.undo() }
   if ui.is_pressed(:char('U')) { state.restore_addition() }
   if ui.is_pressed(:char('r')) { state.open_sheet() }

@@ -194,6 +194,23 @@ test "an experiment leaves its sample only by < or >" {
   expect desk.outline() == "polymer(melt, hot carbon) enzyme(proton, HSQC)"
 }
 
+test "p pins or unpins the selected sample or experiment's sample, and can be undone" {
+  row = each(3, 4, 5)
+  var desk = Desk.new(small_night())
+  screen = desk.press("{"j".repeat(row)}p")
+  expect has_line(screen, "*enzyme Lindqvist 4..30 02:00 20:58-23:18")
+  expect has_line(screen, "polymer Okafor 18:00-20:58") and screen.contains("p pin")
+  expect desk.state.selected == row and desk.state.has_unsaved_changes
+  expect not desk.press(each("p", "u")).contains("*") and desk.state.queue() == small_night()
+}
+
+test "a pin stays with its sample when that's edited or moved by hand" {
+  var desk = Desk.new(small_night())
+  expect desk.press("p\r 2\rJjJ").contains("*polymer 2")
+  expect desk.outline() == "enzyme(HSQC, melt) polymer 2(hot carbon, proton)"
+  expect desk.state.queue().samples.map(sample => sample.is_pinned) == [false, true]
+}
+
 test "a deletion can be undone" {
   var desk = Desk.new(small_night())
   _ = desk.press("jjjjjjjd")
@@ -438,7 +455,7 @@ test "any keys work on a screen of any size" (
   var desk = Desk.new(drawn.night())
   desk.session.resize((Int(size.0), Int(size.1) / 4))
   keys = ["j", "k", "J", "K", "<", ">", "d", "u", "r", "s", "e", "i", "\r", "\t", "5", escape][..]
-    + ["sa\tb\r", "ea\t5\r", "\x1b[F", "\x15"]
+    + ["sa\tb\r", "ea\t5\r", "\x1b[F", "\x15", "p"]
   for choice in choices.first_items(40) {
     _ = desk.press(keys[choice % keys.size])
     expect desk.state.selected < desk.state.board.rows.size or desk.state.selected == 0
