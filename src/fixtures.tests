@@ -1,6 +1,7 @@
 // Nights for the other tests to use. The instrument has its usual settings: it starts at 18:00, at
 // 25 °C and on 1H, and takes 4 minutes to load, 6 to tune, and 10 to settle after 2 °C a minute.
-import ./night { Experiment, Instrument, Night, Range, Sample }
+import random
+import ./night { Experiment, Instrument, Night, Range, Sample, any_temperature }
 import ./nucleus { Nucleus }
 import ./units { Celsius, Minutes, Time }
 
@@ -107,6 +108,41 @@ pub fn DrawnNight.night(self) -> Night {
     }
 
     made.samples.push(sample)
+  }
+
+  made
+}
+
+// Keeps the first few samples, and the first few experiments of each.
+pub fn DrawnNight.short_night(self, samples: Size, experiments: Size) -> Night {
+  var made = @night()
+  made.samples.truncate(samples)
+  for edit sample in made.samples { sample.experiments.truncate(experiments) }
+  made
+}
+
+// Returns a busy evening with the usual settings, which the seed decides. About a sixth of the
+// samples are pinned, a third spoil, and most experiments are at 25 °C. Names are as in a
+// DrawnNight.
+pub fn trial_evening(seed: u64, samples: Size, experiments: Size) -> Night {
+  var dice = random.new(seed), made = Night {}
+  for position in 0..samples {
+    made.samples.push(Sample {
+      name: "s{position}",
+      group: groups[dice.below(groups.size)],
+      allowed: if dice.below(4) == 0 { Range { low: 4, high: 30 } } else { any_temperature },
+      spoils_at: if dice.below(3) == 0 { at(20 + dice.below(13)) } else { none },
+      is_pinned: dice.below(6) == 0,
+    })
+  }
+
+  // Together they ask for about 20 hours, in round lengths so that there are ties.
+  for _ in 0..experiments {
+    edit sample = made.samples[dice.below(samples)]
+    name = "{sample.name}e{sample.experiments.size}"
+    minutes = (1 + dice.below(4)) * 480.ceil_div(max(experiments, 2))
+    temperature = if dice.below(4) == 0 { temperatures[dice.below(5)] } else { 25 }
+    sample.experiments.push(experiment(name, minutes, nuclei[dice.below(3)], temperature))
   }
 
   made

@@ -1,0 +1,43 @@
+import ./fixtures { example_night, experiment, trial_evening }
+import ./ordering_model
+
+fn visited_orders(queue: Night) -> List<Order> {
+  freedom = Freedom.new(queue)
+  var order = Order.present(queue)
+  var orders: List<Order> = [order]
+  while freedom.advance(edit order) { orders.push(order) }
+  orders
+}
+
+test "every allowed order is counted and visited once, with the winner of a tie first" (seed: u64) {
+  queue = trial_evening(seed, 4, 6)
+  expected = ordering_model.all_orders(queue)
+  expect visited_orders(queue).map(order => order.applied_to(queue)) == expected
+  expect Freedom.new(queue).allows_at_most(expected.size)
+  expect not Freedom.new(queue).allows_at_most(expected.size - 1)
+}
+
+test "an experiment never crosses one at another temperature, even to reach its own again" {
+  experiments = [experiment("a", 5), experiment("b", 5), experiment("c", 5, "1H", 60)][..]
+    + [experiment("d", 5)]
+  queue = Night { samples: [Sample { name: "s", group: "g", experiments }] }
+  expect visited_orders(queue).map(order => order.experiments[0]) == [[0, 1, 2, 3], [1, 0, 2, 3]]
+}
+
+test "an empty queue has one order, and a long one's count doesn't overflow" {
+  expect visited_orders(Night {}).size == 1
+  expect not Freedom.new(trial_evening(1, 60, 200)).allows_at_most(50_000)
+}
+
+test "a sample or an experiment is found in its new place" {
+  queue = example_night()
+  order = Order {
+    samples: [3, 0, 4, 2, 1],
+    experiments: [[1, 0], [0, 2, 1], [0, 1], [1, 2, 0], [0]],
+  }
+
+  expect order.destination(:sample(0)) == :sample(1)
+  cosy = order.destination(:experiment(Place { sample: 3, experiment: 0 }))
+  expect cosy == :experiment(Place { sample: 0, experiment: 2 })
+  expect order.applied_to(queue).name_of(cosy) == "COSY"
+}

@@ -1,0 +1,63 @@
+// A slow, plain version of the rules for proposing an order. It works on whole queues, in which no
+// two samples or experiments may have the same name.
+import ./night { Experiment, Night, Sample }
+
+fn permutations<T: Copy>(items: [T]) -> List<List<T>> {
+  if items.is_empty() { return [[]] }
+  var all = List<List<T>>()
+  for i, first in items {
+    for rest in permutations(items[..i] + items[i + 1..]) { all.push([first] + rest) }
+  }
+
+  all
+}
+
+// Numbers each experiment's stretch, by counting the changes of temperature before it.
+fn stretch_of(sample: Sample, experiment: Experiment) -> Int {
+  var changes = 0
+  for i, item in sample.experiments {
+    if i > 0 and item.temperature != sample.experiments[i - 1].temperature { changes += 1 }
+    if item == experiment { return changes }
+  }
+
+  panic("it isn't this sample's")
+}
+
+fn may_follow(sample: Sample, experiments: [Experiment]) -> Bool {
+  if sample.is_pinned { return experiments == sample.experiments }
+  experiments.map(item => stretch_of(sample, item)).is_sorted()
+}
+
+// Returns every order that the rules on places allow, with those that win a tie first.
+pub fn all_orders(queue: Night) -> List<Night> {
+  var orders = List<Night>()
+  for samples in permutations(queue.samples) {
+    if queue.samples.any(s => s.is_pinned and samples.find(s) != queue.samples.find(s)) { continue }
+    var starts: List<List<Sample>> = [[]]
+    for sample in samples {
+      choices = permutations(sample.experiments).filter(items => may_follow(sample, items))
+      starts = starts.flat_map(start => choices.map(experiments => {
+        start + [Sample { ..sample, experiments }]
+      }))
+    }
+
+    for whole in starts { orders.push(Night { ..queue, samples: whole }) }
+  }
+
+  orders.sorted_by(order => tie_rank(queue, order))
+}
+
+// Reads the samples from the top and then the experiments, and says how high each is now.
+fn tie_rank(queue: Night, order: Night) -> (List<Size>, List<Size>) {
+  (samples, experiments) = (sample_names(queue), experiment_names(queue))
+  (
+    sample_names(order).map(name => samples.find(name) else panic("no such sample")),
+    experiment_names(order).map(name => experiments.find(name) else panic("no such experiment")),
+  )
+}
+
+fn sample_names(queue: Night) -> List<Text> { queue.samples.map(sample => sample.name) }
+
+fn experiment_names(queue: Night) -> List<Text> {
+  queue.samples.flat_map(sample => sample.experiments.map(item => item.name))
+}
