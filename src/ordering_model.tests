@@ -1,6 +1,8 @@
 // A slow, plain version of the rules for proposing an order. It works on whole queues, in which no
 // two samples or experiments may have the same name.
+import unicode
 import ./night { Experiment, Night, Sample }
+import ./schedule { Plan }
 
 fn permutations<T: Copy>(items: [T]) -> List<List<T>> {
   if items.is_empty() { return [[]] }
@@ -60,4 +62,37 @@ fn sample_names(queue: Night) -> List<Text> { queue.samples.map(sample => sample
 
 fn experiment_names(queue: Night) -> List<Text> {
   queue.samples.flat_map(sample => sample.experiments.map(item => item.name))
+}
+
+// Returns the names of the experiments that run.
+pub fn running(queue: Night) -> List<Text> {
+  plan = Plan.new(queue)
+  plan.runs.map(run => plan.experiment(run.place).name)
+}
+
+pub fn keeps_pinned_runs(queue: Night, order: Night) -> Bool {
+  (before, after) = (running(queue), running(order))
+  pinned = queue.samples.filter(sample => sample.is_pinned).flat_map(sample => sample.experiments)
+  pinned.all(item => after.has(item.name) or not before.has(item.name))
+}
+
+// Of two orders, the better has the smaller list.
+pub fn badness(queue: Night) -> List<Int> {
+  runs = running(queue)
+  var spoiling = 0, left_out = 0, measuring = 0, groups = Set<Text>(), served = Set<Text>()
+  for sample in queue.samples {
+    groups.add(unicode.lower(sample.group))
+    for item in sample.experiments {
+      if runs.has(item.name) {
+        served.add(unicode.lower(sample.group))
+        measuring += item.minutes
+      } else {
+        left_out += 1
+        if sample.spoils_at is not none { spoiling += 1 }
+      }
+    }
+  }
+
+  setup = Plan.new(queue).minutes_used() - measuring
+  [spoiling, groups.size - served.size, left_out, -measuring, setup]
 }
