@@ -89,6 +89,59 @@ pub fn Freedom.advance(self, edit order: Order) -> Bool {
   has_next
 }
 
+// Two neighbouring blocks change places: `start` up to `middle`, and `middle` up to `end`.
+pub data Exchange { start: Size, middle: Size, end: Size }
+
+// Samples are counted as if the pinned weren't there. `sample` is a present position.
+pub type Move = samples(Exchange) | experiments(sample: Size, Exchange)
+
+// Returns each allowed move once. They're the same from any allowed order.
+pub fn Freedom.moves(self) -> List<Move> {
+  var moves = exchanges(@unpinned.size).map(exchange => Move.samples(exchange))
+  for sample, stretches in @stretches {
+    for stretch in stretches {
+      for from in stretch.start..stretch.end {
+        for to in from + 1..stretch.end {
+          // The first goes down to the last's place, or the last comes up to the first's.
+          down = Exchange { start: from, middle: from + 1, end: to + 1 }
+          moves.push(:experiments(sample, down))
+          if to > from + 1 {
+            moves.push(:experiments(sample, Exchange { ..down, middle: to }))
+          }
+        }
+      }
+    }
+  }
+
+  moves
+}
+
+fn exchanges(count: Size) -> List<Exchange> {
+  var all = List<Exchange>()
+  for start in 0..count {
+    for middle in start + 1..count {
+      for end in middle + 1..=count { all.push(Exchange { start, middle, end }) }
+    }
+  }
+
+  all
+}
+
+pub fn Freedom.moved(self, take order: Order, move: Move) -> Order {
+  match move {
+    :samples(exchange) => {
+      var samples = @unpinned_samples(order)
+      exchange.apply(edit samples)
+      @place_unpinned(edit order, samples)
+    }
+    :experiments(sample, exchange) => exchange.apply(edit order.experiments[sample])
+  }
+
+  order
+}
+
+fn Exchange.apply(self, edit items: [Size]) { items[@start..@end].rotate_left(@middle - @start) }
+
 fn Freedom.unpinned_samples(self, order: Order) -> List<Size> {
   @unpinned.map(position => order.samples[position])
 }

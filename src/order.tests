@@ -17,6 +17,23 @@ test "every allowed order is counted and visited once, with the winner of a tie 
   expect not Freedom.new(queue).allows_at_most(expected.size - 1)
 }
 
+test "the moves lead to just the plain version's neighbors, from any allowed order" (
+  seed: u64,
+  choices: [u8; 3],
+) {
+  queue = trial_evening(seed, 5, 14)
+  freedom = Freedom.new(queue)
+  moves = freedom.moves()
+  var order = Order.present(queue)
+  for choice in choices {
+    reached = moves.map(move => freedom.moved(order, move).applied_to(queue))
+    expected = ordering_model.neighbors(order.applied_to(queue))
+    expect reached.all(night => expected.has(night) and reached.count(it => it == night) == 1)
+    expect expected.all(night => reached.has(night))
+    if not moves.is_empty() { order = freedom.moved(order, moves[choice % moves.size]) }
+  }
+}
+
 test "an experiment never crosses one at another temperature, even to reach its own again" {
   experiments = [experiment("a", 5), experiment("b", 5), experiment("c", 5, "1H", 60)][..]
     + [experiment("d", 5)]

@@ -49,6 +49,47 @@ pub fn all_orders(queue: Night) -> List<Night> {
   orders.sorted_by(order => tie_rank(queue, order))
 }
 
+// Takes out the items from `start` up to `end`, and returns each way to put them back elsewhere.
+fn reinserted<T: Copy>(items: [T], start: Size, end: Size) -> List<List<T>> {
+  rest = items[..start] + items[end..]
+  var ways = List<List<T>>()
+  for to in 0..=rest.size {
+    if to != start { ways.push(rest[..to] + items[start..end] + rest[to..]) }
+  }
+
+  ways
+}
+
+// Returns every order that's one move away, some of them twice.
+pub fn neighbors(queue: Night) -> List<Night> {
+  var orders = List<Night>()
+  unpinned = queue.samples.filter(sample => not sample.is_pinned)
+  for start in 0..unpinned.size {
+    for end in start + 1..=unpinned.size {
+      for way in reinserted(unpinned, start, end) {
+        var samples = copy way
+        for position, sample in queue.samples {
+          if sample.is_pinned { samples.insert(position, sample) }
+        }
+
+        orders.push(Night { ..queue, samples })
+      }
+    }
+  }
+
+  for position, sample in queue.samples {
+    for index in 0..sample.experiments.size {
+      for experiments in reinserted(sample.experiments, index, index + 1) {
+        var order = copy queue
+        order.samples[position].experiments = experiments
+        if may_follow(sample, experiments) { orders.push(order) }
+      }
+    }
+  }
+
+  orders
+}
+
 // Reads the samples from the top and then the experiments, and says how high each is now.
 fn tie_rank(queue: Night, order: Night) -> (List<Size>, List<Size>) {
   (samples, experiments) = (sample_names(queue), experiment_names(queue))
