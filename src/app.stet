@@ -4,7 +4,7 @@ import ./form { Form }
 import ./night { Direction, Item, Night, Place }
 import ./schedule { Plan, Run }
 import ./sheet
-import ./units { length_text }
+import ./units { compared, length_text }
 
 // An addition or a deletion has the name of its sample or experiment.
 type Change = added(Text) | deleted(Text) | other
@@ -109,10 +109,6 @@ fn App.replan(edit self, take queue: Night, done: Str) {
 fn difference(before: Plan, after: Plan) -> Text {
   setup = compared(length_text(before.setup_minutes()), length_text(after.setup_minutes()))
   "Setup {setup}, left out {compared("{before.left_out.size}", "{after.left_out.size}")}."
-}
-
-fn compared(before: Str, after: Str) -> Text {
-  if before == after { "still {after}" } else { "{before} → {after}" }
 }
 
 pub fn App.move(edit self, direction: Direction) {

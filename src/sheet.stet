@@ -167,7 +167,7 @@ pub fn summary(plan: Plan) -> Text {
   "{hours}: {length_text(used)} used, {length_text(plan.setup_minutes())} of it setup, {free} free"
 }
 
-data Table { rows: List<List<Text>>, align: List<unicode.Align> }
+pub data Table { rows: List<List<Text>>, align: List<unicode.Align> }
 
 fn steps_table(plan: Plan) -> Table {
   var rows: List<List<Text>> = [["Time", "Takes", "Step", "Group"]]
@@ -205,7 +205,7 @@ fn left_out_table(plan: Plan) -> Table {
 }
 
 // A table that's too wide has its widest cells wrapped, so that its columns still line up.
-fn Table.to_text(self, width: Size?) -> Text {
+pub fn Table.to_text(self, width: Size?) -> Text {
   text = unicode.format_table(@rows, @align)
   limit = width else return text
   if text.lines().all(line => unicode.display_width(line) <= limit) { return text }

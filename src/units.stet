@@ -22,6 +22,11 @@ pub fn length_text(minutes: Size) -> Text {
 
 pub fn celsius_text(temperature: Celsius) -> Text { "{temperature} °C" }
 
+// Returns a change such as "3 → 2" or "still 3".
+pub fn compared(before: Str, after: Str) -> Text {
+  if before == after { "still {after}" } else { "{before} → {after}" }
+}
+
 // Reads a time such as "18:30" or "2:00".
 pub fn parse_clock(text: Str) -> Time? {
   (hours, some(minutes)) = text.cut(':') else return none

@@ -1,0 +1,80 @@
+import ./fixtures { example_night, trial_evening }
+import ./night { Night }
+import ./search { Search }
+
+fn proposal_for(queue: Night) -> Proposal? {
+  present = Plan.new(queue)
+  var search = Search.new(present)
+  while not search.proceed(100_000) {}
+  Proposal.checked(present, search.best)
+}
+
+test "the example's page has what changes, each group's minutes and the new order" {
+  expect to_text(proposal_for(example_night()) else panic("there's none"), 79) == """
+    Better order: left out 3 → 2, setup 3h50 → 3h40.
+
+    Now runs  Sample    Group
+    HSQC      kinase    Lindqvist
+    NOESY     alkaloid  Moreau
+
+    No longer runs  Sample      Group   Why
+    carbon          polyolefin  Okafor  it wouldn't end by morning
+
+    Group      Minutes charged
+    Okafor     243 → 82
+    Tanaka     253 → 217
+    Lindqvist  0 → 170
+    Moreau     324 → 371
+
+    New order    Experiments
+    Pd catalyst  phosphorus, cold phosphorus, cold proton
+    kinase       HSQC, melt
+    fluoroarene  fluorine
+    alkaloid     carbon, COSY, NOESY
+    polyolefin   proton, carbon
+
+    """
+}
+
+// Returns the words in each row of the table that begins with this title, or no rows if it's
+// absent.
+fn rows_under(text: Str, title: Str) -> List<List<Text>> {
+  table = text.split_text("\n\n").first_where(part => part.starts_with(title)) else return []
+  table.lines()[1..].map(line => line.words().map(word => Text(word)))
+}
+
+test "the page says just what the printed run sheets do, before and after" (seed: u64) {
+  set_time_limit(120s)
+  queue = if each(true, false) { trial_evening(seed, 4, 8) } else { trial_evening(seed, 12, 24) }
+  proposal = proposal_for(queue) else return
+  page = to_text(proposal, 1000)
+  (before, after) = (sheet.to_text(Plan.new(queue)), sheet.to_text(Plan.new(proposal.after.night)))
+  (was_out, is_out) = (rows_under(before, "Left out"), rows_under(after, "Left out"))
+  (was_setup, is_setup) = (before.words().list()[7], after.words().list()[7])
+  left_out = compared("{was_out.size}", "{is_out.size}")
+  expect page.lines()[0]
+    == "Better order: left out {left_out}, setup {compared(was_setup, is_setup)}."
+
+  gained = was_out.filter(row => is_out.all(other => other[0] != row[0])).map(row => copy row[..3])
+  lost = is_out.filter(row => was_out.all(other => other[0] != row[0]))
+  expect rows_under(page, "Now runs").sorted() == gained.sorted()
+  expect rows_under(page, "No longer runs") == lost
+  expect page.contains("Now runs") == (gained.size > 0)
+  expect page.contains("No longer runs") == (lost.size > 0)
+
+  charged = rows_under(after, "Group").filter(row => row[0] != "Total").map(row => {
+    was = rows_under(before, "Group")
+        .first_where(other => { charges.group_key(other[0]) == charges.group_key(row[0]) })
+      else panic("the group is new")
+    line: List<Text> = [row[0], was[4], "→", row[4]]
+    line
+  })
+
+  expect rows_under(page, "Group").sorted() == charged.sorted()
+
+  // What's measured comes in the order that's listed.
+  listed = rows_under(page.replace(",", ""), "New order").flat_map(row => copy row[1..])
+  measured = rows_under(after, "Time").filter(row => row[2] == "Measure").map(row => row[3])
+  expect listed.filter(name => is_out.all(row => row[0] != name)) == measured
+  expect listed.size == measured.size + is_out.size
+}
