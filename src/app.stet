@@ -2,7 +2,10 @@
 import ./board { Board }
 import ./form { Form }
 import ./night { Direction, Item, Night, Place }
+import ./proposal { Proposal }
+import ./proposal_page
 import ./schedule { Plan, Run }
+import ./search { Search, max_experiments, max_samples }
 import ./sheet
 import ./units { compared, length_text }
 
@@ -15,16 +18,20 @@ type Version { queue: Frozen<Night>, selected: Size, change: Change }
 // The queue as it was before an undo took away the sample or experiment with this name.
 type UndoneAddition { name: Text, queue: Frozen<Night>, item: Item? }
 
-// The run sheet, wrapped to `width` columns. That's none until the screen has said how wide it is.
-pub data SheetPage { width: Size? = none, lines: Frozen<List<Text>> }
+// What the screen shows.
+pub type Page = queue | sheet | proposal(Frozen<Proposal>)
+
+// The text of the run sheet or the proposal, wrapped to `width` columns.
+pub data WrappedText { width: Size, lines: Frozen<List<Text>> }
 
 // What's large is frozen, since the whole App is copied for each key.
 pub type App {
   pub readonly board: Frozen<Board>,
   // One of the board's rows, unless there are none.
   pub readonly selected: Size = 0,
-  // The run sheet, while it's shown in place of the queue.
-  pub readonly sheet: SheetPage? = none,
+  pub readonly page: Page = :queue,
+  // This is none until the screen has said how wide the page is.
+  pub readonly page_text: WrappedText? = none,
   // While a form is open, nothing else can change the queue.
   pub form: Form? = none,
   // What the last change did.
@@ -103,6 +110,7 @@ fn App.replan(edit self, take queue: Night, done: Str) {
   @board = Frozen.of(board)
   @has_unsaved_changes = true
   @undone_addition = none
+  @show(:queue)  // The other pages are about the queue as it was.
 }
 
 // Tells the manager whether a change helped.
@@ -229,7 +237,7 @@ pub fn App.ask_to_quit(edit self) -> Bool {
   if @deletion_warning() is some(warning) { warnings.push(warning) }
   if warnings.is_empty() { return true }
   @quit_warning = warnings.join("\n")
-  @close_sheet()
+  @show_queue()
   false
 }
 
@@ -242,18 +250,59 @@ fn App.deletion_warning(self) -> Text? {
 
 pub fn App.dismiss_warning(edit self) { @quit_warning = none }
 
-pub fn App.open_sheet(edit self) { @sheet = SheetPage { lines: Frozen.of([]) } }
-
-// The sheet is only laid out again if the width has changed.
-pub fn App.fit_sheet(edit self, width: Size) {
-  edit page = @sheet else return
-  if page.width == some(width) { return }
-  var lines = List<Text>()
-  for line in sheet.to_text(@board.plan, width).lines() { lines.push(line) }
-  page = SheetPage { width, lines: Frozen.of(lines) }
+fn App.show(edit self, take page: Page) {
+  @page = page
+  @page_text = none
 }
 
-pub fn App.close_sheet(edit self) { @sheet = none }
+pub fn App.show_sheet(edit self) { @show(:sheet) }
+
+// This drops any proposal.
+pub fn App.show_queue(edit self) { @show(:queue) }
+
+// The page is only laid out again if the width has changed.
+pub fn App.fit_page(edit self, width: Size) {
+  if @page_text?.width == some(width) { return }
+  text = match @page {
+    :sheet => sheet.to_text(@board.plan, width)
+    :proposal(offered) => proposal_page.to_text(offered.value, width)
+    :queue => return
+  }
+
+  var lines = List<Text>()
+  for line in text.lines() { lines.push(line) }
+  @page_text = WrappedText { width, lines: Frozen.of(lines) }
+}
+
+pub fn App.begin_search(edit self) {
+  if search.is_too_large(@queue()) {
+    @notice =
+      "Too many to order: the limit is {max_samples} samples and {max_experiments} experiments."
+    return
+  }
+
+  @notice.clear()
+  var running = Search.new(@board.plan)
+  while not running.proceed(1_000_000) {}
+  @finish_search(running)
+}
+
+fn App.finish_search(edit self, finished: Search) {
+  if not finished.has_found_better {
+    @notice = "No better order found."
+    return @show(:queue)
+  }
+
+  offered = Proposal.checked(@board.plan, finished.best)
+    else panic("the search only keeps an order that's allowed and better")
+  @show(:proposal(Frozen.of(offered)))
+}
+
+pub fn App.accept_proposal(edit self) {
+  :proposal(offered) = @page else return
+  focus = @selected_item().map(item => offered.order.destination(item))
+  @change_to(copy offered.after.night, focus, "Reordered")
+}
 
 pub fn App.mark_saved(edit self) {
   @has_unsaved_changes = false

@@ -1,4 +1,5 @@
 // These tests run the real main on a simulated machine.
+import json
 import extra/tui
 import server/scenarios {
   HostProcess, becomes_true, read_file, run_command, start_command, write_file,
@@ -386,5 +387,31 @@ test "a save that replaced the file, but couldn't sync it, still counts as ours"
     scenarios.main_host().edit_disk(disk => disk.syncs_before_failure = none)
     process.type_text("qq")
     expect process.wait_for_exit(3s) == 0 and saved_order() == ["enzyme"]
+  })
+}
+
+test "a proposal that's dropped leaves the file as it was" with scenarios {
+  scenarios.run(main, autostart: false, () => {
+    written = json.encode(example_night())  // A save would indent it.
+    write_file("night.json", written)
+    process = open_queue()
+    press(process, "o", "Better order")
+    if each(true, false) {
+      press(process, "dJ\x1b", "├ HSQC")
+      press(process, "u", "There's nothing to undo.")
+    }
+
+    process.type_text("q")
+    expect process.wait_for_exit(1s) == 0 and read_file("night.json") == written
+  })
+}
+
+test "a proposal that's accepted is saved" with scenarios {
+  scenarios.run(main, autostart: false, () => {
+    write_file("night.json", example_night().to_json())
+    process = open_queue()
+    process.type_text("o\r")
+    scenarios.wait(210ms)
+    expect saved_order() == ["Pd catalyst", "kinase", "fluoroarene", "alkaloid", "polyolefin"]
   })
 }

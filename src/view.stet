@@ -11,7 +11,11 @@ pub fn show(edit state: App) {
     ui.label("NOT SAVED: {problem}", style: Style { color: :red, bold: true, reverse: true })
   }
 
-  if state.sheet is not none { sheet_page(edit state) } else { queue_page(edit state) }
+  match state.page {
+    :queue => queue_page(edit state)
+    :sheet => sheet_page(edit state)
+    :proposal(_) => proposal_page(edit state)
+  }
 
   // This sees even the keys that do nothing, and those that the table takes.
   ui.intercept_keys(event => {
@@ -23,16 +27,27 @@ pub fn show(edit state: App) {
 }
 
 fn sheet_page(edit state: App) {
+  scrolling_text("sheet", edit state)
+  if ui.is_pressed(:char('r'), help: "queue") or ui.is_pressed(:escape) { state.show_queue() }
+  ui.key_help()
+}
+
+fn proposal_page(edit state: App) {
+  scrolling_text("proposal", edit state)
+  key_hints([("Enter", "accept"), ("Esc", "drop"), ("q", "quit")])
+  if ui.is_pressed(:enter) { state.accept_proposal() }
+  if ui.is_pressed(:escape) { state.show_queue() }
+}
+
+fn scrolling_text(name: Str, edit state: App) {
   ui.with_size((columns, _) => {
-    state.fit_sheet(max(columns - 1, 0))  // The list keeps a column for its scroll bar.
-    page = state.sheet else panic("the sheet is open")
-    lines = page.lines.value
-    ui.scroll_list("sheet", lines.size, i => ui.label(lines[i], style: Style { bold: i == 0 }))
+    state.fit_page(max(columns - 1, 0))  // The list keeps a column for its scroll bar.
+    text = state.page_text else panic("the page is open")
+    lines = text.lines.value
+    ui.scroll_list(name, lines.size, i => ui.label(lines[i], style: Style { bold: i == 0 }))
   })
 
   ui.separator()
-  if ui.is_pressed(:char('r'), help: "queue") or ui.is_pressed(:escape) { state.close_sheet() }
-  ui.key_help()
 }
 
 fn queue_page(edit state: App) {
@@ -53,6 +68,7 @@ fn queue_page(edit state: App) {
   key_hints([
     ("K J", "move"),
     ("< >", "to next sample"),
+    ("o", "better order"),
     ("u", "undo"),
     ("r", "run sheet"),
     ("q", "quit"),
@@ -76,7 +92,8 @@ fn queue_keys(edit state: App) {
   if ui.is_pressed(:char('p')) { state.toggle_pin() }
   if ui.is_pressed(:char('u')) { state.undo() }
   if ui.is_pressed(:char('U')) { state.restore_addition() }
-  if ui.is_pressed(:char('r')) { state.open_sheet() }
+  if ui.is_pressed(:char('r')) { state.show_sheet() }
+  if ui.is_pressed(:char('o')) { state.begin_search() }
 }
 
 // Unlike `ui.key_help`, this lets a pair of keys share a hint, so that they all fit.

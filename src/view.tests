@@ -1,6 +1,7 @@
 // A Session runs the view with no terminal.
 import ./fixtures { DrawnNight, at, example_night, experiment, ice_night, small_night }
 import ./night { Experiment, Instrument, Night, Range, Sample }
+import ./nucleus { Nucleus }
 import ./schedule { Plan }
 import ./units { Celsius, Minutes, MinutesOrZero, Time }
 
@@ -455,11 +456,184 @@ test "any keys work on a screen of any size" (
   var desk = Desk.new(drawn.night())
   desk.session.resize((Int(size.0), Int(size.1) / 4))
   keys = ["j", "k", "J", "K", "<", ">", "d", "u", "r", "s", "e", "i", "\r", "\t", "5", escape][..]
-    + ["sa\tb\r", "ea\t5\r", "\x1b[F", "\x15", "p"]
+    + ["sa\tb\r", "ea\t5\r", "\x1b[F", "\x15", "p", "o"]
   for choice in choices.first_items(40) {
     _ = desk.press(keys[choice % keys.size])
     expect desk.state.selected < desk.state.board.rows.size or desk.state.selected == 0
   }
 
   expect Night.from_json(desk.state.queue().to_json()) == desk.state.queue()
+}
+
+test "all the keys are in the hints at 80 columns" {
+  var desk = Desk.new(small_night())
+  screen = desk.press("")
+  expect has_line(screen, "s add sample e add experiment Enter edit d delete p pin i instrument")
+  expect has_line(screen, "K J move < > to next sample o better order u undo r run sheet q quit")
+}
+
+// Presses o, and returns the screen once the search is over.
+fn Desk.propose(edit self) -> Text { @press("o") }
+
+test "the example's proposal is accepted as one change, and the same sample stays selected" {
+  var desk = Desk.new(example_night())
+  screen = desk.propose()
+  expect screen.starts_with("Better order: left out 3 → 2, setup 3h50 → 3h40.")
+  expect has_line(screen, "carbon polyolefin Okafor it wouldn't end by morning")
+  expect desk.state.queue() == example_night() and not desk.state.has_unsaved_changes
+
+  expect desk.press("\r").contains("14h00 used, 3h40 of it setup, 0m free")
+  expect desk.outline()
+    == "Pd catalyst(phosphorus, cold phosphorus, cold proton) kinase(HSQC, melt) "
+      + "fluoroarene(fluorine) alkaloid(carbon, COSY, NOESY) polyolefin(proton, carbon)"
+  expect desk.state.selected_item() == :sample(4) and desk.state.form is none
+  expect has_line(desk.propose(), "No better order found.")
+  _ = desk.press("u")
+  expect desk.state.queue() == example_night() and desk.state.selected == 0
+  expect has_line(desk.press("u"), "There's nothing to undo.")
+}
+
+test "whichever row is selected stays selected when a proposal is accepted" {
+  var desk = Desk.new(example_night())
+  _ = desk.press("j".repeat(each(0..16)))
+  before = desk.selected_names()
+  _ = desk.propose()
+  _ = desk.press("\r")
+  expect desk.state.queue() != example_night() and desk.selected_names() == before
+}
+
+fn Desk.selected_names(self) -> Text? {
+  item = try @state.selected_item()
+  "{@state.queue().samples[item.sample_position()].name}: {@state.queue().name_of(item)}"
+}
+
+test "on a proposal's page, no key but Enter changes the queue, and only Esc and q leave" {
+  keys = every_key().filter(key => not ["\r", "\n", "\x03", escape, "q"].has(key))
+  var desk = Desk.new(example_night())
+  _ = desk.press("J")
+  before = copy desk.state.queue()
+  _ = desk.propose()
+  key = keys[each(0..keys.size)]
+  expect desk.press(key).contains("Enter accept") and desk.state.queue() == before
+  if key == "\x1a" { return }  // Ctrl-Z suspends a Session, which then takes no more keys.
+  expect desk.press(escape).contains("├ HSQC") and desk.state.queue() == before
+  _ = desk.press("u")
+  expect desk.state.queue() == example_night()
+}
+
+test "q drops a proposal, and then warns as usual" {
+  (keys, warning) = each(
+    ("snew\tg\rd", "Deleted new. u undoes, q quits."),
+    ("snew\tg\ru", "Undid adding new. U brings it back, q quits."),
+  )
+  var desk = Desk.new(example_night())
+  _ = desk.press(keys)
+  expect desk.propose().starts_with("Better order")
+  expect has_line(desk.press("q"), warning) and not desk.session.has_quit()
+  _ = desk.press("\r")
+  expect desk.state.queue() == example_night()
+}
+
+test "a pinned sample keeps its place in the example" {
+  var desk = Desk.new(example_night())
+  _ = desk.press("p")
+  screen = desk.propose()
+  expect screen.starts_with("Better order: left out 3 → 2, setup 3h50 → 3h57.")
+  expect has_line(screen, "HSQC kinase Lindqvist") and has_line(screen, "NOESY alkaloid Moreau")
+  expect has_line(screen, "carbon alkaloid Moreau it wouldn't end by morning")
+  expect desk.press("\r").contains("*polyolefin")
+  expect desk.outline()
+    == "polyolefin(proton, carbon) kinase(HSQC, melt) "
+      + "Pd catalyst(phosphorus, cold phosphorus, cold proton) alkaloid(COSY, carbon, NOESY) "
+      + "fluoroarene(fluorine)"
+}
+
+// Its only experiment has the same name.
+fn lone_sample(name: Str, group: Str, minutes: Minutes, nucleus: Nucleus = "1H") -> Sample {
+  Sample { name, group, experiments: [experiment(name, minutes, nucleus)] }
+}
+
+test "a sample that spoils is rescued, but not if a pinned one then wouldn't run" {
+  c = Sample { ..lone_sample("c", "C", 300), spoils_at: at(0) }
+  var desk = Desk.new(Night { samples: [lone_sample("a", "A", 60), lone_sample("b", "B", 600), c] })
+  expect desk.propose().contains("left out still 1, setup still 8m")
+  _ = desk.press("\r")
+  expect desk.outline() == "c(c) a(a) b(b)"
+  _ = desk.press("ujjp")
+  expect has_line(desk.propose(), "No better order found.")
+}
+
+test "an experiment stays after the heat that it follows, and empty lists are omitted" {
+  experiments: List<Experiment> = [
+    experiment("a", 10),
+    experiment("b", 10, "13C"),
+    experiment("c", 10),
+    experiment("d", 10, "13C", 60),
+    experiment("e", 10, "13C"),
+  ]
+  var desk = Desk.new(Night { samples: [Sample { name: "s", group: "g", experiments }] })
+  screen = desk.propose()
+  expect screen.contains("left out still 0, setup 1h18 → 1h06")
+  expect not screen.contains("Now runs") and not screen.contains("No longer runs")
+  _ = desk.press("\r")
+  expect desk.outline() == "s(a, c, b, d, e)"
+}
+
+test "a group with no time gets some, even if more is then left out" {
+  x = Sample { name: "x", group: "A", experiments: ["x1", "x2", "x3"].map(n => experiment(n, 270)) }
+  y = Sample { name: "y", group: "B", experiments: [experiment("y1", 540)] }
+  var desk = Desk.new(Night { samples: [x, y] })
+  screen = desk.propose()
+  expect screen.contains("left out 1 → 2, setup 4m → 8m") and has_line(screen, "y1 y B")
+  expect ["x2", "x3"].all(name => has_line(screen, "{name} x A it wouldn't end by morning"))
+  expect has_line(screen, "A 814 → 274") and has_line(screen, "B 0 → 544")
+  _ = desk.press("\r")
+  expect desk.outline() == "y(y1) x(x1, x2, x3)"
+}
+
+test "thirty samples on two nuclei by turns are put in two blocks" {
+  samples =
+    List.filled_by(30, i => lone_sample("s{i}", "g", 10, if i % 2 == 0 { "1H" } else { "13C" }))
+  var desk = Desk.new(Night { samples })
+  expect desk.propose().contains("left out still 0, setup 4h54 → 2h06")
+  _ = desk.press("\r")
+  expect desk.state.queue().samples[..15].all(sample => sample.experiments[0].nucleus == "1H")
+}
+
+test "61 samples are too many to order, and 60 aren't" {
+  var desk = Desk.new(Night { samples: List.filled_by(61, i => lone_sample("s{i}", "g", 10)) })
+  expect has_line(desk.propose(), "Too many to order: the limit is 60 samples and 200 experiments.")
+  _ = desk.press("d")
+  expect has_line(desk.propose(), "No better order found.")
+}
+
+test "a queue with nothing to reorder has no better order" {
+  var desk =
+    Desk.new(each(Night {}, ice_night(20), Night { samples: [Sample { name: "s", group: "g" }] }))
+  expect has_line(desk.propose(), "No better order found.") and not desk.state.has_unsaved_changes
+}
+
+test "at 80 columns or more, a proposal's page is wrapped and loses nothing" (
+  names: (List<u8>, List<u8>, List<u8>),
+  extra_columns: u8,
+) {
+  set_time_limit(120s)
+  var queue = example_night()
+  queue.samples[0].name = drawn_name(names.0)
+  queue.samples[0].group = drawn_name(names.1)
+  for edit item in queue.samples[0].experiments { item.name = drawn_name(names.2) }
+  var desk = Desk.new(queue)
+  desk.session.resize((3000, 30))
+  unwrapped = desk.propose()
+  desk.session.resize((80 + extra_columns / 4, 600))
+  expect sorted_marks(desk.press("").cut_text("─").0) == sorted_marks(unwrapped.cut_text("─").0)
+}
+
+test "a long proposal scrolls to its end" {
+  var queue = example_night()
+  queue.samples[0].experiments[0].name = "{"long ".repeat(200)}finish"
+  var desk = Desk.new(queue)
+  expect not desk.propose().contains("finish")
+  screen = desk.press("\x1b[F")
+  expect screen.contains("finish") and not screen.contains("…")
 }
