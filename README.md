@@ -28,7 +28,7 @@ screen is best at 80 by 24 or more.
 | `↑` `↓` or `k` `j` | Select a sample or an experiment |
 | `K` `J` or Shift with `↑` `↓` | Move it up or down, and say how that changed the setup time |
 | `<` `>` | Move an experiment to the sample above or below |
-| `o` | Propose a better order. Enter accepts it, and Esc drops it |
+| `o` | Propose a better order. Enter accepts it, and Esc drops it or stops a long search |
 | `p` | Pin or unpin a sample. It gets a `*` before its name |
 | `s`, `e` | Add a sample, or an experiment |
 | Enter, `d`, `u` | Edit, delete, undo |

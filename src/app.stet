@@ -9,6 +9,9 @@ import ./search { Search, max_experiments, max_samples }
 import ./sheet
 import ./units { compared, length_text }
 
+// How much of a search is done between two looks at the keys. It takes a few milliseconds.
+const search_slice = 500_000
+
 // An addition or a deletion has the name of its sample or experiment.
 type Change = added(Text) | deleted(Text) | other
 
@@ -18,8 +21,8 @@ type Version { queue: Frozen<Night>, selected: Size, change: Change }
 // The queue as it was before an undo took away the sample or experiment with this name.
 type UndoneAddition { name: Text, queue: Frozen<Night>, item: Item? }
 
-// What the screen shows.
-pub type Page = queue | sheet | proposal(Frozen<Proposal>)
+// What the screen shows. During a search, that's the queue, but it can't be changed.
+pub type Page = queue | sheet | searching(Frozen<Search>) | proposal(Frozen<Proposal>)
 
 // The text of the run sheet or the proposal, wrapped to `width` columns.
 pub data WrappedText { width: Size, lines: Frozen<List<Text>> }
@@ -257,7 +260,7 @@ fn App.show(edit self, take page: Page) {
 
 pub fn App.show_sheet(edit self) { @show(:sheet) }
 
-// This drops any proposal.
+// This drops any search or proposal.
 pub fn App.show_queue(edit self) { @show(:queue) }
 
 // The page is only laid out again if the width has changed.
@@ -266,7 +269,7 @@ pub fn App.fit_page(edit self, width: Size) {
   text = match @page {
     :sheet => sheet.to_text(@board.plan, width)
     :proposal(offered) => proposal_page.to_text(offered.value, width)
-    :queue => return
+    :queue | :searching(_) => return
   }
 
   var lines = List<Text>()
@@ -282,18 +285,20 @@ pub fn App.begin_search(edit self) {
   }
 
   @notice.clear()
-  var running = Search.new(@board.plan)
-  while not running.proceed(1_000_000) {}
-  @finish_search(running)
+  @show(:searching(Frozen.of(Search.new(@board.plan))))
+  @continue_search()  // Most searches are over before the screen is next drawn.
 }
 
-fn App.finish_search(edit self, finished: Search) {
-  if not finished.has_found_better {
+pub fn App.continue_search(edit self) {
+  :searching(paused) = @page else return
+  var running = copy paused.value
+  if not running.proceed(search_slice) { return @show(:searching(Frozen.of(running))) }
+  if not running.has_found_better {
     @notice = "No better order found."
     return @show(:queue)
   }
 
-  offered = Proposal.checked(@board.plan, finished.best)
+  offered = Proposal.checked(@board.plan, running.best)
     else panic("the search only keeps an order that's allowed and better")
   @show(:proposal(Frozen.of(offered)))
 }

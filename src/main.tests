@@ -1,10 +1,11 @@
 // These tests run the real main on a simulated machine.
 import json
+import sim
 import extra/tui
 import server/scenarios {
   HostProcess, becomes_true, read_file, run_command, start_command, write_file,
 }
-import ./fixtures { example_night, small_night }
+import ./fixtures { example_night, small_night, trial_evening }
 
 fn screen(process: HostProcess) -> Text {
   var pane = tui.Pane.new(80, 24, 0)
@@ -413,5 +414,44 @@ test "a proposal that's accepted is saved" with scenarios {
     process.type_text("o\r")
     scenarios.wait(210ms)
     expect saved_order() == ["Pd catalyst", "kinase", "fluoroarene", "alkaloid", "polyolefin"]
+  })
+}
+
+// Makes a change, types `keys` just before it's due to be saved, and returns how long the save
+// took.
+fn time_to_save(keys: Str, expected: Str) -> Duration {
+  write_file("night.json", trial_evening(1, 60, 200).to_json())
+  process = open_queue()
+  process.type_text("J")
+  changed_at = Clock.monotonic()
+  scenarios.wait(190ms)
+  process.type_text(keys)
+  while saved_order()[0] != "s1" { scenarios.wait(1ms) }
+  expect screen(process).contains(expected)
+  Clock.monotonic() - changed_at
+}
+
+test "a change is saved as soon during a long search as without one" with scenarios {
+  set_time_limit(120s)
+  sim.set_max_delay(0ms)
+  scenarios.run(main, autostart: false, () => {
+    usual = time_to_save("", "Moved")
+    expect time_to_save("o", "Searching") <= usual
+  })
+}
+
+test "q, Ctrl-C and a signal end a long search at once, with the queue saved" with scenarios {
+  set_time_limit(120s)
+  scenarios.run(main, autostart: false, () => {
+    write_file("night.json", trial_evening(1, 60, 200).to_json())
+    process = open_queue()
+    process.type_text("Jo")
+    scenarios.wait(20ms)
+    expect screen(process).contains("Searching")
+
+    (keys, exit_code) = each(("q", 0), ("\x03", 130), ("", 143))
+    if keys.is_empty() { process.signal(:term) } else { process.type_text(keys) }
+    expect process.wait_for_exit(1s) == exit_code and saved_order()[0] == "s1"
+    expect not process.terminal_output().contains("Better order")
   })
 }

@@ -6,6 +6,9 @@ import ./queue_table
 import ./sheet
 import ./timeline
 
+// A timer cuts short the wait for a key, so a much quicker one could keep keys from being read.
+const search_interval = 5ms
+
 pub fn show(edit state: App) {
   if state.save_problem is some(problem) {
     ui.label("NOT SAVED: {problem}", style: Style { color: :red, bold: true, reverse: true })
@@ -14,6 +17,7 @@ pub fn show(edit state: App) {
   match state.page {
     :queue => queue_page(edit state)
     :sheet => sheet_page(edit state)
+    :searching(_) => search_page(edit state)
     :proposal(_) => proposal_page(edit state)
   }
 
@@ -50,12 +54,28 @@ fn scrolling_text(name: Str, edit state: App) {
   ui.separator()
 }
 
-fn queue_page(edit state: App) {
+// The queue, with only the keys that select.
+fn overview(edit state: App) {
   heading(state)
   timeline.show(state.board.value, state.selected_runs())
   state.select(queue_table.show(state.board.value, state.selected))
   ui.separator()
   timeline.legend(state.board.value)
+  if ui.is_pressed(:char('k')) { state.step(:up) }
+  if ui.is_pressed(:char('j')) { state.step(:down) }
+}
+
+fn search_page(edit state: App) {
+  overview(edit state)
+  ui.spinner(title: "Searching for a better order.")
+  key_hints([("Esc", "stop"), ("q", "quit")])
+  ui.label("")  // The queue's page has two lines of hints, and the table shouldn't jump.
+  if ui.is_pressed(:escape) { state.show_queue() }
+  if ui.every("search", search_interval) { state.continue_search() }
+}
+
+fn queue_page(edit state: App) {
+  overview(edit state)
   status_line(state)
   key_hints([
     ("s", "add sample"),
@@ -82,8 +102,6 @@ fn queue_keys(edit state: App) {
   if ui.is_pressed(:char('e')) { state.begin_experiment() }
   if ui.is_pressed(:enter) { state.begin_edit() }
   if ui.is_pressed(:char('i')) { state.begin_settings() }
-  if ui.is_pressed(:char('k')) { state.step(:up) }
-  if ui.is_pressed(:char('j')) { state.step(:down) }
   if ui.is_pressed(:char('K')) or ui.is_pressed(:up, mods: :shift) { state.move(:up) }
   if ui.is_pressed(:char('J')) or ui.is_pressed(:down, mods: :shift) { state.move(:down) }
   if ui.is_pressed(:char('<')) { state.transfer(:up) }

@@ -1,5 +1,7 @@
 // A Session runs the view with no terminal.
-import ./fixtures { DrawnNight, at, example_night, experiment, ice_night, small_night }
+import ./fixtures {
+  DrawnNight, at, example_night, experiment, ice_night, small_night, trial_evening,
+}
 import ./night { Experiment, Instrument, Night, Range, Sample }
 import ./nucleus { Nucleus }
 import ./schedule { Plan }
@@ -473,7 +475,15 @@ test "all the keys are in the hints at 80 columns" {
 }
 
 // Presses o, and returns the screen once the search is over.
-fn Desk.propose(edit self) -> Text { @press("o") }
+fn Desk.propose(edit self) -> Text {
+  _ = @press("o")
+  @wait_for_search()
+}
+
+fn Desk.wait_for_search(edit self) -> Text {
+  while @press("").contains("Searching") { @session.advance(search_interval) }
+  @press("")
+}
 
 test "the example's proposal is accepted as one change, and the same sample stays selected" {
   var desk = Desk.new(example_night())
@@ -636,4 +646,32 @@ test "a long proposal scrolls to its end" {
   expect not desk.propose().contains("finish")
   screen = desk.press("\x1b[F")
   expect screen.contains("finish") and not screen.contains("…")
+}
+
+test "no key changes the queue during a search, or what the search finds" {
+  set_time_limit(120s)
+  queue = trial_evening(1, 30, 80)
+  var busy = Desk.new(queue), quiet = Desk.new(queue)
+  _ = busy.press("J")
+  _ = quiet.press("J")
+  _ = busy.press("o")
+  for key in every_key().filter(key => not ["\x03", "\x1a", escape, "q"].has(key)) {
+    expect busy.press(key).contains("Searching for a better order.")
+    expect busy.state.queue() == quiet.state.queue() and busy.state.form is none
+  }
+
+  expect busy.wait_for_search() == quiet.propose()
+}
+
+test "Esc stops a search for good, and q does so before it warns" {
+  var desk = Desk.new(trial_evening(1, 30, 80))
+  _ = desk.press("jd")
+  before = copy desk.state.queue()
+  expect has_line(desk.press("o"), "Esc stop q quit")
+  key = each(escape, "q")
+  screen = desk.press(key)
+  expect screen.contains("o better order") and screen.contains("q quits.") == (key == "q")
+  desk.session.advance(10s)
+  expect desk.press("") == screen and desk.session.next_timeout() is none
+  expect desk.state.queue() == before and not desk.session.has_quit()
 }
