@@ -62,6 +62,9 @@ pub type App {
       == queues_in(old @history) + if @board.plan.night == was { [] } else { [was] }
   }
 
+  // **No stale proposal.** One that's on the screen was made for the queue as it is now.
+  claim if @page is :proposal(offered) { offered.before == @board.plan }
+
 spec fn queues_in(history: [Version]) -> [Night] { history.map(version => version.queue.value) }
 
 pub fn App.new(take queue: Night) -> App {
@@ -108,12 +111,12 @@ fn App.change_to(
 }
 
 fn App.replan(edit self, take queue: Night, done: Str) {
+  @show(:queue)  // The other pages are about the queue as it was.
   board = Board.new(queue)
   @notice = "{done}. {difference(@board.plan, board.plan)}"
   @board = Frozen.of(board)
   @has_unsaved_changes = true
   @undone_addition = none
-  @show(:queue)  // The other pages are about the queue as it was.
 }
 
 // Tells the manager whether a change helped.
@@ -254,6 +257,8 @@ fn App.deletion_warning(self) -> Text? {
 pub fn App.dismiss_warning(edit self) { @quit_warning = none }
 
 fn App.show(edit self, take page: Page) {
+  proved require if page is :proposal(offered) { offered.before == @board.plan }
+
   @page = page
   @page_text = none
 }
@@ -278,6 +283,8 @@ pub fn App.fit_page(edit self, width: Size) {
 }
 
 pub fn App.begin_search(edit self) {
+  claim @queue() == (old self).queue()
+
   if search.is_too_large(@queue()) {
     @notice =
       "Too many to order: the limit is {max_samples} samples and {max_experiments} experiments."
@@ -290,6 +297,8 @@ pub fn App.begin_search(edit self) {
 }
 
 pub fn App.continue_search(edit self) {
+  claim @queue() == (old self).queue()
+
   :searching(paused) = @page else return
   var running = copy paused.value
   if not running.proceed(search_slice) { return @show(:searching(Frozen.of(running))) }
@@ -304,6 +313,9 @@ pub fn App.continue_search(edit self) {
 }
 
 pub fn App.accept_proposal(edit self) {
+  // **What was shown is what runs.** The night gets the very plan that was proposed.
+  claim @board.plan == if old @page is :proposal(offered) { offered.after } else { old @board.plan }
+
   :proposal(offered) = @page else return
   focus = @selected_item().map(item => offered.order.destination(item))
   @change_to(copy offered.after.night, focus, "Reordered")

@@ -15,6 +15,7 @@ pub type Board {
   // group's color.
   pub readonly group_ranks: Map<Text, Size>,
 }
+  claim @plan == Plan.new(@plan.night)
 
 pub fn Board.new(take queue: Night) -> Board {
   claim result.plan.night == queue

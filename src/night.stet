@@ -72,7 +72,7 @@ pub fn neighbor(position: Size, size: Size, direction: Direction) -> Size? {
 }
 
 // **Reordering loses nothing.** The settings are the same, and so are the samples and experiments.
-spec fn is_reordering(before: Night, after: Night) -> Bool {
+pub spec fn is_reordering(before: Night, after: Night) -> Bool {
   after.instrument == before.instrument
     and is_permutation(after.samples.map(s => emptied(s)), before.samples.map(s => emptied(s)))
     and every experiment: Experiment {
@@ -80,9 +80,9 @@ spec fn is_reordering(before: Night, after: Night) -> Bool {
     }
 }
 
-spec fn emptied(sample: Sample) -> Sample { Sample { ..sample, experiments: [] } }
+pub spec fn emptied(sample: Sample) -> Sample { Sample { ..sample, experiments: [] } }
 
-spec fn copies_in(night: Night, experiment: Experiment) -> Int {
+pub spec fn copies_in(night: Night, experiment: Experiment) -> Int {
   night.samples.sum(sample => sample.experiments.count_of(experiment))
 }
 

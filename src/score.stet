@@ -12,7 +12,39 @@ pub data Score {
   setup: Size,
 }
 
+pub spec fn is_better(ours: Plan, theirs: Plan) -> Bool {
+  if spoiling(ours) != spoiling(theirs) { return spoiling(ours) < spoiling(theirs) }
+  if unserved(ours) != unserved(theirs) { return unserved(ours) < unserved(theirs) }
+  if ours.left_out.size != theirs.left_out.size { return ours.left_out.size < theirs.left_out.size }
+  if measuring(ours) != measuring(theirs) { return measuring(ours) > measuring(theirs) }
+  ours.setup_minutes() < theirs.setup_minutes()
+}
+
+spec fn spoiling(plan: Plan) -> Int {
+  plan.left_out.count(item => plan.night.samples[item.place.sample].spoils_at is not none)
+}
+
+spec fn unserved(plan: Plan) -> Int {
+  charges.by_group(plan).values().count(charge => charge.measuring == 0)
+}
+
+spec fn measuring(plan: Plan) -> Int {
+  plan.runs.sum(
+    run => plan.night.samples[run.place.sample].experiments[run.place.experiment].minutes
+  )
+}
+
+pub fn improves_on(ours: Plan, theirs: Plan) -> Bool {
+  claim result == is_better(ours, theirs)
+
+  Score.of(ours).beats(Score.of(theirs))
+}
+
 pub fn Score.of(plan: Plan) -> Score {
+  claim result.perishable_left_out == spoiling(plan) and result.left_out == plan.left_out.size
+  claim result.idle_groups == unserved(plan)
+  claim result.measuring == measuring(plan) and result.setup == plan.setup_minutes()
+
   Score {
     perishable_left_out: plan.left_out.count(item => plan.sample(item.place).spoils_at is not none),
     idle_groups: charges.by_group(plan).values().count(charge => charge.measuring == 0),
