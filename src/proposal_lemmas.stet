@@ -18,11 +18,6 @@ proof fn loses_nothing(before: Night, order: Order, after: Night) {
         == shuffled[to].experiments.count_of(experiment)
     } by {
       shuffle_permutes(before.samples[from].experiments, order.experiments[from])
-      permutation_count_of(
-        after.samples[to].experiments,
-        before.samples[from].experiments,
-        experiment,
-      )
     }
 
     permutation_sum(shuffled, before.samples, sample => sample.experiments.count_of(experiment))
@@ -33,11 +28,6 @@ proof fn keeps_temperatures(before: Night, order: Order, after: Night) {
   require is_allowed(before, order), is_arranged(before, order, after)
   claim every to, from in order.samples {
     temperatures(after.samples[to]) == temperatures(before.samples[from])
-  } by {
-    prove is_allowed_within(before.samples[from], order.experiments[from])
-    prove every at, item in after.samples[to].experiments {
-      item.temperature == before.samples[from].experiments[at].temperature
-    }
   }
 }
 
