@@ -9,8 +9,8 @@ won't fit and why, and makes a run sheet with each research group's share of the
     tmp/main tonight.json            # edit the queue, or start one if there's no such file
     tmp/main tonight.json --print    # print the run sheet
 
-In the example, the kinase spoils before its turn. Select it and press `K` twice to rescue it. The
-screen is best at 80 by 24 or more.
+In the example, the kinase spoils before its turn. Select it and press `K` twice to rescue it, or
+press `o` to have a better order proposed. The screen is best at 80 by 24 or more.
 
     18:00 to 08:00: 13h35 used, 4h15 of it setup, 25m free                2 left out
     ▏18:00     ▏20:00     ▏22:00      ▏00:00     ▏02:00      ▏04:00     ▏06:00
@@ -39,6 +39,23 @@ screen is best at 80 by 24 or more.
 
 A time to spoil has no date. 12:00 to 23:59 means today, and 00:00 to 11:59 means tomorrow, so
 tomorrow afternoon can't be entered. Leave the time empty if the sample lasts the night.
+
+## A better order
+`o` shows a better order, with what it gains and what it costs. Nothing changes until you accept it,
+and one `u` takes it back. Samples move with their experiments. Heat can change a sample, so an
+experiment only moves among its neighbours at the same temperature. A pinned sample keeps its place,
+its experiments' order, and each of them that runs now. You can still move it by hand.
+
+The first difference decides which order is better:
+1. Fewer experiments left out on samples that have a time to spoil.
+2. Fewer groups with nothing measured.
+3. Fewer experiments left out.
+4. More minutes of measuring.
+5. Less setup.
+
+With up to 50,000 possible orders, you get the best. With more, you get one that can't be improved by
+moving one experiment or one block of samples, though a better one may exist. The limit is 60 samples
+and 200 experiments, which take a second or two.
 
 ## What's proved
 These hold for every queue. They're about the answers that the program gives, and don't rule out a
@@ -75,6 +92,20 @@ panic.
   them, with the closing wait if its sample is the night's last. The groups' setup adds up to the
   night's. Which spellings are one group is only tested.
 
+**A proposal** (src/proposal.stet, src/score.stet, src/app.stet), up to where it's put into words
+
+The search itself isn't proved. Its answer is checked on every call, and the check is proved to pass
+only an order of which these are true:
+- It has the same samples, each with its own experiments, and the same settings. No experiment has
+  passed one at another temperature.
+- A pinned sample has the same position and the same order of experiments, and each of those that
+  ran still runs.
+- It's better than the present order, by the five rules above. Which spellings are one group is only
+  tested.
+
+Searching leaves the queue as it is. A proposal that's on the screen was made for the present plan,
+and accepting it gives the night exactly the plan that it was shown from.
+
 **The manager's work** (src/app.stet, src/night.stet, src/main.stet)
 - Reordering loses and repeats no sample or experiment. That it moves the right one is only tested.
 - Every change keeps the queue that it replaces, and undo brings those back, latest first.
@@ -89,6 +120,11 @@ panic.
 - The screen and its keys, including that each row has its own times or reason, the time bar,
   deleting, and that a form gives a sample the limits that were typed. So is that one stray key and
   then `q` loses nothing, and that from 80 columns up, the run sheet shows all of the printed one.
+- That the search finds the best order, with the right tie, or one that no move improves, and so
+  misses nothing that it should propose. It's compared with a plain version on generated queues. A
+  script times it, and stops it with Esc and a signal.
+- A proposal's page, which is compared with the printed sheets before and after. Its keys are
+  tested too, and that the same item stays selected, and that a pin is saved and survives editing.
 - Reading the file, and saving it within a fifth of a second, with a full or failing disk, crashes,
   signals, Ctrl-Z and a closed terminal. So is never replacing what someone else has saved, which is
   compared with a plain model on generated runs.
