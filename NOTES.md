@@ -72,15 +72,16 @@ None.
   are empty or alike count separately. A tie goes to the order whose first differing sample is now
   higher in the queue, and then likewise for the experiments, read from the top of the new order.
 - With more orders, no single allowed move makes the proposal better. A move takes one experiment
-  elsewhere in its stretch, or a block of neighbouring unpinned samples elsewhere among the unpinned.
+  elsewhere in its stretch, or a block of neighbouring unpinned samples elsewhere among the
+  unpinned.
 - The same queue always gets the same proposal. There's none if nothing is found that beats the
   present order, or above 60 samples or 200 experiments, and the status line says which.
 - With the usual settings, 30 samples and 80 experiments are searched in under five seconds.
 - During a search the queue stays on the screen and the selection can move. Esc stops the search or
   drops its proposal, and `q` does that and then acts as usual. Only Enter on the proposal's page
   changes the queue, as one change that leaves the same item selected.
-- A proposal lists the groups in the present order, spelled as the new run sheet will spell them. Its
-  page scrolls and wraps like the run sheet.
+- A proposal lists the groups in the present order, spelled as the new run sheet will spell them.
+  Its page scrolls and wraps like the run sheet.
 - Undo goes back as far as the start of this run of the program.
 - While a deletion isn't undone, `q` on any page shows the queue with a warning, which names the
   latest and counts the others. A second `q` straight after quits. Any other key does its usual job,

@@ -53,9 +53,9 @@ The first difference decides which order is better:
 4. More minutes of measuring.
 5. Less setup.
 
-With up to 50,000 possible orders, you get the best. With more, you get one that can't be improved by
-moving one experiment or one block of samples, though a better one may exist. The limit is 60 samples
-and 200 experiments, which take a second or two.
+With up to 50,000 possible orders, you get the best. With more, you get one that can't be improved
+by moving one experiment or one block of samples, though a better one may exist. The limit is 60
+samples and 200 experiments, which take a second or two.
 
 ## What's proved
 These hold for every queue. They're about the answers that the program gives, and don't rule out a
