@@ -1,7 +1,10 @@
 # Notes
 
 ## Open questions about the spec
-None.
+- Case 4 of the ticket on the morning temperature seems to say that 12h31 at 90 °C is also left out
+  with a morning temperature of 30. By the ticket's rules it fits: 47m of setup, 12h31 and 40m to
+  cool make 13h58. The program follows the rules, so it runs, and is left out from 12h34. Was the
+  case only meant to show that an unused probe isn't taken from 25 to 30 °C? That does hold.
 
 ## Rules that must always hold
 1. A sample never goes in or comes out outside its own range or the instrument's loading range, and
@@ -21,6 +24,9 @@ None.
 10. A proposal never costs a pinned sample its position, or one of its experiments that was going to
     run.
 11. What a proposal shows is just what the run sheet says once it's accepted.
+12. With a morning temperature set, a night in which anything runs ends with the probe settled at
+    it, by morning.
+13. With none set, the night ends as its last sample comes out, at the nearest safe temperature.
 
 ## Other rules
 - The group whose experiment needs the setup pays for it. So a group that follows a very hot
@@ -46,8 +52,13 @@ None.
 - The temperatures for ejecting and loading are the safe pair that makes the setup shortest. In a
   tie, loading is at the temperature that the last experiment left, or else the nearest to the next
   one's, and ejecting is at the nearest to that.
-- After the night's last experiment, the probe goes to the nearest safe temperature. This closing
-  wait is setup, and that sample's group pays.
+- The closing wait begins straight after the night's last experiment, and any free time follows. It
+  gets the sample out, and takes the probe to the morning temperature if there is one, with no
+  tuning. It's all setup, and that sample's group pays. If nothing runs, there's none.
+- With a morning temperature, a last sample that can't come out at once is ejected where the closing
+  wait is shortest, and in a tie, nearest to that temperature. No experiment's setup depends on it.
+- The morning temperature may be outside the loading range or a sample's, since the probe goes on to
+  it empty. It's not set in a new queue or an old file.
 - An experiment runs only if its closing wait, were it last, would end by morning. Only the
   measuring has to end before the sample spoils.
 - Another isotope of the same element, such as 2H after 1H, needs tuning too. An element typed
