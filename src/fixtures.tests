@@ -63,6 +63,7 @@ pub data DrawnNight {
   times: (Time, Time)?,
   temperature: Five,
   nucleus: Three,
+  morning_temperature: Five?,
   loading_range: (Five, Five),
   rate: Five,
   settle_minutes: Five,
@@ -87,6 +88,7 @@ pub fn DrawnNight.night(self) -> Night {
 
   made.instrument.temperature = temperatures[@temperature]
   made.instrument.nucleus = nuclei[@nucleus]
+  made.instrument.morning_temperature = @morning_temperature.map(choice => temperatures[choice])
   made.instrument.loading_range = drawn_range(@loading_range)
   made.instrument.degrees_per_minute = @rate + 1
   made.instrument.settle_minutes = @settle_minutes

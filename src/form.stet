@@ -20,6 +20,7 @@ pub table Field     | label: Str         | hint: Str {
   end               | "Night ends"       | ""
   first_nucleus     | "Starts tuned to"  | ""
   first_temperature | "Starts at °C"     | ""
+  morning           | "Morning °C"       | "wherever the night leaves it"
   lowest_loading    | "Loads from °C"    | ""
   highest_loading   | "Loads up to °C"   | ""
   loading           | "Loading takes"    | ""
@@ -85,6 +86,7 @@ pub fn Form.for_item(queue: Night, item: Item) -> Form {
 }
 
 pub fn Form.for_instrument(instrument: Instrument) -> Form {
+  morning = instrument.morning_temperature.map(degrees => "{degrees}") else ""
   Form {
     subject: :instrument,
     title: "Instrument",
@@ -93,6 +95,7 @@ pub fn Form.for_instrument(instrument: Instrument) -> Form {
       Entry { field: :end, typed: clock_text(instrument.end) },
       Entry { field: :first_nucleus, typed: instrument.nucleus },
       Entry { field: :first_temperature, typed: "{instrument.temperature}" },
+      Entry { field: :morning, typed: morning },
       Entry { field: :lowest_loading, typed: "{instrument.loading_range.low}" },
       Entry { field: :highest_loading, typed: "{instrument.loading_range.high}" },
       Entry { field: :loading, typed: length_text(instrument.load_minutes) },
@@ -181,6 +184,7 @@ fn Form.read_instrument(self) -> Instrument {
     end,
     nucleus: @nucleus(:first_nucleus),
     temperature: @celsius(:first_temperature),
+    morning_temperature: if @text(:morning).is_empty() { none } else { @celsius(:morning) },
     loading_range: range(@celsius(:lowest_loading), @celsius(:highest_loading), :highest_loading),
     load_minutes: @minutes(:loading),
     tune_minutes: @minutes(:tuning),

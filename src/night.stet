@@ -19,6 +19,8 @@ pub data Instrument {
   // How the day's last user leaves it. The probe is empty.
   temperature: Celsius = 25,
   nucleus: Nucleus = "1H",
+  // Where a night in which anything runs leaves the probe, for the morning's first user.
+  morning_temperature: Celsius? = none,
   // The temperatures at which it can take in a sample.
   loading_range: Range = Range { low: 5, high: 60 },
   load_minutes: Minutes = 4,

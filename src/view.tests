@@ -401,9 +401,11 @@ test "a wrong field is named, and gets the cursor" {
     ("ea\t0\t\r", "length", "Takes: must be from 1 minute to 24h"),
     ("ea\t5\t31C\t\r", "nucleus", "Nucleus: must be one such as"),
     ("i\t\x1513:00\r", "end", "Night ends: must be after 18:00, and before noon."),
-    ("i\t\t\t\t\x1561\r", "highest_loading", "Loads up to °C: can't be below 61."),
-    ("i{"\t".repeat(8)}\x150\r", "rate", "Degrees a minute: must be a whole number from 1"),
-    ("i{"\t".repeat(9)}\x1525h\r", "settling", "Settling takes: must be from 0 to 24h."),
+    ("i\t\t\t\twarm\t\r", "morning", "Morning °C: must be a whole number from -273 to 999."),
+    ("i\t\t\t\t1000\t\r", "morning", "Morning °C: must be a whole number from -273 to 999."),
+    ("i\t\t\t\t\t\x1561\r", "highest_loading", "Loads up to °C: can't be below 61."),
+    ("i{"\t".repeat(9)}\x150\r", "rate", "Degrees a minute: must be a whole number from 1"),
+    ("i{"\t".repeat(10)}\x1525h\r", "settling", "Settling takes: must be from 0 to 24h."),
   )
   var desk = Desk.new(small_night())
   expect desk.press(keys).contains(message) and desk.session.focused_name() == field
@@ -412,7 +414,7 @@ test "a wrong field is named, and gets the cursor" {
 
 test "each of the instrument's settings can be changed" {
   var desk = Desk.new(small_night())
-  typed = ["19:30", "7:00", "f", "22", "-10", "50", "3", "7", "5", "0"]
+  typed = ["19:30", "7:00", "f", "22", "28", "-10", "50", "3", "7", "5", "0"]
   screen = desk.press("i\x15{typed.join("\t\x15")}\r")
   expect screen.contains("19:30 to 07:00")
     and desk.state.queue().instrument == Instrument {
@@ -420,12 +422,27 @@ test "each of the instrument's settings can be changed" {
       end: at(7),
       nucleus: "19F",
       temperature: 22,
+      morning_temperature: 28,
       loading_range: Range { low: -10, high: 50 },
       load_minutes: 3,
       tune_minutes: 7,
       degrees_per_minute: 5,
       settle_minutes: 0,
     }
+}
+
+fn Desk.set_morning(edit self, typed: Str) -> Text { @press("i\t\t\t\t\x15{typed}\r") }
+
+test "the morning temperature starts empty, and can be set, cleared and undone" {
+  degrees = each(-273, 0, 999)
+  var desk = Desk.new(each(Night {}, example_night()))
+  expect desk.press("i").contains("Morning °C wherever the night leaves it")
+  _ = desk.press(escape)
+  _ = desk.set_morning("{degrees}")
+  expect desk.state.queue().instrument.morning_temperature == degrees
+  _ = desk.set_morning(each("", " "))
+  expect desk.state.queue().instrument.morning_temperature is none
+  expect desk.press("ui").contains("Morning °C {degrees} ")
 }
 
 test "the bar shows setup, measuring and free time to scale, and marks the selection" {
