@@ -2,7 +2,7 @@
 // the closing wait with the last.
 import unicode
 import ./schedule { Plan, Run }
-import ./setup { setup_minutes }
+import ./setup { closing_wait, setup_minutes }
 
 // `group` is the name as it's first spelled in the queue.
 pub data Charge { group: Text, setup: Size = 0, measuring: Size = 0 }
@@ -40,7 +40,7 @@ spec fn setup_of_group(plan: Plan, runs: [Run], key: Text) -> Int {
 spec fn closing_of_group(plan: Plan, key: Text) -> Int {
   last = plan.runs.last() else return 0
   is_theirs = group_key(plan.night.samples[last.place.sample].group) == key
-  if is_theirs { last.slot.closing.wait } else { 0 }
+  if is_theirs { closing_wait(last.slot.closing) } else { 0 }
 }
 
 // Returns each group's charge by its `group_key`, in the order of the queue. A group that gets no
@@ -107,7 +107,7 @@ pub fn by_group(plan: Plan) -> Map<Text, Charge> {
   if plan.runs.last() is some(last) {
     group = plan.sample(last.place).group
     edit charge = charges.get_or_insert(group_key(group), Charge { group })
-    charge.setup += last.slot.closing.wait
+    charge.setup += last.slot.closing.minutes()
   }
 
   charges

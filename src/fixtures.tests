@@ -45,6 +45,15 @@ pub fn ice_night(minutes: Minutes, spoils_at: Time? = none) -> Night {
   Night { samples: [Sample { name: "ice", group: "A", spoils_at, experiments }] }
 }
 
+// The only sample has one experiment, on 1H.
+pub fn lone_night(minutes: Minutes, temperature: Celsius, morning_temperature: Celsius?) -> Night {
+  experiments: List<Experiment> = [experiment("e", minutes, "1H", temperature)]
+  Night {
+    instrument: Instrument { morning_temperature },
+    samples: [Sample { name: "s", group: "A", experiments }],
+  }
+}
+
 // These have few values, so that neighbors often share one and limits are often just met.
 pub type Three = Int where 0 <= it < 3
 pub type Five = Int where 0 <= it < 5

@@ -1,8 +1,8 @@
 // Goes down the queue, and decides when each experiment runs or why it doesn't.
 import ./night { Experiment, Night, Sample }
 import ./setup {
-  Occupant, Probe, Reason, Slot, is_best_setup, is_ejection, is_impossible, is_loaded_safely,
-  is_nearest, is_setup_from, is_within, reason_for, setup_minutes,
+  Occupant, Probe, Reason, Slot, closing_wait, is_best_closing, is_best_setup, is_closing_from,
+  is_impossible, is_loaded_safely, is_setup_from, is_within, reason_for, setup_minutes,
 }
 
 pub data Run { place: night.Place, slot: Slot }
@@ -41,23 +41,23 @@ spec fn is_queued(night: Night, place: night.Place) -> Bool {
 }
 
 // **Safe temperatures.** The sample is within its range when it's loaded and when it's measured. If
-// the night ends here, it comes out at the nearest temperature that's safe.
+// the night ends here, it comes out safely, with the best closing wait.
 spec fn is_safe(night: Night, run: Run) -> Bool {
   sample = night.samples[run.place.sample]
   measured_at = sample.experiments[run.place.experiment].temperature
   is_loaded_safely(night.instrument, sample, run.slot.setup)
     and is_within(measured_at, sample.allowed)
-    and is_ejection(night.instrument, sample.allowed, measured_at, run.slot.closing)
-    and is_nearest(night.instrument, sample.allowed, measured_at, run.slot.closing.temperature)
+    and is_closing_from(night.instrument, sample.allowed, measured_at, run.slot.closing)
+    and is_best_closing(night.instrument, sample.allowed, measured_at, run.slot.closing)
 }
 
-// **On time.** The experiment gets all of its minutes before its sample spoils, and leaves time to
-// eject it by morning.
+// **On time.** The experiment gets all of its minutes before its sample spoils, and leaves time for
+// the closing wait by morning.
 spec fn is_on_time(night: Night, run: Run) -> Bool {
   sample = night.samples[run.place.sample]
   measuring = sample.experiments[run.place.experiment].minutes
   run.slot.end == run.slot.start + setup_minutes(run.slot.setup) + measuring
-    and run.slot.end + run.slot.closing.wait <= night.instrument.end
+    and run.slot.end + closing_wait(run.slot.closing) <= night.instrument.end
     and (if sample.spoils_at is some(limit) { run.slot.end <= limit })
 }
 
@@ -188,15 +188,15 @@ pub fn Plan.experiment(self, place: night.Place) -> read Experiment {
   @night.samples[place.sample].experiments[place.experiment]
 }
 
-// The wait to eject the night's last sample. It's setup, but no run's.
+// The wait to eject the last sample and reach any morning temperature. It's setup, but no run's.
 pub fn Plan.closing_minutes(self) -> Size {
-  if @runs.last() is some(last) { last.slot.closing.wait } else { 0 }
+  if @runs.last() is some(last) { last.slot.closing.minutes() } else { 0 }
 }
 
-// From the start of the night until the last sample is out.
+// From the start of the night until the closing wait is over.
 pub fn Plan.minutes_used(self) -> Size {
   last = @runs.last() else return 0
-  last.slot.end + last.slot.closing.wait - @night.instrument.start
+  last.slot.end + last.slot.closing.minutes() - @night.instrument.start
 }
 
 pub fn Plan.setup_minutes(self) -> Size {

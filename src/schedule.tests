@@ -71,6 +71,21 @@ fn model_exchange(
   (waits, exit, entry)
 }
 
+// Tries every temperature for ejecting the last sample, and returns the closing wait and the best.
+fn model_closing(queue: Night, now: Int, exits: [Int]) -> (Int, Int) {
+  target = queue.instrument.morning_temperature else {
+    nearest = exits.min_by(exit => (exit - now).abs()) else panic("there's no way")
+    return (model_wait(queue, now, nearest), nearest)
+  }
+
+  choices = exits.map(exit => {
+    (model_wait(queue, now, exit) + model_wait(queue, exit, target), (exit - target).abs(), exit)
+  })
+
+  (waits, _, exit) = choices.min() else panic("there's no way")
+  (waits, exit)
+}
+
 // A plain version of the rules. Returns when each experiment that runs ends, how warm the probe is
 // when it's emptied and loaded for it, how the night would close, and why each other one doesn't
 // run.
@@ -86,7 +101,7 @@ fn model(queue: Night) -> Map<Text, Text> {
         "too_hot"
       } else if item.temperature < sample.allowed.low {
         "too_cold"
-      } else if safe.min_by(degrees => (degrees - item.temperature).abs()) is some(nearest) {
+      } else if not safe.is_empty() {
         var end = now + item.minutes, exchange = ""
         if tuned != item.nucleus { end += instrument.tune_minutes }
         if inside == sample.name {
@@ -97,15 +112,17 @@ fn model(queue: Night) -> Map<Text, Text> {
           exchange = "{if inside == "" { "" } else { ", ejected at {exit}" }}, loaded at {entry}"
         }
 
-        morning = end + model_wait(queue, item.temperature, nearest)
+        ways_out: List<Int> = if safe.has(item.temperature) { [item.temperature] } else { safe }
+        (closing, out_at) = model_closing(queue, item.temperature, ways_out)
+        morning = end + closing
         if sample.spoils_at is some(limit) and limit < min(end, instrument.end) {
           if limit > instrument.start { "spoils" } else { "spoiled" }
         } else if morning > instrument.end {
           "no_time"
         } else {
           (now, inside, temperature, tuned) = (end, sample.name, item.temperature, item.nucleus)
-          exits = if safe.has(temperature) { [temperature] } else { safe }
-          "{end}{exchange}, out by {morning} at {nearest}"
+          exits = ways_out
+          "{end}{exchange}, out at {out_at}, over by {morning}"
         }
       } else {
         "unloadable"
@@ -125,7 +142,8 @@ test "the plan is the plain version's, whose setup is the shortest that's safe" 
     slot = run.slot
     ejected = slot.setup.ejecting.map(eject => ", ejected at {eject.temperature}") else ""
     loaded = slot.setup.loading.map(load => ", loaded at {load.temperature}") else ""
-    closed = ", out by {slot.end + slot.closing.wait} at {slot.closing.temperature}"
+    closed =
+      ", out at {slot.closing.ejecting.temperature}, over by {slot.end + slot.closing.minutes()}"
     outcomes[plan.experiment(run.place).name] = "{slot.end}{ejected}{loaded}{closed}"
   }
 

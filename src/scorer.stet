@@ -5,7 +5,7 @@ import ./night { Night, Place }
 import ./order { Order }
 import ./schedule { Plan }
 import ./score { Score }
-import ./setup { Occupant, Probe, Wait }
+import ./setup { Occupant, Probe }
 import ./units { Minutes }
 
 // `must_run` is for an experiment of a pinned sample that runs now.
@@ -15,7 +15,7 @@ data Entry { place: Place, minutes: Minutes, must_run: Bool }
 data SampleFacts { first: Size, group: Size, is_perishable: Bool }
 
 // How an experiment runs after a certain other one. Its setup has to begin by `latest_start`.
-data Fit { setup: Size, closing: Wait, latest_start: Int }
+data Fit { setup: Size, closing: Size, latest_start: Int }
 type Link = unknown | impossible | possible(Fit)
 
 pub type Scorer {
@@ -52,7 +52,7 @@ pub fn Scorer.score(edit self, order: Order) -> Score? {
   @work += 1 + @samples.size + @entries.size
   var score = Score { perishable_left_out: 0, idle_groups: 0, left_out: 0, measuring: 0, setup: 0 }
   var is_measured = List.filled(@group_count, false)
-  var previous = @entries.size, now: Int = @queue.instrument.start, closing: Wait = 0
+  var previous = @entries.size, now: Int = @queue.instrument.start, closing: Size = 0
   for position in order.samples {
     sample = @samples[position]
     for index in order.experiments[position] {
@@ -99,10 +99,11 @@ fn link_between(queue: Night, previous: Place?, next: Place) -> Link {
     return :impossible
   }
 
-  var latest_end = instrument.end - slot.closing.wait
+  closing = slot.closing.minutes()
+  var latest_end = instrument.end - closing
   if sample.spoils_at is some(limit) { latest_end = min(latest_end, limit) }
   latest_start = latest_end - (slot.end - slot.start)
-  :possible(Fit { setup: slot.setup.minutes(), closing: slot.closing.wait, latest_start })
+  :possible(Fit { setup: slot.setup.minutes(), closing, latest_start })
 }
 
 // Returns the instrument as `previous` would leave it, but at the start of the night.

@@ -1,5 +1,5 @@
 import random
-import ./fixtures { DrawnNight, at, ice_night, trial_evening }
+import ./fixtures { DrawnNight, at, ice_night, lone_night, trial_evening }
 import ./ordering_model
 
 // Even orders that aren't allowed have to be scored as they'd be planned.
@@ -33,4 +33,12 @@ test "an experiment that only just fits is scored as running, and one a minute l
   )
   var scorer = Scorer.new(Plan.new(queue))
   expect scorer.score(Order.present(queue))?.left_out == left_out
+}
+
+test "an experiment is scored as running only if it leaves time for the morning temperature" {
+  (temperature, longest) = each((90, 750), (40, 800))
+  extra = each(0, 1)
+  queue = lone_night(longest + extra, temperature, 25)
+  var scorer = Scorer.new(Plan.new(queue))
+  expect scorer.score(Order.present(queue))?.left_out == extra
 }

@@ -31,6 +31,12 @@ pub fn Setup.minutes(self) -> Size {
     + @tuning
 }
 
+// How a night ends. The last sample comes out, and then the empty probe takes `settling` minutes to
+// reach the morning temperature, if there is one.
+pub data Closing { ejecting: Ejecting, settling: Wait }
+
+pub fn Closing.minutes(self) -> Size { @ejecting.wait + @settling }
+
 // Why an experiment is left out. If several apply, it's the first.
 pub table Reason | short: Str     | label: Str {
   too_hot        | "too hot"      | "too hot for the sample"
@@ -42,7 +48,7 @@ pub table Reason | short: Str     | label: Str {
 }
 
 // The measuring is over at `end`. `closing` only happens if nothing else runs after it.
-pub data Slot { start: Time, setup: Setup, end: Time, closing: Ejecting }
+pub data Slot { start: Time, setup: Setup, end: Time, closing: Closing }
 
 pub spec fn is_within(temperature: Int, range: Range) -> Bool {
   range.low <= temperature <= range.high
@@ -74,10 +80,48 @@ pub spec fn is_ejection(
 }
 
 // Whether no temperature at which the sample can be lifted is nearer to `from`.
-pub spec fn is_nearest(instrument: Instrument, allowed: Range, from: Int, chosen: Int) -> Bool {
+spec fn is_nearest(instrument: Instrument, allowed: Range, from: Int, chosen: Int) -> Bool {
   opaque
   every other: Celsius {
     if can_lift(instrument, allowed, other) { (chosen - from).abs() <= (other - from).abs() }
+  }
+}
+
+// Whether the closing has just the waits that it takes to get the sample out, and the probe to any
+// morning temperature.
+pub spec fn is_closing_from(
+  instrument: Instrument,
+  allowed: Range,
+  from: Int,
+  closing: Closing,
+) -> Bool {
+  emptied_at = closing.ejecting.temperature
+  left_at = instrument.morning_temperature else emptied_at
+  is_ejection(instrument, allowed, from, closing.ejecting)
+    and is_wait_for(instrument, emptied_at, left_at, closing.settling)
+}
+
+pub spec fn closing_wait(closing: Closing) -> Int { closing.ejecting.wait + closing.settling }
+
+// **The best closing.** No safe closing is shorter, and none that's as short ejects nearer to the
+// morning temperature. If there isn't one, it ejects at the nearest temperature that's safe.
+pub spec fn is_best_closing(
+  instrument: Instrument,
+  allowed: Range,
+  from: Int,
+  closing: Closing,
+) -> Bool {
+  opaque
+  emptied_at = closing.ejecting.temperature
+  match instrument.morning_temperature {
+    none => is_nearest(instrument, allowed, from, emptied_at)
+    some(morning) => every other: Closing {
+      (ours, theirs) = (closing_wait(closing), closing_wait(other))
+      is_as_near = (emptied_at - morning).abs() <= (other.ejecting.temperature - morning).abs()
+      if is_closing_from(instrument, allowed, from, other) {
+        ours < theirs or (ours == theirs and is_as_near)
+      }
+    }
   }
 }
 
@@ -159,7 +203,7 @@ spec fn ejects_as_near(setup: Setup, other: Setup, loading: Int) -> Bool {
 }
 
 // **No needless refusal.** Whether there's no safe way to run the experiment next that ends before
-// its sample spoils, and leaves time to eject it by morning.
+// its sample spoils, and leaves time for the closing wait by morning.
 pub spec fn is_impossible(
   instrument: Instrument,
   probe: Probe,
@@ -172,9 +216,9 @@ pub spec fn is_impossible(
     end = probe.free_at + setup_minutes(setup) + experiment.minutes
     if is_setup_from(instrument, probe, position, experiment, setup)
         and is_loaded_safely(instrument, sample, setup) {
-      (sample.spoils_at is some(limit) and end > limit) or every closing: Ejecting {
-        if is_ejection(instrument, sample.allowed, experiment.temperature, closing) {
-          end + closing.wait > instrument.end
+      (sample.spoils_at is some(limit) and end > limit) or every closing: Closing {
+        if is_closing_from(instrument, sample.allowed, experiment.temperature, closing) {
+          end + closing_wait(closing) > instrument.end
         }
       }
     }
@@ -388,16 +432,23 @@ fn ejection(instrument: Instrument, from: Celsius, temperature: Celsius) -> Ejec
   Ejecting { wait: temperature_wait(instrument, from, temperature), temperature }
 }
 
-// Ejects at the nearest temperature that's safe, since nothing follows.
-fn closing_after(instrument: Instrument, allowed: Range, exit: Range, now: Celsius) -> Ejecting {
+// Ejects on the way to the morning temperature, or if there's none, at the nearest that's safe.
+fn closing_after(instrument: Instrument, allowed: Range, exit: Range, now: Celsius) -> Closing {
   proved require lift_range(instrument, allowed) == some(exit)
-  claim is_ejection(instrument, allowed, now, result)
-    and is_nearest(instrument, allowed, now, result.temperature)
-  claim every other: Ejecting {
-    if is_ejection(instrument, allowed, now, other) { result.wait <= other.wait }
+  claim is_closing_from(instrument, allowed, now, result)
+    and is_best_closing(instrument, allowed, now, result)
+  claim every other: Closing {
+    if is_closing_from(instrument, allowed, now, other) {
+      closing_wait(result) <= closing_wait(other)
+    }
   }
 
-  ejection(instrument, now, now.clamp(exit.low, exit.high))
+  left_at = instrument.morning_temperature else now.clamp(exit.low, exit.high)
+  emptied_at = ejecting_temperature(instrument, exit, now, left_at)
+  Closing {
+    ejecting: ejection(instrument, now, emptied_at),
+    settling: temperature_wait(instrument, emptied_at, left_at),
+  }
 }
 
 // Fits an experiment in straight after whatever left the probe as it is, or fails with a Reason.
@@ -416,9 +467,9 @@ pub fn fit(
       and is_within(experiment.temperature, sample.allowed)
       and result.start == probe.free_at
       and result.end == result.start + setup_minutes(result.setup) + experiment.minutes
-      and is_ejection(instrument, sample.allowed, experiment.temperature, result.closing)
-      and is_nearest(instrument, sample.allowed, experiment.temperature, result.closing.temperature)
-      and result.end + result.closing.wait <= instrument.end
+      and is_closing_from(instrument, sample.allowed, experiment.temperature, result.closing)
+      and is_best_closing(instrument, sample.allowed, experiment.temperature, result.closing)
+      and result.end + closing_wait(result.closing) <= instrument.end
       and (if sample.spoils_at is some(limit) { result.end <= limit })
   }
 
@@ -441,6 +492,6 @@ pub fn fit(
   }
 
   closing = closing_after(instrument, sample.allowed, safe, target)
-  if end + closing.wait > instrument.end { fail Reason.no_time }
+  if end + closing.minutes() > instrument.end { fail Reason.no_time }
   Slot { start: probe.free_at, setup, end, closing }
 }

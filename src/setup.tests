@@ -33,7 +33,7 @@ test "nothing is set up if nothing changes" {
     start: at(22),
     setup: Setup { ejecting: none, loading: none, settling: 0, tuning: 0 },
     end: at(22, 10),
-    closing: ejecting(0, 25),
+    closing: Closing { ejecting: ejecting(0, 25), settling: 0 },
   }
 }
 
@@ -121,4 +121,31 @@ test "a sample is ejected where the waits are shortest, and then nearest to the 
   probe = holding(0, 90, Range { low: lowest, high: 999 })
   setup = fit(Instrument {}, probe, 1, delicate, experiment("a", 10, "1H", 20)).setup
   expect setup.ejecting == expected and setup.minutes() == 55 + 4
+}
+
+test "a last sample that can't come out at the morning temperature does so where it's quickest" {
+  (lowest, measured_at, morning, ejected, settling) = each(
+    (50, 90, 20, ejecting(30, 50), 25),
+    (51, 90, 20, ejecting(29, 52), 26),  // 51 °C would round both ramps up.
+    (51, 90, 21, ejecting(30, 51), 25),
+    (-273, 90, 70, ejecting(25, 60), 15),  // The lift doesn't work above 60 °C.
+    (-273, 90, 90, ejecting(25, 60), 25),
+    (-273, -40, 80, ejecting(60, 60), 20),
+  )
+  instrument = Instrument { morning_temperature: morning }
+  sample = Sample { ..plain, allowed: Range { low: lowest, high: 999 } }
+  expect fit(instrument, holding(0, 25), 1, sample, experiment("a", 10, "1H", measured_at)).closing
+    == Closing { ejecting: ejected, settling }
+}
+
+test "a closing wait of days leaves the experiment out" {
+  instrument = Instrument {
+    morning_temperature: 999,
+    loading_range: Range { low: -273, high: -273 },
+    degrees_per_minute: 1,
+    settle_minutes: 1440,
+  }
+
+  hot = experiment("a", 1, "1H", 999)
+  expect fit(instrument, holding(1, 999), 1, plain, hot) fails Reason.no_time
 }

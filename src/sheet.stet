@@ -93,19 +93,25 @@ pub fn steps_of(plan: Plan, index: Size) -> List<Step> {
   steps
 }
 
-// Returns the steps that take out the night's last sample.
+// Returns the steps that take out the night's last sample, and reach any morning temperature.
 fn closing_steps(plan: Plan) -> List<Step> {
   claim follow(plan, machine_before(plan, plan.runs.size), result) is some(morning)
     and morning.measured == plan.runs.size
     and morning.inside is none
     and morning.now == machine_before(plan, plan.runs.size).now + plan.closing_minutes()
+    and is_ready_for_morning(plan, morning)
 
   last = plan.runs.last() else return []
-  (index, closing) = (plan.runs.size - 1, last.slot.closing)
+  (index, eject) = (plan.runs.size - 1, last.slot.closing.ejecting)
   var steps = List<Step>(), now: Time = last.slot.end
-  leaving = Action.change_temperature(plan.experiment(last.place).temperature, closing.temperature)
-  add_step(edit steps, edit now, index, leaving, closing.wait)
-  steps.push(Step { run: index, start: now, minutes: 0, action: :eject(closing.temperature) })
+  leaving = Action.change_temperature(plan.experiment(last.place).temperature, eject.temperature)
+  add_step(edit steps, edit now, index, leaving, eject.wait)
+  steps.push(Step { run: index, start: now, minutes: 0, action: :eject(eject.temperature) })
+  if plan.night.instrument.morning_temperature is some(target) {
+    settling = Action.change_temperature(eject.temperature, target)
+    add_step(edit steps, edit now, index, settling, last.slot.closing.settling)
+  }
+
   steps
 }
 
@@ -116,6 +122,10 @@ fn all_steps(plan: Plan) -> List<Step> {
     and morning.measured == plan.runs.size
     and morning.inside is none
     and morning.now == plan.night.instrument.start + plan.minutes_used()
+    and is_ready_for_morning(plan, morning)
+
+  // If nothing runs, the probe is left alone.
+  claim if plan.runs.is_empty() { result.is_empty() }
 
   var steps = List<Step>()
   for index in 0..plan.runs.size {

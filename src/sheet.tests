@@ -1,4 +1,4 @@
-import ./fixtures { DrawnNight, at, example_night, experiment, ice_night, small_night }
+import ./fixtures { DrawnNight, at, example_night, experiment, ice_night, lone_night, small_night }
 import ./night { Experiment, Place, Range, Sample }
 
 test "the sheet has the steps, the charges and what's left out" {
@@ -114,6 +114,58 @@ test "the closing wait may end just as the night does, and no later" {
   expect Plan.new(ice_night(761, at(7, 27))).left_out[0].reason == :spoils
 }
 
+fn example_until(morning_temperature: Celsius) -> Night {
+  Night { ..example_night(), instrument: Instrument { morning_temperature } }
+}
+
+test "the example's last group pays to reach the morning temperature, unless it's there already" {
+  expect summary(Plan.new(example_until(30))).ends_with("13h53 used, 4h03 of it setup, 7m free")
+  expect printed_steps(example_until(30)).last_items(2)
+    == ["07:40 Eject fluoroarene at 25 °C", "07:40 13m Warm from 25 to 30 °C Tanaka"]
+  expect charged(example_until(30)) == ["Okafor 243", "Tanaka 266", "Lindqvist 0", "Moreau 324"]
+  expect to_text(Plan.new(example_until(25))) == to_text(Plan.new(example_night()))
+}
+
+test "a hot last sample cools all the way to the morning temperature, if there is one" {
+  queue = lone_night(60, 90, 25)
+  expect printed_steps(queue)[3..]
+    == ["19:47 43m Cool from 90 to 25 °C A", "20:30 Eject s at 25 °C"]
+  expect summary(Plan.new(queue)).contains(" 2h30 used, 1h30 of it setup")
+  expect printed_steps(lone_night(60, 90, none)).last() == "20:12 Eject s at 60 °C"
+}
+
+test "a last sample that can come out at once does, and the temperature changes after it" {
+  queue = lone_night(60, 40, 25)
+  expect printed_steps(queue)[3..]
+    == ["19:22 Eject s at 40 °C", "19:22 18m Cool from 40 to 25 °C A"]
+  expect summary(Plan.new(queue)).contains(" 1h40 used, 40m of it setup")
+}
+
+// Cooling to 30 °C takes three minutes less than to 25, so the experiment may be that much longer.
+test "the probe may settle just as the night ends, and is left alone if nothing runs" {
+  (morning, longest) = each((25, 750), (30, 753))
+  expect summary(Plan.new(lone_night(longest, 90, morning)))
+    == "18:00 to 08:00: 14h00 used, {length_text(840 - longest)} of it setup, 0m free"
+
+  late = lone_night(longest + 1, 90, morning)
+  text = to_text(Plan.new(late))
+  expect text.contains(" 0m used") and text.ends_with("  it wouldn't end by morning\n")
+  expect printed_steps(late).is_empty() and charged(late) == ["A 0"]
+}
+
+// NOTES.md has an open question about this.
+test "12h31 at 90 °C leaves time to reach a morning temperature of 30" {
+  expect summary(Plan.new(lone_night(751, 90, 30)))
+    .ends_with("13h58 used, 1h27 of it setup, 2m free")
+}
+
+test "of closing waits that are as short, the one that ejects nearest the morning's is chosen" {
+  var queue = lone_night(60, 90, 24)
+  queue.instrument.settle_minutes = 0
+  expect printed_steps(queue)[3..]
+    == ["19:37 33m Cool from 90 to 24 °C A", "20:10 Eject s at 24 °C"]
+}
+
 // Plays the part of the instrument, which knows only the printed words and the queue.
 test "following the sheet harms no sample, and measures each as it was asked for" (
   drawn: DrawnNight,
@@ -171,7 +223,12 @@ test "following the sheet harms no sample, and measures each as it was asked for
   }
 
   expect inside is none and measured == plan.runs.size
-  expect payers.size <= 1 and payers.all(payer => payer == last_group)  // This is the closing wait.
+
+  // What's left is the closing wait. Only a morning temperature can give it a second change.
+  morning = queue.instrument.morning_temperature
+  expect payers.size <= (if morning is none { 1 } else { 2 })
+  expect payers.all(payer => payer == last_group)
+  if measured > 0 and morning is some(target) { expect temperature == target }
   expect now <= queue.instrument.end and now - queue.instrument.start == plan.minutes_used()
 }
 

@@ -78,6 +78,16 @@ spec fn is_unharmed(night: Night, machine: Machine) -> Bool {
   }
 }
 
+// **No wait in the morning.** The steps are over in time, and if anything was measured, they leave
+// the probe at the morning temperature. It's settled, since each change takes its whole wait.
+spec fn is_ready_for_morning(plan: Plan, machine: Machine) -> Bool {
+  instrument = plan.night.instrument
+  machine.now <= instrument.end
+    and if machine.measured > 0 and instrument.morning_temperature is some(target) {
+      machine.temperature == target
+    }
+}
+
 // Returns the instrument after the steps, or none if one of them can't be taken or harms a sample.
 spec fn follow(plan: Plan, start: Machine, steps: [Step]) -> Machine? {
   last = steps.last() else return start
