@@ -98,6 +98,24 @@ test "a pin is still there when the file is opened again" with scenarios {
   })
 }
 
+test "the morning temperature is as it was left when the file is opened again" with scenarios {
+  scenarios.run(main, autostart: false, () => {
+    write_file("night.json", example_night().to_json())
+    first = open_queue()
+    first.type_text("i\t\t\t\t30\rq")
+    expect first.wait_for_exit(1s) == 0
+    printed = run_command("night.json --print").stdout
+    expect printed.contains("13h53 used, 4h03 of it setup, 7m free")
+    expect printed.contains("07:40    13m  Warm from 25 to 30 °C")
+
+    second = open_queue()
+    press(second, "i", "Morning °C 30 ")
+    second.type_text("\t\t\t\t\x15\rq")
+    expect second.wait_for_exit(1s) == 0 and read_file("night.json") == example_night().to_json()
+    press(open_queue(), "i", "Morning °C wherever the night leaves it")
+  })
+}
+
 test "q warns after a deletion, which can then be undone" with scenarios {
   scenarios.run(main, autostart: false, () => {
     write_file("night.json", example_night().to_json())

@@ -1,6 +1,6 @@
 // A Session runs the view with no terminal.
 import ./fixtures {
-  DrawnNight, at, example_night, experiment, ice_night, small_night, trial_evening,
+  DrawnNight, at, example_night, experiment, ice_night, lone_night, small_night, trial_evening,
 }
 import ./night { Experiment, Instrument, Night, Range, Sample }
 import ./nucleus { Nucleus }
@@ -466,6 +466,20 @@ test "the closing wait is on the bar, and in no row" {
   expect has_line(screen, "First of the night: 4m to load, 43m from 25 to -40 °C.")
 }
 
+test "the wait for the morning temperature is in the heading, until it's undone" {
+  var desk = Desk.new(example_night())
+  expect desk.set_morning("30").contains("13h53 used, 4h03 of it setup, 7m free")
+  expect desk.press("u").contains("13h40 used") and desk.state.queue() == example_night()
+}
+
+test "the empty probe's closing wait is on the bar before the free time, and in no row" {
+  var desk = Desk.new(lone_night(60, 40, 25))
+  desk.session.resize((84, 24))  // Each column is ten minutes.
+  screen = desk.press("")
+  expect screen.lines()[2] == "░░██████░░{"·".repeat(74)}"
+  expect has_line(screen, "s A 18:00-19:22") and has_line(screen, "└ e 1H 40 +22m 1h00 18:00-19:22")
+}
+
 test "any keys work on a screen of any size" (
   drawn: DrawnNight,
   size: (u8, u8),
@@ -588,6 +602,27 @@ test "a sample that spoils is rescued, but not if a pinned one then wouldn't run
   expect desk.outline() == "c(c) a(a) b(b)"
   _ = desk.press("ujjp")
   expect has_line(desk.propose(), "No better order found.")
+}
+
+test "an order isn't better if the morning temperature takes back what it saves" {
+  a = Sample { name: "a", group: "A", experiments: [experiment("a", 60, "1H", 60)] }
+  b = Sample { name: "b", group: "B", experiments: [experiment("b", 60, "1H", 40)] }
+  var desk = Desk.new(Night { samples: [a, b] })
+  expect desk.propose().contains("left out still 0, setup 56m → 46m")
+  (key, order) = each(("\r", "b(b) a(a)"), (escape, "a(a) b(b)"))
+  _ = desk.press(key)
+  expect desk.outline() == order and desk.set_morning("25").contains("1h14 of it setup")
+  expect has_line(desk.propose(), "No better order found.")
+}
+
+test "the example's proposal leaves time for the morning temperature" {
+  var desk = Desk.new(example_night())
+  _ = desk.set_morning("25")
+  expect desk.propose().starts_with("Better order: left out 3 → 2, setup 3h50 → 3h47.")
+  expect desk.press("\r").contains("13h07 used, 3h47 of it setup, 53m free")
+  expect desk.outline()
+    == "Pd catalyst(phosphorus, cold phosphorus, cold proton) kinase(HSQC, melt) "
+      + "polyolefin(carbon, proton) alkaloid(COSY, carbon, NOESY) fluoroarene(fluorine)"
 }
 
 test "an experiment stays after the heat that it follows, and empty lists are omitted" {
