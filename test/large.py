@@ -45,3 +45,9 @@ ejections = [line for line in sheet("hot.json").splitlines() if "Eject" in line]
 # The first sample takes 503 minutes, each other 28, and the closing wait 11.
 assert len(ejections) == 1 + (1439 - 503 - 11) // 28
 assert all(line.endswith("at 998 °C") for line in ejections)
+
+# Cooling to 25 °C for the morning makes the closing wait 497.
+instrument["morning_temperature"] = 25
+Path("morning.json").write_text(json.dumps({"instrument": instrument, "samples": samples}))
+ejections = [line for line in sheet("morning.json").splitlines() if "Eject" in line]
+assert len(ejections) == 1 + (1439 - 503 - 497) // 28 and ejections[-1].endswith("at 25 °C")

@@ -58,8 +58,9 @@ class Program:
         print(f"{word}: {time.monotonic() - start:.3f} s")
 
 
-with Program(evening(30, 80, {})) as program:
-    program.press("o", "Better", 5)
+for settings in [{}, {"morning_temperature": 25}]:
+    with Program(evening(30, 80, settings)) as program:
+        program.press("o", "Better", 5)
 
 # This is the largest queue, and each setup tries every temperature of the loading range.
 largest = evening(60, 200, {"loading_range": {"low": -273, "high": 999}})
