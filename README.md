@@ -33,12 +33,24 @@ press `o` to have a better order proposed. The screen is best at 80 by 24 or mor
 | `s`, `e` | Add a sample, or an experiment |
 | Enter, `d`, `u` | Edit, delete, undo |
 | `U` | Bring back a new sample or experiment that `u` has just taken away |
-| `i` | Set the night's hours and the instrument's waits and loading range |
+| `i` | Set the night's hours and the instrument's waits, loading range and morning temperature |
 | `r` | Show the run sheet, or go back |
 | `q` | Quit. Changes are saved as you make them. It warns first while a deletion isn't undone, or `U` has something to bring back |
 
 A time to spoil has no date. 12:00 to 23:59 means today, and 00:00 to 11:59 means tomorrow, so
 tomorrow afternoon can't be entered. Leave the time empty if the sample lasts the night.
+
+## The morning temperature
+A night can end with the probe hot or cold, and the morning's first user then waits. To prevent
+that, press `i` and fill in "Morning °C". Straight after the last experiment, the closing wait then
+gets the sample out and takes the probe to that temperature, with the usual settling. It isn't
+retuned. A sample that can come out at once does, and any other is ejected where the wait is
+shortest.
+
+The closing wait is setup. The last sample's group pays for it, proposals count it, and an
+experiment that doesn't leave time for it is left out. If nothing runs, the probe is left alone.
+With the setting empty, as it is at first, the probe only goes as far as it must to eject the last
+sample.
 
 ## A better order
 `o` shows a better order, with what it gains and what it costs. Nothing changes until you accept it,
@@ -64,17 +76,20 @@ panic.
 **The plan** (src/schedule.stet, src/setup.stet)
 - A sample is loaded and ejected only at a temperature that's within both its own range and the
   instrument's loading range, and is measured only within its own. If it's at such a temperature
-  already, it's ejected there. The night's last is ejected at the nearest one.
+  already, it's ejected there.
+- With no morning temperature, the night's last sample is ejected at the nearest safe temperature,
+  and no wait follows. With one, no safe closing wait would be shorter, and none that's as short
+  would eject nearer to it.
 - Each experiment's setup is worked out from the experiment that really runs before it, or for the
   first, from how the instrument starts. It has exactly the waits that the settings give.
 - No safe setup would be shorter. In a tie, the sample is loaded at the present temperature, or else
   at the nearest to the experiment's, and the one before is ejected at the nearest to that.
 - Experiments run back to back, in the queue's order. Each gets its full time, ends by the time that
-  its sample spoils, and leaves time to eject the sample by morning.
+  its sample spoils, and leaves time for the closing wait by morning.
 - Every experiment runs once or is listed once as left out, and never both.
 - An experiment is left out only if it's outside its sample's range, or no safe setup would let it
-  end before the sample spoils, with time to eject it by morning, after what runs ahead of it. The
-  reason that's recorded is the true one.
+  end before the sample spoils, with time for the closing wait by morning, after what runs ahead of
+  it. The reason that's recorded is the true one.
 
 **The run sheet's steps** (src/sheet_rules.stet), up to where they're put into words
 - Each step starts at the time and temperature that the steps before it reached, and takes the time
@@ -84,6 +99,8 @@ panic.
   the temperature doesn't overshoot.
 - Each run is measured once, in order, with its own sample, temperature and nucleus. The probe is
   empty by morning.
+- If anything runs, the probe is settled at the morning temperature by morning, if one is set. If
+  nothing runs, there are no steps.
 
 **The charges** (src/charges.stet), up to where they're put into words
 - The minutes charged to the groups add up exactly to the minutes used. Every group is listed, under
@@ -120,6 +137,8 @@ and accepting it gives the night exactly the plan that it was shown from.
 - The screen and its keys, including that each row has its own times or reason, the time bar,
   deleting, and that a form gives a sample the limits that were typed. So is that one stray key and
   then `q` loses nothing, and that from 80 columns up, the run sheet shows all of the printed one.
+- That the morning temperature is the one that was typed, is saved and undone, and is empty in an
+  old file.
 - That the search finds the best order, with the right tie, or one that no move improves, and so
   misses nothing that it should propose. It's compared with a plain version on generated queues. A
   script times it, and stops it with Esc and a signal.
