@@ -70,65 +70,70 @@ by moving one experiment or one block of samples, though a better one may exist.
 samples and 200 experiments, which take a second or two.
 
 ## What's proved
-These hold for every queue. They're about the answers that the program gives, and don't rule out a
-panic.
+These hold for every queue, though they don't rule out a panic. They're about what the program works
+out. Reading your keys, forms and file is only tested, and so are the words on the screen and the
+printed sheet. So is which spellings of a name count as one group.
 
 **The plan** (src/schedule.stet, src/setup.stet)
-- A sample is loaded and ejected only at a temperature that's within both its own range and the
-  instrument's loading range, and is measured only within its own. If it's at such a temperature
-  already, it's ejected there.
-- With no morning temperature, the night's last sample is ejected at the nearest safe temperature,
-  and no wait follows. With one, no safe closing wait would be shorter, and none that's as short
-  would eject nearer to it.
+- A sample is loaded and ejected only at a safe temperature: one within both its own range and the
+  instrument's loading range. It's measured only within its own range.
+- A sample that's done comes out at once if it's at a safe temperature.
+- If the night's last sample can't come out at once, it's ejected at the nearest safe temperature.
+  With a morning temperature, it's instead ejected where the closing wait is shortest, and in a tie,
+  nearest to that temperature.
 - Each experiment's setup is worked out from the experiment that really runs before it, or for the
   first, from how the instrument starts. It has exactly the waits that the settings give.
 - No safe setup would be shorter. In a tie, the sample is loaded at the present temperature, or else
-  at the nearest to the experiment's, and the one before is ejected at the nearest to that.
+  as near as it can be to the experiment's. If the sample before can't come out at once, it's then
+  ejected as near as it can be to the loading temperature.
 - Experiments run back to back, in the queue's order. Each gets its full time, ends by the time that
   its sample spoils, and leaves time for the closing wait by morning.
 - Every experiment runs once or is listed once as left out, and never both.
-- An experiment is left out only if it's outside its sample's range, or no safe setup would let it
-  end before the sample spoils, with time for the closing wait by morning, after what runs ahead of
-  it. The reason that's recorded is the true one.
+- An experiment is left out only if it can't run when its turn comes: it's outside its sample's
+  range, the sample can't be loaded or would spoil first, or the experiment and its closing wait
+  wouldn't end by morning. The reason that's recorded is the true one.
 
-**The run sheet's steps** (src/sheet_rules.stet), up to where they're put into words
+**The run sheet's steps** (src/sheet_rules.stet)
 - Each step starts at the time and temperature that the steps before it reached, and takes the time
   that the settings or the experiment give. Together they take exactly the minutes used.
 - A sample goes into an empty probe. It goes in and comes out at the temperature that the step
-  names, which is within both ranges. It stays within its own range until it's ejected, given that
-  the temperature doesn't overshoot.
-- Each run is measured once, in order, with its own sample, temperature and nucleus. The probe is
-  empty by morning.
-- If anything runs, the probe is settled at the morning temperature by morning, if one is set. If
+  names, which is a safe one. It stays within its own range until it's ejected, given that the
+  temperature doesn't overshoot.
+- Each experiment that runs is measured once, in order, with its own sample, temperature and
+  nucleus. The probe is empty by morning.
+- If a morning temperature is set and anything runs, the probe is settled at it by morning. If
   nothing runs, there are no steps.
 
-**The charges** (src/charges.stet), up to where they're put into words
+**The charges** (src/charges.stet)
 - The minutes charged to the groups add up exactly to the minutes used. Every group is listed, under
   its own name.
 - A group's measuring is the time of its own experiments that run, and its setup is the waits before
   them, with the closing wait if its sample is the night's last. The groups' setup adds up to the
-  night's. Which spellings are one group is only tested.
+  night's.
 
-**A proposal** (src/proposal.stet, src/score.stet, src/app.stet), up to where it's put into words
+**A proposal** (src/proposal.stet, src/score.stet, src/app.stet)
 
-The search itself isn't proved. Its answer is checked on every call, and the check is proved to pass
-only an order of which these are true:
+The search itself isn't proved, so it's only tested that it finds a better order. Its answer is
+checked on every call, and the check is proved to pass only an order of which these are true:
 - It has the same samples, each with its own experiments, and the same settings. No experiment has
   passed one at another temperature.
 - A pinned sample has the same position and the same order of experiments, and each of those that
   ran still runs.
-- It's better than the present order, by the five rules above. Which spellings are one group is only
-  tested.
+- It's better than the present order, by the five rules above.
 
-Searching leaves the queue as it is. A proposal that's on the screen was made for the present plan,
-and accepting it gives the night exactly the plan that it was shown from.
+Searching leaves the queue as it is. An open proposal was made for the queue as it is now, and
+accepting it gives exactly the proposed plan. That the page shows this proposal, and not an earlier
+one, is only tested.
 
 **The manager's work** (src/app.stet, src/night.stet, src/main.stet)
-- Reordering loses and repeats no sample or experiment. That it moves the right one is only tested.
-- Every change keeps the queue that it replaces, and undo brings those back, latest first.
+- Moving a sample or an experiment loses and repeats nothing. That a key makes the right move is
+  only tested.
+- Every change can be undone, latest first, except an undo itself. `U`, and the warnings that `q`
+  gives, are only tested.
 - Every change marks the queue as unsaved, and only a successful save of that queue clears the mark.
-  When the screen closes, what's unsaved is saved or else printed, which keeps nothing if the
-  terminal itself has been closed. What a save writes, and what it replaces, are only tested.
+  What a save writes, and what it replaces, are only tested.
+- When the screen closes, an unsaved queue gets one more try, and is printed if that fails. If the
+  terminal has been closed by then, the printed copy is lost.
 
 ## What's only tested
 - The printed sheet: its words, times, groups, percentages and list of what's left out. On generated
