@@ -310,6 +310,46 @@ test "an undone addition doesn't hide the warning of a deletion" {
   expect has_line(screen, "Deleted polymer. u undoes, q quits.")
 }
 
+// Sets the selected sample's "Highest °C" to 50.
+const set_limit = "\r\t\t\t50\r"
+
+test "q warns after an edit is undone, and U brings it back" {
+  var desk = Desk.new(example_night())
+  _ = desk.press(set_limit)
+  expect has_line(desk.press("u"), "Undid editing polyolefin. Setup 2h40 → 3h50, left out still 3.")
+  expect has_line(desk.press("q"), "Undid editing polyolefin. U brings it back, q quits.")
+  expect has_line(desk.press("U"), "Redid editing polyolefin. Setup 3h50 → 2h40, left out still 3.")
+  _ = desk.press("q")
+  expect desk.session.has_quit() and desk.state.queue().samples[0].allowed.high == 50
+}
+
+test "two undone additions are both brought back" {
+  var desk = Desk.new(example_night())
+  _ = desk.press("snew\tg\rex\t5\r")
+  added = copy desk.state.queue()
+  expect has_line(desk.press("uuq"), "Undid adding new and 1 more. U brings it back, q quits.")
+  screen = desk.press("UU")
+  expect desk.state.queue() == added
+  expect desk.press("U") == screen and desk.state.queue() == added
+}
+
+test "q doesn't warn once another change has ended redoing, or if U would only delete" {
+  var desk = Desk.new(example_night())
+  _ = desk.press(each("snew\tg\rex\t5\ruupU", "{"j".repeat(14)}du"))
+  expect item_names(desk.state.queue()) == item_names(example_night())
+  _ = desk.press("q")
+  expect desk.session.has_quit()
+}
+
+test "q warns after an accepted order is undone, and U brings it back" {
+  var desk = Desk.new(example_night())
+  _ = desk.propose()
+  _ = desk.press("\r")
+  accepted = copy desk.state.queue()
+  expect has_line(desk.press("uq"), "Undid reordering. U brings it back, q quits.")
+  expect desk.press("U").contains("Redid reordering.") and desk.state.queue() == accepted
+}
+
 fn item_names(queue: Night) -> List<Text> {
   queue.samples.map(sample => sample.name) + experiment_names(queue)
 }
