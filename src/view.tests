@@ -350,6 +350,110 @@ test "q warns after an accepted order is undone, and U brings it back" {
   expect desk.press("U").contains("Redid reordering.") and desk.state.queue() == accepted
 }
 
+type Work =
+  | select
+  | add_sample
+  | add_experiment
+  | rename
+  | delete
+  | move
+  | transfer
+  | pin
+  | settings
+  | reorder
+
+type Action = work(Work) | undo | redo
+
+// `words` name the change, as in "editing enzyme".
+data Made { words: Text, before: Night, after: Night }
+
+// A plain version of undo and redo. The first `in_effect` of the changes haven't been undone.
+type Diary { changes: List<Made> = [], in_effect: Size = 0 }
+
+// Does the work by its keys, and returns the words for it. It may change nothing.
+fn Desk.work(edit self, work: Work) -> Text {
+  item = @state.selected_item() else {
+    _ = @press("sfirst\tg\r")
+    return "adding first"
+  }
+
+  name = Text(@state.queue().name_of(item))
+  sample = copy @state.queue().samples[item.sample_position()]
+  step: (Text, Text) = match work {
+    :select => ("j", "")
+    :add_sample => ("snew\tg\r", "adding new")
+    :add_experiment => ("ex\t5\r", "adding x")
+    :rename => ("\r2\r", "editing {name}2")
+    :delete => ("d", "deleting {name}")
+    :move => ("J", "moving {name}")
+    :transfer => (">", "moving {name}")
+    :pin => ("p", "{if sample.is_pinned { "unpinning" } else { "pinning" }} {sample.name}")
+    :settings => ("i\t\t\t\t\x15{@state.selected}\r", "changing the instrument")
+    :reorder => (if @propose().starts_with("Better order") { "\r" } else { "" }, "reordering")
+  }
+
+  _ = @press(step.0)
+  step.1
+}
+
+// Expects an undo or a redo to give the diary's queue, and to name its change.
+fn Desk.act(edit self, edit diary: Diary, action: Action) {
+  before = copy @state.queue()
+  match action {
+    :work(work) => {
+      words = @work(work)
+      if @state.queue() == before { return }
+      diary.changes.truncate(diary.in_effect)
+      diary.changes.push(Made { words, before, after: @state.queue() })
+      diary.in_effect += 1
+    }
+    :undo | :redo => {
+      is_undo = action is :undo
+      screen = @press(if is_undo { "u" } else { "U" })
+      made = diary.changes.get(diary.in_effect - if is_undo { 1 } else { 0 }) else {
+        expect @state.queue() == before
+        return
+      }
+
+      expect @state.queue() == if is_undo { made.before } else { made.after }
+      expect screen.contains("{if is_undo { "Undid" } else { "Redid" }} {made.words}. Setup ")
+      diary.in_effect += if is_undo { -1 } else { 1 }
+    }
+  }
+}
+
+// The work comes first, so that there's plenty to undo.
+fn desk_after(work: [Work], actions: [Action]) -> (Desk, Diary) {
+  var desk = Desk.new(small_night()), diary = Diary {}
+  for item in work.first_items(12) { desk.act(edit diary, :work(item)) }
+  for action in actions.first_items(20) { desk.act(edit diary, action) }
+  (desk, diary)
+}
+
+test "whatever is undone can be redone, and q doesn't lose it without a warning" (
+  work: List<Work>,
+  actions: List<Action>,
+) {
+  set_time_limit(120s)
+  var (desk, diary) = desk_after(work, actions)
+  (queue, in_effect) = (copy desk.state.queue(), diary.in_effect)
+  for _ in 0..in_effect { desk.act(edit diary, :undo) }
+  for _ in 0..in_effect { desk.act(edit diary, :redo) }
+  expect desk.state.queue() == queue
+
+  loses_work = diary.changes[..in_effect].any(made => made.is_deletion())
+    or diary.changes[in_effect..].any(made => not made.is_deletion())
+  _ = desk.press("q")
+  expect desk.session.has_quit() != loses_work
+}
+
+fn Made.is_deletion(self) -> Bool { @words.starts_with("deleting ") }
+
+test "each kind of change is named when it's undone and redone" {
+  var (desk, diary) = desk_after([each(Work.pin, :select)], [:work(each(Work.all))])
+  for action in [Action.undo, :undo, :redo, :redo] { desk.act(edit diary, action) }
+}
+
 fn item_names(queue: Night) -> List<Text> {
   queue.samples.map(sample => sample.name) + experiment_names(queue)
 }
