@@ -18,7 +18,8 @@
 6. No experiment goes missing: it's on the run sheet, or listed with the reason why not.
 7. The manager's work isn't lost, to a slip of the finger, a crash or a second copy of the program.
    The rule below on failed saves says where this falls short.
-8. One stray key and then `q` never loses a sample or an experiment.
+8. One stray key and then `q` never loses a sample or an experiment. Undoing and then `q` never
+   loses work without a warning.
 9. A proposal is an allowed order of exactly the same samples and experiments, and is better than
    the present one. It changes nothing until the manager accepts it.
 10. A proposal never costs a pinned sample its position, or one of its experiments that was going to
@@ -27,6 +28,8 @@
 12. With a morning temperature set, a night in which anything runs ends with the probe settled at
     it, by morning.
 13. With none set, the night ends as its last sample comes out, at the nearest safe temperature.
+14. Any number of undos and then as many redos gives back exactly the same queue. A `u` that finds
+    nothing to undo doesn't count.
 
 ## Other rules
 - The group whose experiment needs the setup pays for it. So a group that follows a very hot
@@ -97,8 +100,13 @@
 - While a deletion isn't undone, `q` on any page shows the queue with a warning, which names the
   latest and counts the others. A second `q` straight after quits. Any other key does its usual job,
   and the next `q` warns again. Ctrl-C and signals don't warn.
-- `q` also warns if the latest change was an undo that took away a new sample or experiment. Until
-  the queue next changes, `U` brings that back.
+- `U` redoes what was undone, latest undo first, and selects the row that `u` was pressed on. Any
+  other change to the queue ends that, but a key or a form that leaves it as it was doesn't.
+- `u` and `U` say "Undid" or "Redid", and what: adding, editing, deleting, moving (also for `<` and
+  `>`), pinning or unpinning with the item's name, its new one if edited, or else changing the
+  instrument or reordering.
+- `q` also warns while `U` can redo anything but deletions. Of those changes, it names the one that
+  `U` reaches first, and counts the others. If both warnings apply, this one is on top.
 - A change is saved within a fifth of a second, and before Ctrl-Z suspends the program. If saving
   fails, or someone else has changed the file, the screen says NOT SAVED and it's tried again. If it
   still fails at the end, the queue is printed as JSON, and the exit code is 1, or the signal's if

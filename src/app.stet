@@ -12,14 +12,33 @@ import ./units { compared, length_text }
 // How much of a search is done between two looks at the keys. It takes a few milliseconds.
 const search_slice = 500_000
 
-// An addition or a deletion has the name of its sample or experiment.
-type Change = added(Text) | deleted(Text) | other
+// A change to one sample or experiment has its name.
+type Change =
+  | added(Text)
+  | edited(Text)
+  | deleted(Text)
+  | moved(Text)
+  | pinned(Text)
+  | unpinned(Text)
+  | instrument
+  | reordered
 
-// `change` is what was then done to this queue.
+// Returns what follows "Undid" or "Redid".
+fn Change.words(self) -> Text {
+  match self {
+    :added(name) => "adding {name}"
+    :edited(name) => "editing {name}"
+    :deleted(name) => "deleting {name}"
+    :moved(name) => "moving {name}"
+    :pinned(name) => "pinning {name}"
+    :unpinned(name) => "unpinning {name}"
+    :instrument => "changing the instrument"
+    :reordered => "reordering"
+  }
+}
+
+// A queue to go back to, and the change that going there undoes or redoes.
 type Version { queue: Frozen<Night>, selected: Size, change: Change }
-
-// The queue as it was before an undo took away the sample or experiment with this name.
-type UndoneAddition { name: Text, queue: Frozen<Night>, item: Item? }
 
 // What the screen shows. During a search, that's the queue, but it can't be changed.
 pub type Page = queue | sheet | searching(Frozen<Search>) | proposal(Frozen<Proposal>)
@@ -44,9 +63,9 @@ pub type App {
   pub readonly has_unsaved_changes: Bool = false,
   // Why the last save failed, if it did.
   pub readonly save_problem: Text? = none,
+  // Undo takes the last of `history`, and redo the last of `undone`.
   history: List<Version> = [],
-  // This is kept until the queue next changes.
-  undone_addition: UndoneAddition? = none,
+  undone: List<Version> = [],
 }
   // **No change is forgotten.** Whatever changes the queue marks it as unsaved, until it's saved.
   claim every method except [mark_saved] {
@@ -56,10 +75,19 @@ pub type App {
   }
 
   // **Every change can be undone.** The queue that it replaces is put on top of the earlier ones.
-  claim every method except [undo, replan] {
+  claim every method except [undo, redo, replan] {
     was = old @board.plan.night
     queues_in(@history)
       == queues_in(old @history) + if @board.plan.night == was { [] } else { [was] }
+  }
+
+  // **What's undone can be redone until the next change,** so a redo never replaces later work.
+  claim every method except [undo, redo, replan] {
+    if @board.plan.night == old @board.plan.night {
+      @undone == old @undone
+    } else {
+      @undone.is_empty()
+    }
   }
 
   // **No stale proposal.** One that's on the screen was made for the queue as it is now.
@@ -90,18 +118,14 @@ pub fn App.step(edit self, direction: Direction) {
   if night.neighbor(@selected, @board.rows.size, direction) is some(row) { @select(row) }
 }
 
-// Every change to the queue comes through here. It selects `focus`, or else stays on the same line.
-fn App.change_to(
-  edit self,
-  take queue: Night,
-  focus: Item?,
-  done: Str,
-  take change: Change = :other,
-) {
+// Every new change to the queue comes through here. It selects `focus`, or else stays on the same
+// line.
+fn App.change_to(edit self, take queue: Night, focus: Item?, done: Str, take change: Change) {
   claim @queue() == queue
 
   if queue != @queue() {
-    @history.push(Version { queue: Frozen.of(@queue()), selected: @selected, change })
+    @history.push(@version(change))
+    @undone.clear()
     @replan(queue, done)
   }
 
@@ -110,13 +134,16 @@ fn App.change_to(
     rows.find_where(row => some(row.item) == focus) else min(@selected, max(rows.size - 1, 0))
 }
 
+fn App.version(self, take change: Change) -> Version {
+  Version { queue: Frozen.of(@queue()), selected: @selected, change }
+}
+
 fn App.replan(edit self, take queue: Night, done: Str) {
   @show(:queue)  // The other pages are about the queue as it was.
   board = Board.new(queue)
   @notice = "{done}. {difference(@board.plan, board.plan)}"
   @board = Frozen.of(board)
   @has_unsaved_changes = true
-  @undone_addition = none
 }
 
 // Tells the manager whether a change helped.
@@ -129,7 +156,7 @@ pub fn App.move(edit self, direction: Direction) {
   item = @selected_item() else return
   var queue = copy @queue()
   moved = queue.move(item, direction)
-  @change_to(queue, moved, "Moved")
+  @change_to(queue, moved, "Moved", :moved(@queue().name_of(item)))
 }
 
 pub fn App.transfer(edit self, direction: Direction) {
@@ -137,7 +164,7 @@ pub fn App.transfer(edit self, direction: Direction) {
   var queue = copy @queue()
   moved = queue.transfer(place, direction)
   done = "Now under {queue.samples[moved.sample].name}"
-  @change_to(queue, Item.experiment(moved), done)
+  @change_to(queue, Item.experiment(moved), done, :moved(@queue().name_of(:experiment(place))))
 }
 
 pub fn App.remove(edit self) {
@@ -154,7 +181,8 @@ pub fn App.toggle_pin(edit self) {
   edit sample = queue.samples[item.sample_position()]
   sample.is_pinned = not sample.is_pinned
   done = "{if sample.is_pinned { "Pinned" } else { "Unpinned" }} {sample.name}"
-  @change_to(queue, item, done)
+  change: Change = if sample.is_pinned { :pinned(sample.name) } else { :unpinned(sample.name) }
+  @change_to(queue, item, done, change)
 }
 
 // It goes after the selected sample.
@@ -194,20 +222,21 @@ pub fn App.submit_form(edit self) {
 
   is_new = filled.subject is :new_sample(_) | :new_experiment(_)
   @form = none
-  if is_new and focus is some(item) {
-    name = copy queue.name_of(item)
-    @change_to(queue, focus, "Added", :added(name))
+  item = focus else return @change_to(queue, none, "Changed", :instrument)
+  name = copy queue.name_of(item)
+  if is_new {
+    @change_to(queue, item, "Added", :added(name))
   } else {
-    @change_to(queue, focus, "Changed")
+    @change_to(queue, item, "Changed", :edited(name))
   }
 }
 
 pub fn App.undo(edit self) {
-  // It brings back the queue from before the last change, and keeps those before that.
+  // It brings back the queue from before the last change, and keeps the present one to redo.
   claim if (old @history).is_empty() {
-    @queue() == (old self).queue() and @history.is_empty()
+    has_same_queues(old self, self)
   } else {
-    queues_in(@history) + [@queue()] == queues_in(old @history)
+    is_one_change_behind(self, old self)
   }
 
   version = @history.pop() else {
@@ -215,31 +244,49 @@ pub fn App.undo(edit self) {
     return
   }
 
-  undone: UndoneAddition? = if version.change is :added(name) {
-    UndoneAddition { name, queue: Frozen.of(@queue()), item: @selected_item() }
+  @undone.push(@version(version.change))
+  @replan(copy version.queue.value, "Undid {version.change.words()}")
+  @selected = version.selected
+}
+
+pub fn App.redo(edit self) {
+  // It's the exact reverse of an undo.
+  claim if (old @undone).is_empty() {
+    has_same_queues(old self, self)
   } else {
-    none
+    is_one_change_behind(old self, self)
   }
 
-  @replan(copy version.queue.value, "Undone")
+  version = @undone.pop() else return
+  @history.push(@version(version.change))
+  @replan(copy version.queue.value, "Redid {version.change.words()}")
   @selected = version.selected
-  @undone_addition = undone
 }
 
-pub fn App.restore_addition(edit self) {
-  undone = @undone_addition.take() else return
-  @change_to(copy undone.queue.value, undone.item, "Added again", :added(undone.name))
+spec fn has_same_queues(a: App, b: App) -> Bool {
+  a.queue() == b.queue() and a.history == b.history and a.undone == b.undone
 }
 
-// Returns whether to quit. Undo ends with the program, so this first warns of what it could
-// restore.
+spec fn is_one_change_behind(earlier: App, later: App) -> Bool {
+  queues_in(later.history) == queues_in(earlier.history) + [earlier.queue()]
+    and queues_in(earlier.undone) == queues_in(later.undone) + [later.queue()]
+}
+
+spec fn would_lose_work(state: App) -> Bool {
+  (any version in state.history { version.change is :deleted(_) })
+    or any version in state.undone { version.change is not :deleted(_) }
+}
+
+// Returns whether to quit. Undo and redo end with the program, so this first warns of what they
+// could restore.
 pub fn App.ask_to_quit(edit self) -> Bool {
+  // **Quitting loses no work without a warning,** whether that was deleted or undone.
+  claim result == (old @quit_warning is not none or not would_lose_work(old self))
+  claim result or @quit_warning is not none
+
   if @quit_warning is not none { return true }
   var warnings = List<Text>()
-  if @undone_addition is some(undone) {
-    warnings.push("Undid adding {undone.name}. U brings it back, q quits.")
-  }
-
+  if @undo_warning() is some(warning) { warnings.push(warning) }
   if @deletion_warning() is some(warning) { warnings.push(warning) }
   if warnings.is_empty() { return true }
   @quit_warning = warnings.join("\n")
@@ -247,11 +294,20 @@ pub fn App.ask_to_quit(edit self) -> Bool {
   false
 }
 
+fn App.undo_warning(self) -> Text? {
+  lost = @undone.filter(version => version.change is not :deleted(_))
+  next = try lost.last()
+  "Undid {next.change.words()}{and_more(lost.size - 1)}. U brings it back, q quits."
+}
+
 fn App.deletion_warning(self) -> Text? {
   names =
     @history.filter_map(version => if version.change is :deleted(name) { some(name) } else { none })
-  others = if names.size > 1 { " and {names.size - 1} more" } else { "" }
-  "Deleted {try names.last()}{others}. u undoes, q quits."
+  "Deleted {try names.last()}{and_more(names.size - 1)}. u undoes, q quits."
+}
+
+fn and_more(count: Size) -> Text {
+  if count == 0 { "" } else { " and {count} more" }
 }
 
 pub fn App.dismiss_warning(edit self) { @quit_warning = none }
@@ -318,7 +374,7 @@ pub fn App.accept_proposal(edit self) {
 
   :proposal(offered) = @page else return
   focus = @selected_item().map(item => offered.order.destination(item))
-  @change_to(copy offered.after.night, focus, "Reordered")
+  @change_to(copy offered.after.night, focus, "Reordered", :reordered)
 }
 
 pub fn App.mark_saved(edit self) {

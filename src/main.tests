@@ -290,7 +290,7 @@ test "a change that was refused doesn't make another copy's save look like ours"
 
     // The second copy deletes the polymer, is refused, and backs out. Then the first deletes it.
     press(second, "d", "NOT SAVED")
-    press(second, "u", "Undone")
+    press(second, "u", "Undid deleting polymer.")
     first.type_text("dqq")
     expect first.wait_for_exit(1s) == 0
 

@@ -109,7 +109,7 @@ fn queue_keys(edit state: App) {
   if ui.is_pressed(:char('d')) or ui.is_pressed(:delete) { state.remove() }
   if ui.is_pressed(:char('p')) { state.toggle_pin() }
   if ui.is_pressed(:char('u')) { state.undo() }
-  if ui.is_pressed(:char('U')) { state.restore_addition() }
+  if ui.is_pressed(:char('U')) { state.redo() }
   if ui.is_pressed(:char('r')) { state.show_sheet() }
   if ui.is_pressed(:char('o')) { state.begin_search() }
 }

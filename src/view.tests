@@ -247,29 +247,16 @@ test "after a warning, any key but q does its usual job, and the next q warns ag
   expect warned.press("q") == usual.press("q") and not warned.session.has_quit()
 }
 
-test "q names the latest deletion that isn't undone, and counts the others" (choices: List<u8>) {
-  var desk = Desk.new(example_night())
-  var changes = List<Text>()  // Each has the name of what it deleted, or is empty.
-  for choice in choices.first_items(30) {
-    key = ["d", "u", "j", "J", ">"][choice % 5]
-    before = copy desk.state.queue()
-    selected = match desk.state.selected_item() {
-      some(:sample(position)) => before.samples[position].name
-      some(:experiment(place)) => before.samples[place.sample].experiments[place.experiment].name
-      none => ""
-    }
-
-    _ = desk.press(key)
-    if key == "u" {
-      _ = changes.pop()
-    } else if desk.state.queue() != before {
-      changes.push(if key == "d" { selected } else { "" })
-    }
-  }
-
+test "q names the latest deletion that isn't undone, and counts the others" (
+  work: List<Work>,
+  actions: List<Action>,
+) {
+  set_time_limit(120s)
+  var (desk, diary) = desk_after(work, actions)
   screen = desk.press(each("q", "rq"))
-  deleted = changes.filter(name => not name.is_empty())
-  expect desk.session.has_quit() == deleted.is_empty()
+  deleted =
+    diary.changes[..diary.in_effect].filter_map(made => made.words.strip_prefix("deleting "))
+  expect screen.contains("u undoes, q quits.") != deleted.is_empty()
   if deleted.last() is some(latest) {
     more = if deleted.size == 1 { "" } else { " and {deleted.size - 1} more" }
     expect has_line(screen, "Deleted {latest}{more}. u undoes, q quits.")
@@ -295,9 +282,9 @@ test "q warns after an addition is undone, and U brings it back" {
   expect desk.state.queue() == added and desk.session.has_quit()
 }
 
-test "U only takes back the latest change, so it can't replace later work" {
+test "any other change ends redoing, so U can't replace later work" {
   var desk = Desk.new(small_night())
-  _ = desk.press("Jsnew\tg\ru{each("K", "d", "u", "U")}")
+  _ = desk.press("Jsnew\tg\ru{each("K", "d", "uJ", "U")}")
   later = copy desk.state.queue()
   _ = desk.press("U")
   expect desk.state.queue() == later
@@ -633,7 +620,7 @@ test "any keys work on a screen of any size" (
   var desk = Desk.new(drawn.night())
   desk.session.resize((Int(size.0), Int(size.1) / 4))
   keys = ["j", "k", "J", "K", "<", ">", "d", "u", "r", "s", "e", "i", "\r", "\t", "5", escape][..]
-    + ["sa\tb\r", "ea\t5\r", "\x1b[F", "\x15", "p", "o"]
+    + ["sa\tb\r", "ea\t5\r", "\x1b[F", "\x15", "p", "o", "U"]
   for choice in choices.first_items(40) {
     _ = desk.press(keys[choice % keys.size])
     expect desk.state.selected < desk.state.board.rows.size or desk.state.selected == 0
