@@ -320,6 +320,19 @@ test "two undone additions are both brought back" {
   expect desk.press("U") == screen and desk.state.queue() == added
 }
 
+test "the warnings say how many other changes come before the one that they name" {
+  var desk = Desk.new(example_night())
+  warning = "Deleted fluoroarene. u undoes 1 later change first, q quits."
+  expect has_line(desk.press("{"j".repeat(14)}d{"k".repeat(13)}{set_limit}q"), warning)
+  expect desk.press("u").contains("Undid editing polyolefin. Setup ")
+  expect desk.press("u").contains("Undid deleting fluoroarene. Setup ")
+  expect has_line(
+    desk.press("q"),
+    "Undid editing polyolefin. U redoes 1 other change first, q quits.",
+  )
+  expect has_line(desk.press("UUq"), warning)
+}
+
 test "q doesn't warn once another change has ended redoing, or if U would only delete" {
   var desk = Desk.new(example_night())
   _ = desk.press(each("snew\tg\rex\t5\ruupU", "{"j".repeat(14)}du"))
