@@ -447,6 +447,20 @@ test "whatever is undone can be redone, and q doesn't lose it without a warning"
   expect desk.session.has_quit() != loses_work
 }
 
+test "doing what a warning says brings back the change that it names" {
+  set_time_limit(120s)
+  var work = List<Work>()
+  for _ in 0..4 { work.push(each(Work.delete, :rename, :add_sample)) }
+  var (desk, _) = desk_after(work, List.filled(each(0..5), Action.undo))
+  (opening, key, outcome) = each(("Deleted ", "u", "Undid deleting"), ("Undid ", "U", "Redid"))
+  screen = desk.press("q")
+  if desk.session.has_quit() { return }
+  warning = screen.lines().first_where(line => line.starts_with(opening)) else return
+  (named, some(advice)) = warning.trim_prefix(opening).cut('.') else panic("there's no advice")
+  others_first = advice.words().filter_map(word => word.to_int()).sum()
+  expect desk.press(key.repeat(others_first + 1)).contains("{outcome} {named.cut_text(" and ").0}.")
+}
+
 fn Made.is_deletion(self) -> Bool { @words.starts_with("deleting ") }
 
 test "each kind of change is named when it's undone and redone" {
