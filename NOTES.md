@@ -107,6 +107,8 @@
   instrument or reordering.
 - `q` also warns while `U` can redo anything but deletions. Of those changes, it names the one that
   `U` reaches first, and counts the others. If both warnings apply, this one is on top.
+- If other changes come before the one that a warning names, it says how many: "u undoes 1 later
+  change first", or "U redoes 2 other changes first".
 - A change is saved within a fifth of a second, and before Ctrl-Z suspends the program. If saving
   fails, or someone else has changed the file, the screen says NOT SAVED and it's tried again. If it
   still fails at the end, the queue is printed as JSON, and the exit code is 1, or the signal's if

@@ -295,19 +295,47 @@ pub fn App.ask_to_quit(edit self) -> Bool {
 }
 
 fn App.undo_warning(self) -> Text? {
-  lost = @undone.filter(version => version.change is not :deleted(_))
-  next = try lost.last()
-  "Undid {next.change.words()}{and_more(lost.size - 1)}. U brings it back, q quits."
+  loss =
+    try nearest_loss(@undone, change => if change is :deleted(_) { none } else { change.words() })
+  advice = if loss.behind == 0 {
+    "U brings it back"
+  } else {
+    "U redoes {loss.behind} other {changes(loss.behind)} first"
+  }
+
+  "Undid {loss.words}. {advice}, q quits."
 }
 
 fn App.deletion_warning(self) -> Text? {
-  names =
-    @history.filter_map(version => if version.change is :deleted(name) { some(name) } else { none })
-  "Deleted {try names.last()}{and_more(names.size - 1)}. u undoes, q quits."
+  loss = try nearest_loss(@history, change => if change is :deleted(name) { name } else { none })
+  advice = if loss.behind == 0 {
+    "u undoes"
+  } else {
+    "u undoes {loss.behind} later {changes(loss.behind)} first"
+  }
+
+  "Deleted {loss.words}. {advice}, q quits."
 }
 
-fn and_more(count: Size) -> Text {
-  if count == 0 { "" } else { " and {count} more" }
+// What a warning is about. It's reached once `behind` other changes have been undone or redone.
+data Loss { words: Text, behind: Size }
+
+// Of the changes that `describe` has words for, this names the last, and counts the others.
+fn nearest_loss(versions: [Version], describe: fn(Change) -> Text?) -> Loss? {
+  var losses = List<Loss>()
+  for at, version in versions {
+    if describe(version.change) is some(words) {
+      losses.push(Loss { words, behind: versions.size - 1 - at })
+    }
+  }
+
+  var loss = try losses.pop()
+  if not losses.is_empty() { loss.words += " and {losses.size} more" }
+  loss
+}
+
+fn changes(count: Size) -> Str {
+  if count == 1 { "change" } else { "changes" }
 }
 
 pub fn App.dismiss_warning(edit self) { @quit_warning = none }

@@ -254,12 +254,19 @@ test "q names the latest deletion that isn't undone, and counts the others" (
   set_time_limit(120s)
   var (desk, diary) = desk_after(work, actions)
   screen = desk.press(each("q", "rq"))
-  deleted =
-    diary.changes[..diary.in_effect].filter_map(made => made.words.strip_prefix("deleting "))
-  expect screen.contains("u undoes, q quits.") != deleted.is_empty()
+  in_effect = diary.changes[..diary.in_effect]
+  deleted = in_effect.filter_map(made => made.words.strip_prefix("deleting "))
+  expect screen.contains(". u undoes") != deleted.is_empty()
   if deleted.last() is some(latest) {
     more = if deleted.size == 1 { "" } else { " and {deleted.size - 1} more" }
-    expect has_line(screen, "Deleted {latest}{more}. u undoes, q quits.")
+    first = match in_effect.reversed().find_where(made => made.is_deletion())
+        else panic("there's one") {
+      0 => ""
+      1 => " 1 later change first"
+      count => " {count} later changes first"
+    }
+
+    expect has_line(screen, "Deleted {latest}{more}. u undoes{first}, q quits.")
     _ = desk.press("q")
     expect desk.session.has_quit()
   }
@@ -331,6 +338,15 @@ test "the warnings say how many other changes come before the one that they name
     "Undid editing polyolefin. U redoes 1 other change first, q quits.",
   )
   expect has_line(desk.press("UUq"), warning)
+}
+
+test "a warning counts the rest of its own kind apart from what comes first" {
+  (keys, warning) = each(
+    ("dpdpJq", "Deleted Pd catalyst and 1 more. u undoes 2 later changes first, q quits."),
+    ("ddpdJuuuuuq", "Undid pinning kinase and 1 more. U redoes 2 other changes first, q quits."),
+  )
+  var desk = Desk.new(example_night())
+  expect has_line(desk.press(keys), warning)
 }
 
 test "q doesn't warn once another change has ended redoing, or if U would only delete" {
