@@ -277,7 +277,40 @@ test "what someone else writes is never replaced, and our queue is printed whole
     expect process.wait_for_exit(3s) == 1 and read_file("night.json") == theirs
 
     ours = Night { samples: [small_night().samples[1]] }
-    expect process.terminal_output().replace("\r\n", "\n").contains(ours.to_json())
+    expect has_printed(process, ours)
+  })
+}
+
+fn has_printed(process: HostProcess, queue: Night) -> Bool {
+  process.terminal_output().replace("\r\n", "\n").contains(queue.to_json())
+}
+
+// Adds a sixth sample to the example, and returns the queue once it's saved.
+fn open_and_add_sample() -> (HostProcess, Night) {
+  write_file("night.json", example_night().to_json())
+  process = open_queue()
+  process.type_text("snew\tg\r")
+  expect becomes_true(1s, () => saved_order().size == 6)
+  (process, Night.from_json(read_file("night.json") else ""))
+}
+
+test "q writes the file again if it was deleted after the last save" with scenarios {
+  scenarios.run(main, autostart: false, () => {
+    (process, ours) = open_and_add_sample()
+    scenarios.remove_file("night.json")
+    process.type_text("q")
+    expect process.wait_for_exit(1s) == 0 and read_file("night.json") == ours.to_json()
+  })
+}
+
+test "q prints the queue if the file was replaced after the last save" with scenarios {
+  theirs = each(example_night().to_json(), "\{")
+  scenarios.run(main, autostart: false, () => {
+    (process, ours) = open_and_add_sample()
+    write_file("night.json", theirs)
+    process.type_text("q")
+    expect process.wait_for_exit(1s) == 1 and read_file("night.json") == theirs
+    expect has_printed(process, ours)
   })
 }
 
