@@ -314,6 +314,58 @@ test "q prints the queue if the file was replaced after the last save" with scen
   })
 }
 
+// What can become of the file while it's open.
+type Fate = untouched | laid_out_anew | deleted | replaced | spoiled | emptied | unreadable
+
+fn Fate.befall(self) {
+  match self {
+    :untouched => {}
+    :laid_out_anew =>
+      write_file("night.json", json.encode(Night.from_json(read_file("night.json") else "")))
+    :deleted => scenarios.remove_file("night.json")
+    :replaced => write_file("night.json", Night {}.to_json())
+    :spoiled => write_file("night.json", "\{")
+    :emptied => write_file("night.json", "")
+    :unreadable => scenarios.main_host().edit_disk(disk => disk.denied = ["night.json"])
+  }
+}
+
+test "however it ends, a run's changed queue is in the file or printed, and nothing is replaced"
+    with scenarios {
+  set_time_limit(120s)
+
+  // The first keys are saved before the file meets its fate, and the others come just before the
+  // end.
+  (early, late) = each(("", ""), ("J", ""), ("Ju", ""), ("", "J"), ("J", "u"))
+  fate = each(Fate.all)
+  (ending, usual_code) = each(("q", 0), ("\x03", 130), ("SIGTERM", 143), ("SIGHUP", 129))
+  scenarios.run(main, autostart: false, () => {
+    var ours = small_night()
+    write_file("night.json", ours.to_json())
+    process = open_queue()
+    process.type_text(early)
+    scenarios.wait(300ms)
+    fate.befall()
+    theirs = read_file("night.json")
+    process.type_text(late)
+    scenarios.wait(50ms)
+    match ending {
+      "SIGTERM" => process.signal(:term)
+      "SIGHUP" => process.signal(:hup)
+      else => process.type_text(if early + late == "Ju" and ending == "q" { "qq" } else { ending })
+    }
+
+    if early + late == "J" { ours.samples.reverse() }
+    has_changed = early + late != ""
+    must_print = has_changed and fate is not :untouched | :laid_out_anew | :deleted
+    exit_code = if must_print and not ending.starts_with("SIG") { 1 } else { usual_code }
+    expect process.wait_for_exit(3s) == exit_code and has_printed(process, ours) == must_print
+
+    must_write = has_changed and not must_print and (fate is :deleted or late != "")
+    expect read_file("night.json") == if must_write { some(ours.to_json()) } else { theirs }
+  })
+}
+
 test "a change that was refused doesn't make another copy's save look like ours" with scenarios {
   scenarios.run(main, autostart: false, () => {
     write_file("night.json", small_night().to_json())
