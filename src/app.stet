@@ -295,47 +295,28 @@ pub fn App.ask_to_quit(edit self) -> Bool {
 }
 
 fn App.undo_warning(self) -> Text? {
-  loss =
-    try nearest_loss(@undone, change => if change is :deleted(_) { none } else { change.words() })
-  advice = if loss.behind == 0 {
-    "U brings it back"
-  } else {
-    "U redoes {loss.behind} other {changes(loss.behind)} first"
-  }
-
-  "Undid {loss.words}. {advice}, q quits."
+  at = try @undone.find_last_where(version => version.change is not :deleted(_))
+  others = @undone[..at].count(version => version.change is not :deleted(_))
+  first = @undone.size - 1 - at
+  advice = if first == 0 { "U brings it back" } else { "U redoes {changes_first(first, "other")}" }
+  "Undid {@undone[at].change.words()}{and_more(others)}. {advice}, q quits."
 }
 
 fn App.deletion_warning(self) -> Text? {
-  loss = try nearest_loss(@history, change => if change is :deleted(name) { name } else { none })
-  advice = if loss.behind == 0 {
-    "u undoes"
-  } else {
-    "u undoes {loss.behind} later {changes(loss.behind)} first"
-  }
-
-  "Deleted {loss.words}. {advice}, q quits."
+  at = try @history.find_last_where(version => version.change is :deleted(_))
+  :deleted(name) = @history[at].change else panic("it's a deletion")
+  others = @history[..at].count(version => version.change is :deleted(_))
+  first = @history.size - 1 - at
+  advice = if first == 0 { "u undoes" } else { "u undoes {changes_first(first, "later")}" }
+  "Deleted {name}{and_more(others)}. {advice}, q quits."
 }
 
-// What a warning is about. It's reached once `behind` other changes have been undone or redone.
-data Loss { words: Text, behind: Size }
-
-// Of the changes that `describe` has words for, this names the last, and counts the others.
-fn nearest_loss(versions: [Version], describe: fn(Change) -> Text?) -> Loss? {
-  var losses = List<Loss>()
-  for at, version in versions {
-    if describe(version.change) is some(words) {
-      losses.push(Loss { words, behind: versions.size - 1 - at })
-    }
-  }
-
-  var loss = try losses.pop()
-  if not losses.is_empty() { loss.words += " and {losses.size} more" }
-  loss
+fn and_more(count: Size) -> Text {
+  if count == 0 { "" } else { " and {count} more" }
 }
 
-fn changes(count: Size) -> Str {
-  if count == 1 { "change" } else { "changes" }
+fn changes_first(count: Size, kind: Str) -> Text {
+  "{count} {kind} {if count == 1 { "change" } else { "changes" }} first"
 }
 
 pub fn App.dismiss_warning(edit self) { @quit_warning = none }
