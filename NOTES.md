@@ -30,6 +30,8 @@
 13. With none set, the night ends as its last sample comes out, at the nearest safe temperature.
 14. Any number of undos and then as many redos gives back exactly the same queue. A `u` that finds
     nothing to undo doesn't count.
+15. A run that changed the queue ends with it in the file or printed, and never replaces what
+    someone else saved.
 
 ## Other rules
 - The group whose experiment needs the setup pays for it. So a group that follows a very hot
@@ -113,5 +115,9 @@
   fails, or someone else has changed the file, the screen says NOT SAVED and it's tried again. If it
   still fails at the end, the queue is printed as JSON, and the exit code is 1, or the signal's if
   one ended the program. There's no rescue file, so that work is lost if the terminal is closed.
+- However the screen closes, a run that has changed the queue looks at the file, even if it has
+  saved or undone it all. A missing file is written again. One that holds anything else, or can't be
+  read, is left alone, and the run ends as after a failed save. A run that changed nothing writes
+  and prints nothing.
 - A file that isn't a valid queue is refused and left alone. In the file, a time is the number of
   minutes after noon.

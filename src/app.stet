@@ -74,6 +74,12 @@ pub type App {
     }
   }
 
+  // Neither saving nor undoing hides that this run has changed the queue.
+  claim every method except [replan] {
+    has_any(@history, @undone)
+      == (has_any(old @history, old @undone) or @board.plan.night != old @board.plan.night)
+  }
+
   // **Every change can be undone.** The queue that it replaces is put on top of the earlier ones.
   claim every method except [undo, redo, replan] {
     was = old @board.plan.night
@@ -95,13 +101,22 @@ pub type App {
 
 spec fn queues_in(history: [Version]) -> [Night] { history.map(version => version.queue.value) }
 
+spec fn has_any(history: [Version], undone: [Version]) -> Bool { history.size + undone.size > 0 }
+
 pub fn App.new(take queue: Night) -> App {
-  claim result.queue() == queue and not result.has_unsaved_changes
+  claim result.queue() == queue and not result.has_changed() and not result.has_unsaved_changes
 
   App { board: Frozen.of(Board.new(queue)) }
 }
 
 pub fn App.queue(self) -> read Night { @board.plan.night }
+
+// Whether this run has changed the queue, even if that has since been saved or undone.
+pub fn App.has_changed(self) -> Bool {
+  claim result == has_any(@history, @undone)
+
+  not @history.is_empty() or not @undone.is_empty()
+}
 
 pub fn App.selected_item(self) -> Item? { @board.rows.get(@selected)?.item }
 

@@ -58,12 +58,27 @@ fn autosave(path: Path, edit state: App) {
 }
 
 fn save_or_print(path: Path, edit state: App) {
+  // **A changed queue ends in the file or printed.** An earlier save isn't enough.
+  claim state.queue() == (old state).queue()
   claim if succeeds { not state.has_unsaved_changes }
+  claim if succeeds and (old state).has_changed() {
+    (any queue_file.save(_, queue) returned _ { queue == state.queue() })
+      or any queue_file.read_again(_) returned found { found == some(state.queue()) }
+  }
+
   claim if fails {
     any Console.print(text) returned _ { text == state.queue().to_json() }
   }
 
-  save_changes(path, edit state) catch problem {
+  claim if not (old state).has_changed() and not (old state).has_unsaved_changes {
+    queue_file.save never called and Console.print never called
+  }
+
+  (if state.has_unsaved_changes {
+    save_changes(path, edit state)
+  } else if state.has_changed() {
+    queue_file.confirm_saved(path, state.queue())
+  }) catch problem {
     Console.print(state.queue().to_json())
     fail Problem { message: "can't save the queue, so it's printed above: {problem.message}" }
   }
@@ -84,7 +99,7 @@ fn edit_queue(path: Path) -> u8 {
 }
 
 fn run_screen(path: Path, take opened: App) -> u8 {
-  // However the screen closes, what's still unsaved gets a last try.
+  // However the screen closes, a changed queue ends in the file or printed.
   claim after ui.run returned _ { save_or_print called }
 
   var state = opened

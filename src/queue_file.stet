@@ -14,6 +14,8 @@ pub type QueueFile { held: Frozen<Night>, in_doubt: List<Frozen<Night>> = [] }
 // A panic rolls back the screen's state but not the file, so this is kept outside that state.
 pub shared port Versions = QueueFile { is_ours, note_attempt, note_saved, note_contents }
 
+fn changed_by_another() -> Problem { Problem { message: "someone else has changed the file" } }
+
 fn parse(bytes: [u8]) -> Night {
   Night.from_json(bytes) catch e {
     fail Problem { message: "that file isn't a valid queue: {e}" }
@@ -30,6 +32,13 @@ pub fn read(path: Path) -> Night? {
   parse(bytes)
 }
 
+// Like `read`, but it refuses a pipe, which could wait forever for someone to write to it again.
+pub fn read_again(path: Path) -> Night? {
+  found = io.stat(path) catch e { fail Problem { message: "can't read the queue: {e}" } }
+  if (try found).kind is not :file { fail Problem { message: "that isn't an ordinary file" } }
+  read(path)
+}
+
 pub fn QueueFile.holding(take queue: Night) -> QueueFile { QueueFile { held: Frozen.of(queue) } }
 
 // Fails, and leaves the file alone, if that would replace someone else's changes.
@@ -38,9 +47,7 @@ pub fn save(path: Path, queue: Night) {
 
   Versions.note_attempt(queue)
   io.update(path, wait: max_wait, contents => {
-    if contents is some(bytes) and not Versions.is_ours(parse(bytes)) {
-      fail Problem { message: "someone else has changed the file" }
-    }
+    if contents is some(bytes) and not Versions.is_ours(parse(bytes)) { fail changed_by_another() }
 
     queue.to_json().into_bytes()
   }) catch e {
@@ -52,6 +59,13 @@ pub fn save(path: Path, queue: Night) {
   }
 
   Versions.note_saved(queue)
+}
+
+// For a queue that was saved: writes the file again if it's missing, and otherwise leaves it alone.
+// Fails unless it then holds the queue.
+pub fn confirm_saved(path: Path, queue: Night) {
+  found = read_again(path) else return save(path, queue)
+  if found != queue { fail changed_by_another() }
 }
 
 // A save can fail after it has replaced the file, so this looks. One that left no trace has to be
