@@ -836,6 +836,34 @@ test "thirty samples on two nuclei by turns are put in two blocks" {
   expect desk.state.queue().samples[..15].all(sample => sample.experiments[0].nucleus == "1H")
 }
 
+// Nothing spoils only if the first three run in reverse.
+fn three_that_spoil(short_samples: Size) -> Night {
+  samples: List<Sample> = [
+    Sample { ..lone_sample("a", "g", 120), spoils_at: at(1) },
+    Sample { ..lone_sample("b", "g", 180), spoils_at: at(0) },
+    Sample { ..lone_sample("c", "g", 60), spoils_at: at(22) },
+  ]
+  Night { samples: samples + List.filled_by(short_samples, i => lone_sample("s{i}", "g", 10)) }
+}
+
+test "among nine samples, two are swapped to save one, and it says that not every order was tried" {
+  var desk = Desk.new(three_that_spoil(6))
+  screen = desk.propose()
+  expect screen.starts_with("Better order: left out 1 → 0, setup 32m → 36m.")
+  expect screen.lines()[1].starts_with("Not every order was tried.")
+  expect desk.press("\r").contains("7h36 used, 36m of it setup, 6h24 free")
+  expect has_line(desk.propose(), "No better order found. Not every order was tried.")
+}
+
+test "among eight samples, every order is tried" {
+  set_time_limit(120s)
+  var desk = Desk.new(three_that_spoil(5))
+  expect not desk.propose().contains("Not every order")
+  _ = desk.press("\r")
+  expect desk.outline() == "c(c) b(b) a(a) s0(s0) s1(s1) s2(s2) s3(s3) s4(s4)"
+  expect has_line(desk.propose(), "No better order found.")
+}
+
 test "61 samples are too many to order, and 60 aren't" {
   var desk = Desk.new(Night { samples: List.filled_by(61, i => lone_sample("s{i}", "g", 10)) })
   expect has_line(desk.propose(), "Too many to order: the limit is 60 samples and 200 experiments.")
