@@ -78,6 +78,12 @@ pub fn neighbors(queue: Night) -> List<Night> {
   }
 
   for position, sample in queue.samples {
+    for earlier, other in queue.samples[..position] {
+      var order = copy queue
+      order.samples.swap(earlier, position)
+      if not sample.is_pinned and not other.is_pinned { orders.push(order) }
+    }
+
     for index in 0..sample.experiments.size {
       for experiments in reinserted(sample.experiments, index, index + 1) {
         var order = copy queue
