@@ -89,7 +89,8 @@
   higher in the queue, and then likewise for the experiments, read from the top of the new order.
 - With more orders, no single allowed move makes the proposal better. A move takes one experiment
   elsewhere in its stretch, or a block of neighbouring unpinned samples elsewhere among the
-  unpinned.
+  unpinned, or swaps any two unpinned samples. "Not every order was tried." then follows "No better
+  order found.", or is the line under the proposal's heading.
 - The same queue always gets the same proposal. There's none if nothing is found that beats the
   present order, or above 60 samples or 200 experiments, and the status line says which.
 - With the usual settings, 30 samples and 80 experiments are searched in under five seconds.

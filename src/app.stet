@@ -41,7 +41,11 @@ fn Change.words(self) -> Text {
 type Version { queue: Frozen<Night>, selected: Size, change: Change }
 
 // What the screen shows. During a search, that's the queue, but it can't be changed.
-pub type Page = queue | sheet | searching(Frozen<Search>) | proposal(Frozen<Proposal>)
+pub type Page =
+  | queue
+  | sheet
+  | searching(Frozen<Search>)
+  | proposal(Frozen<Proposal>, tried_every_order: Bool)
 
 // The text of the run sheet or the proposal, wrapped to `width` columns.
 pub data WrappedText { width: Size, lines: Frozen<List<Text>> }
@@ -97,7 +101,7 @@ pub type App {
   }
 
   // **No stale proposal.** One that's on the screen was made for the queue as it is now.
-  claim if @page is :proposal(offered) { offered.before == @board.plan }
+  claim if @page is :proposal(offered, _) { offered.before == @board.plan }
 
 spec fn queues_in(history: [Version]) -> [Night] { history.map(version => version.queue.value) }
 
@@ -337,7 +341,7 @@ fn changes_first(count: Size, kind: Str) -> Text {
 pub fn App.dismiss_warning(edit self) { @quit_warning = none }
 
 fn App.show(edit self, take page: Page) {
-  proved require if page is :proposal(offered) { offered.before == @board.plan }
+  proved require if page is :proposal(offered, _) { offered.before == @board.plan }
 
   @page = page
   @page_text = none
@@ -353,7 +357,8 @@ pub fn App.fit_page(edit self, width: Size) {
   if @page_text?.width == some(width) { return }
   text = match @page {
     :sheet => sheet.to_text(@board.plan, width)
-    :proposal(offered) => proposal_page.to_text(offered.value, width)
+    :proposal(offered, tried_every_order) =>
+      proposal_page.to_text(offered.value, tried_every_order, width)
     :queue | :searching(_) => return
   }
 
@@ -384,19 +389,21 @@ pub fn App.continue_search(edit self) {
   if not running.proceed(search_slice) { return @show(:searching(Frozen.of(running))) }
   if not running.has_found_better {
     @notice = "No better order found."
+    if not running.tries_every_order() { @notice += " {proposal_page.partial_search_note}" }
     return @show(:queue)
   }
 
   offered = Proposal.checked(@board.plan, running.best)
     else panic("the search only keeps an order that's allowed and better")
-  @show(:proposal(Frozen.of(offered)))
+  @show(:proposal(Frozen.of(offered), running.tries_every_order()))
 }
 
 pub fn App.accept_proposal(edit self) {
   // **What was shown is what runs.** The night gets the very plan that was proposed.
-  claim @board.plan == if old @page is :proposal(offered) { offered.after } else { old @board.plan }
+  claim @board.plan
+    == if old @page is :proposal(offered, _) { offered.after } else { old @board.plan }
 
-  :proposal(offered) = @page else return
+  :proposal(offered, _) = @page else return
   focus = @selected_item().map(item => offered.order.destination(item))
   @change_to(copy offered.after.night, focus, "Reordered", :reordered)
 }

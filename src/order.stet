@@ -93,11 +93,16 @@ pub fn Freedom.advance(self, edit order: Order) -> Bool {
 pub data Exchange { start: Size, middle: Size, end: Size }
 
 // Samples are counted as if the pinned weren't there. `sample` is a present position.
-pub type Move = samples(Exchange) | experiments(sample: Size, Exchange)
+pub type Move = samples(Exchange) | swap(Size, Size) | experiments(sample: Size, Exchange)
 
 // Returns each allowed move once. They're the same from any allowed order.
 pub fn Freedom.moves(self) -> List<Move> {
   var moves = exchanges(@unpinned.size).map(exchange => Move.samples(exchange))
+  for first in 0..@unpinned.size {
+    // Swapping two neighbours is already one of the exchanges.
+    for second in first + 2..@unpinned.size { moves.push(:swap(first, second)) }
+  }
+
   for sample, stretches in @stretches {
     for stretch in stretches {
       for from in stretch.start..stretch.end {
@@ -134,6 +139,7 @@ pub fn Freedom.moved(self, take order: Order, move: Move) -> Order {
       exchange.apply(edit samples)
       @place_unpinned(edit order, samples)
     }
+    :swap(first, second) => order.samples.swap(@unpinned[first], @unpinned[second])
     :experiments(sample, exchange) => exchange.apply(edit order.experiments[sample])
   }
 

@@ -6,9 +6,12 @@ import ./schedule { Plan }
 import ./sheet { Table }
 import ./units { compared, length_text }
 
+pub const partial_search_note = "Not every order was tried."
+
 // Returns the whole page, to show in `width` columns.
-pub fn to_text(proposal: Proposal, width: Size) -> Text {
-  var sections: List<Text> = ["{heading(proposal.before, proposal.after)}\n"]
+pub fn to_text(proposal: Proposal, tried_every_order: Bool, width: Size) -> Text {
+  note = if tried_every_order { "" } else { "{partial_search_note}\n" }
+  var sections: List<Text> = ["{heading(proposal.before, proposal.after)}\n{note}"]
   for table in [gains(proposal), losses(proposal), minutes(proposal), new_order(proposal.after)] {
     // The first row has the titles.
     if table.rows.size > 1 { sections.push(table.to_text(width)) }

@@ -10,7 +10,7 @@ fn proposal_for(queue: Night) -> Proposal? {
 }
 
 test "the example's page has what changes, each group's minutes and the new order" {
-  expect to_text(proposal_for(example_night()) else panic("there's none"), 79) == """
+  expect to_text(proposal_for(example_night()) else panic("there's none"), true, 79) == """
     Better order: left out 3 → 2, setup 3h50 → 3h40.
 
     Now runs  Sample    Group
@@ -45,9 +45,10 @@ fn rows_under(text: Str, title: Str) -> List<List<Text>> {
 
 test "the page says just what the printed run sheets do, before and after" (seed: u64) {
   set_time_limit(120s)
-  queue = if each(true, false) { trial_evening(seed, 4, 8) } else { trial_evening(seed, 12, 24) }
+  is_small = each(true, false)
+  queue = if is_small { trial_evening(seed, 4, 8) } else { trial_evening(seed, 12, 24) }
   proposal = proposal_for(queue) else return
-  page = to_text(proposal, 1000)
+  page = to_text(proposal, is_small, 1000)
   (before, after) = (sheet.to_text(Plan.new(queue)), sheet.to_text(Plan.new(proposal.after.night)))
   (was_out, is_out) = (rows_under(before, "Left out"), rows_under(after, "Left out"))
   (was_setup, is_setup) = (before.words().list()[7], after.words().list()[7])

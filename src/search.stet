@@ -46,6 +46,8 @@ pub fn Search.new(present: Plan) -> Search {
   Search { freedom, scorer: Scorer.new(present), method, best, best_score: Score.of(present) }
 }
 
+pub fn Search.tries_every_order(self) -> Bool { @method is :every_order(_) }
+
 // Does about this much work, as the Scorer counts it, and returns whether the search is over. Where
 // it pauses makes no difference to what it finds.
 pub fn Search.proceed(edit self, work: Size) -> Bool {

@@ -55,7 +55,7 @@ test "49,152 orders are all tried, and 51,840 aren't" {
     }
   }
 
-  expect (Search.new(Plan.new(Night { samples: [sample] })).method is :every_order(_)) == tries_all
+  expect Search.new(Plan.new(Night { samples: [sample] })).tries_every_order() == tries_all
 }
 
 test "the limit is 60 samples and 200 experiments" {

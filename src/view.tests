@@ -868,7 +868,7 @@ test "61 samples are too many to order, and 60 aren't" {
   var desk = Desk.new(Night { samples: List.filled_by(61, i => lone_sample("s{i}", "g", 10)) })
   expect has_line(desk.propose(), "Too many to order: the limit is 60 samples and 200 experiments.")
   _ = desk.press("d")
-  expect has_line(desk.propose(), "No better order found.")
+  expect has_line(desk.propose(), "No better order found. Not every order was tried.")
 }
 
 test "a queue with nothing to reorder has no better order" {
