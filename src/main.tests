@@ -366,6 +366,26 @@ test "however it ends, a run's changed queue is in the file or printed, and noth
   })
 }
 
+const file_changed = "FILE CHANGED: it no longer holds this queue."
+
+test "a second copy says so while the file doesn't hold its queue" with scenarios {
+  scenarios.run(main, autostart: false, () => {
+    write_file("night.json", example_night().to_json())
+    (first, second) = (open_queue(), open_queue())
+    press(second, "r", "Run sheet")
+    for (key, is_changed) in [("J", true), ("u", false), ("U", true)] {
+      first.type_text(key)
+      expect becomes_true(2s, () => screen(second).contains(file_changed) == is_changed)
+      expect screen(second).contains("13h40 used, 3h50 of it setup")
+    }
+
+    second.type_text("q")
+    expect second.wait_for_exit(1s) == 0 and not second.terminal_output().contains(`"samples"`)
+    expect saved_order()[..2] == ["Pd catalyst", "polyolefin"]
+    expect not first.terminal_output().contains("CHANGED")
+  })
+}
+
 test "a change that was refused doesn't make another copy's save look like ours" with scenarios {
   scenarios.run(main, autostart: false, () => {
     write_file("night.json", small_night().to_json())
