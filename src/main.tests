@@ -386,6 +386,57 @@ test "a second copy says so while the file doesn't hold its queue" with scenario
   })
 }
 
+test "every page says when the file has lost the queue, until it holds it again" with scenarios {
+  set_time_limit(120s)
+  (keys, shown) = each(
+    ("", "├ HSQC"),
+    ("J", "Moved"),
+    ("dq", "q quits."),
+    ("r", "Run sheet"),
+    ("o", "Better order"),
+    ("shalf", "half"),
+    ("i", "Night starts"),
+  )
+  fate = each(Fate.all)
+  scenarios.run(main, autostart: false, () => {
+    write_file("night.json", example_night().to_json())
+    process = open_queue()
+    press(process, keys, shown)
+    scenarios.wait(2s)
+    (held, before) = (read_file("night.json") else "", screen(process))
+    fate.befall()
+    scenarios.wait(2s)
+    expect screen(process).starts_with(file_changed) == (fate is not :untouched | :laid_out_anew)
+    expect screen(process).contains(shown)
+
+    scenarios.main_host().edit_disk(disk => disk.denied = [])
+    write_file("night.json", held)
+    scenarios.wait(2s)
+    expect screen(process) == before and not before.contains(file_changed)
+  })
+}
+
+test "a new queue's file only counts as changed once there has been one" with scenarios {
+  scenarios.run(main, autostart: false, () => {
+    (first, second) = (open_queue(), open_queue())
+    scenarios.wait(2s)
+    expect not screen(first).contains(file_changed)
+
+    first.type_text("spolymer\tOkafor\r")
+    scenarios.wait(2s)
+    expect screen(second).contains(file_changed) and not screen(first).contains(file_changed)
+
+    scenarios.remove_file("night.json")
+    scenarios.wait(2s)
+    expect screen(first).contains(file_changed) and not screen(second).contains(file_changed)
+
+    // A save writes it again, and the warning doesn't wait for the next look.
+    first.type_text("p")
+    scenarios.wait(250ms)
+    expect saved_order() == ["polymer"] and not screen(first).contains(file_changed)
+  })
+}
+
 test "a change that was refused doesn't make another copy's save look like ours" with scenarios {
   scenarios.run(main, autostart: false, () => {
     write_file("night.json", small_night().to_json())
@@ -493,6 +544,10 @@ test "a change is saved if the file is as this copy left it, and otherwise never
       scenarios.wait(500ms)
       expect read_file("night.json") == in_file.to_json()
       expect screen(process).contains("NOT SAVED") == ours.has_unsaved_changes
+
+      scenarios.wait(1500ms)
+      is_stale = in_file != as_we_left_it and not ours.has_unsaved_changes
+      expect screen(process).contains(file_changed) == is_stale
     }
   })
 }
