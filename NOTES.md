@@ -120,5 +120,9 @@
   saved or undone it all. A missing file is written again. One that holds anything else, or can't be
   read, is left alone, and the run ends as after a failed save. A run that changed nothing writes
   and prints nothing.
+- While the file doesn't hold the queue that this copy last read or saved, every page says FILE
+  CHANGED, within two seconds. That includes a file that's gone or can't be read, but not the same
+  queue laid out differently, or a new queue with no file yet. NOT SAVED takes its place. Nothing is
+  reloaded.
 - A file that isn't a valid queue is refused and left alone. In the file, a time is the number of
   minutes after noon.

@@ -67,6 +67,8 @@ pub type App {
   pub readonly has_unsaved_changes: Bool = false,
   // Why the last save failed, if it did.
   pub readonly save_problem: Text? = none,
+  // Whether the file no longer holds the queue that was last read or saved.
+  pub readonly has_file_changed: Bool = false,
   // Undo takes the last of `history`, and redo the last of `undone`.
   history: List<Version> = [],
   undone: List<Version> = [],
@@ -411,6 +413,9 @@ pub fn App.accept_proposal(edit self) {
 pub fn App.mark_saved(edit self) {
   @has_unsaved_changes = false
   @save_problem = none
+  @has_file_changed = false
 }
 
 pub fn App.mark_save_failed(edit self, take problem: Text) { @save_problem = problem }
+
+pub fn App.set_file_changed(edit self, has_changed: Bool) { @has_file_changed = has_changed }

@@ -26,6 +26,9 @@ const time_to_stop = 5s
 
 const save_interval = 200ms
 
+// Someone else's change has to be on the screen within two seconds.
+const watch_interval = 1s
+
 // Nothing else can clear the mark that a change is unsaved.
 claim never uses App.mark_saved except [save_changes]
 
@@ -55,6 +58,10 @@ fn autosave(path: Path, edit state: App) {
   if state.has_unsaved_changes and (is_suspending or ui.every("save", save_interval)) {
     save_changes(path, edit state) catch problem { state.mark_save_failed("{problem.message}") }
   }
+}
+
+fn watch_file(path: Path, edit state: App) {
+  if ui.every("watch", watch_interval) { state.set_file_changed(queue_file.has_changed(path)) }
 }
 
 fn save_or_print(path: Path, edit state: App) {
@@ -94,8 +101,8 @@ fn print_sheet(path: Path) -> u8 {
 }
 
 fn edit_queue(path: Path) -> u8 {
-  queue = queue_file.read(path) else Night {}
-  with Versions = QueueFile.holding(queue) { run_screen(path, App.new(queue)) }
+  queue = queue_file.read(path)
+  with Versions = QueueFile.holding(queue) { run_screen(path, App.new(queue else Night {})) }
 }
 
 fn run_screen(path: Path, take opened: App) -> u8 {
@@ -107,6 +114,7 @@ fn run_screen(path: Path, take opened: App) -> u8 {
     ui.run(edit state, (edit draft, edit provider) => with ui.View = edit provider {
       view.show(edit draft)
       autosave(path, edit draft)
+      watch_file(path, edit draft)
     })
   }) catch e {
     fail Problem { message: "can't use the terminal: {e}" }

@@ -7,12 +7,16 @@ const max_wait = 2s
 
 pub data Problem { message: LogLine }
 
-// What the file may hold if nobody else has changed it. `held` is what was last read or saved, and
-// `in_doubt` has each save since then that isn't known to have succeeded or to have left no trace.
-pub type QueueFile { held: Frozen<Night>, in_doubt: List<Frozen<Night>> = [] }
+// What the file may hold if nobody else has changed it.
+pub type QueueFile {
+  // What was last read or saved. This is none for a new queue, which is empty and has no file yet.
+  held: Frozen<Night>?,
+  // Each save since then that isn't known to have succeeded or to have left no trace.
+  in_doubt: List<Frozen<Night>> = [],
+}
 
 // A panic rolls back the screen's state but not the file, so this is kept outside that state.
-pub shared port Versions = QueueFile { is_ours, note_attempt, note_saved, note_contents }
+pub shared port Versions = QueueFile { is_new, is_ours, note_attempt, note_saved, note_contents }
 
 fn changed_by_another() -> Problem { Problem { message: "someone else has changed the file" } }
 
@@ -39,7 +43,15 @@ pub fn read_again(path: Path) -> Night? {
   read(path)
 }
 
-pub fn QueueFile.holding(take queue: Night) -> QueueFile { QueueFile { held: Frozen.of(queue) } }
+pub fn QueueFile.holding(queue: Night?) -> QueueFile {
+  QueueFile { held: queue.map(found => Frozen.of(found)) }
+}
+
+// Whether the file has stopped holding what was last read or saved. One that can't be read has.
+pub fn has_changed(path: Path) -> Bool {
+  found = read_again(path) catch _ { return true }
+  if found is some(queue) { not Versions.is_ours(queue) } else { not Versions.is_new() }
+}
 
 // Fails, and leaves the file alone, if that would replace someone else's changes.
 pub fn save(path: Path, queue: Night) {
@@ -93,6 +105,9 @@ fn QueueFile.note_contents(edit self, bytes: [u8]) {
   @in_doubt.clear()
 }
 
+fn QueueFile.is_new(self) -> Bool { @held is none }
+
 fn QueueFile.is_ours(self, queue: Night) -> Bool {
-  @held.value == queue or @in_doubt.any(tried => tried.value == queue)
+  is_held = if @held is some(held) { held.value == queue } else { queue == Night {} }
+  is_held or @in_doubt.any(tried => tried.value == queue)
 }

@@ -10,8 +10,11 @@ import ./timeline
 const search_interval = 5ms
 
 pub fn show(edit state: App) {
+  alarm = Style { color: :red, bold: true, reverse: true }
   if state.save_problem is some(problem) {
-    ui.label("NOT SAVED: {problem}", style: Style { color: :red, bold: true, reverse: true })
+    ui.label("NOT SAVED: {problem}", style: alarm)
+  } else if state.has_file_changed {
+    ui.label("FILE CHANGED: it no longer holds this queue.", style: alarm)
   }
 
   match state.page {
