@@ -36,11 +36,17 @@ pub fn read(path: Path) -> Night? {
   parse(bytes)
 }
 
-// Like `read`, but it refuses a pipe, which could wait forever for someone to write to it again.
 pub fn read_again(path: Path) -> Night? {
-  found = io.stat(path) catch e { fail Problem { message: "can't read the queue: {e}" } }
-  if (try found).kind is not :file { fail Problem { message: "that isn't an ordinary file" } }
+  refuse_special_file(path)
   read(path)
+}
+
+// A pipe will do for the first read, but a later one could wait forever for a writer.
+fn refuse_special_file(path: Path) {
+  stat = io.stat(path) catch e { fail Problem { message: "can't read the queue: {e}" } }
+  if stat is some(found) and found.kind is not :file {
+    fail Problem { message: "that isn't an ordinary file" }
+  }
 }
 
 pub fn QueueFile.holding(queue: Night?) -> QueueFile {
@@ -83,8 +89,10 @@ pub fn confirm_saved(path: Path, queue: Night) {
 // A save can fail after it has replaced the file, so this looks. One that left no trace has to be
 // forgotten, or the same queue from someone else would later pass for ours.
 fn settle_doubts(path: Path) {
+  // The doubts remain until it can be read.
+  refuse_special_file(path) catch _ { return }
   bytes = io.read(path) catch e {
-    if e.reason is not :missing { return }  // The doubts remain until it can be read.
+    if e.reason is not :missing { return }
     []
   }
 

@@ -1,5 +1,5 @@
 #!/usr/bin/env python3
-# Reading a pipe waits for a writer, which mustn't freeze the screen or keep the queue from being printed.
+# Reading a pipe waits for a writer. That mustn't freeze the screen, or stop the queue being printed.
 import os
 
 from program import Program
