@@ -128,6 +128,19 @@ test "q warns after a deletion, which can then be undone" with scenarios {
   })
 }
 
+test "a limit that's undone and then redone is in the file" with scenarios {
+  scenarios.run(main, autostart: false, () => {
+    write_file("night.json", example_night().to_json())
+    process = open_queue()
+    press(process, "\r\t\t\t50\ruq", "Undid editing polyolefin. U brings it back, q quits.")
+    expect process.wait_for_exit(1s) is none
+
+    process.type_text("Uq")
+    expect process.wait_for_exit(1s) == 0
+    expect Night.from_json(read_file("night.json") else "").samples[0].allowed.high == 50
+  })
+}
+
 test "a second q quits with the deletions saved, and so do Ctrl-C and a signal" with scenarios {
   scenarios.run(main, autostart: false, () => {
     write_file("night.json", example_night().to_json())
