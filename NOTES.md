@@ -1,10 +1,7 @@
 # Notes
 
 ## Open questions about the spec
-- Case 4 of the ticket on the morning temperature seems to say that 12h31 at 90 °C is also left out
-  with a morning temperature of 30. By the ticket's rules it fits: 47m of setup, 12h31 and 40m to
-  cool make 13h58. The program follows the rules, so it runs, and is left out from 12h34. Was the
-  case only meant to show that an unused probe isn't taken from 25 to 30 °C? That does hold.
+None.
 
 ## Rules that must always hold
 1. A sample never goes in or comes out outside its own range or the instrument's loading range, and
@@ -46,8 +43,6 @@
   The sample's form says so, and to leave the time empty if the sample lasts the night.
 - If the reason is spoiling, and the time is at or before the night's start, the sheet and the
   status line say "the sample spoils before the night starts".
-- A file holds one night and no date. To use it for another, delete what was measured and check the
-  times to spoil.
 - The probe starts empty. Waits never overlap, and come in this order: change the temperature with
   the last sample in, eject it, change the empty probe's, load, change the temperature, tune.
 - A change of temperature takes its degrees divided by the rate, rounded up to a minute, and then
@@ -70,8 +65,8 @@
   alone, such as C, is its usual isotope.
 - Temperatures are whole degrees from -273 to 999 °C, and limits include their ends. Lengths of time
   are whole minutes, up to 24 hours.
-- Groups whose names differ only in case are one group. The capital of i is taken to be I, so the
-  Turkish Işık and IŞIK are two. Samples with one name are still separate.
+- In matching groups, the capital of i is taken to be I, so the Turkish Işık and IŞIK are two.
+  Samples with one name are still separate.
 - Percentages are of the minutes used, and are rounded to a tenth, so they may not add up to 100.0.
 - An experiment's "When" includes its setup. The closing wait is on the time bar, and in no row.
 - At 80 columns or more, the run sheet on the screen has all that the printed one says. Cells that

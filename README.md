@@ -32,13 +32,22 @@ press `o` to have a better order proposed. The screen is best at 80 by 24 or mor
 | `p` | Pin or unpin a sample. It gets a `*` before its name |
 | `s`, `e` | Add a sample, or an experiment |
 | Enter, `d`, `u` | Edit, delete, undo |
-| `U` | Bring back a new sample or experiment that `u` has just taken away |
+| `U` | Redo what was undone, latest undo first. Any other change to the queue ends that |
 | `i` | Set the night's hours and the instrument's waits, loading range and morning temperature |
 | `r` | Show the run sheet, or go back |
-| `q` | Quit. Changes are saved as you make them. It warns first while a deletion isn't undone, or `U` has something to bring back |
+| `q` | Quit. Changes are saved as you make them. It warns first while a deletion isn't undone, or `U` can redo anything but deletions |
 
 A time to spoil has no date. 12:00 to 23:59 means today, and 00:00 to 11:59 means tomorrow, so
 tomorrow afternoon can't be entered. Leave the time empty if the sample lasts the night.
+
+## Sharing the file
+The program doesn't replace what someone else has saved. If the file stops holding the queue that
+your copy last read or saved, every page says FILE CHANGED within two seconds. Nothing is reloaded,
+so quit and open it again to see the new queue. A change that can't be saved is marked NOT SAVED.
+
+If you've changed the queue, the program looks at the file when the screen closes, and writes it
+again if it's missing. If it holds anything else, or can't be read or written, your queue is printed
+as JSON, and the exit code is 1, or the signal's if one ended the program.
 
 ## The morning temperature
 A night can end with the probe hot or cold, and the morning's first user then waits. To prevent
@@ -66,8 +75,17 @@ The first difference decides which order is better:
 5. Less setup.
 
 With up to 50,000 possible orders, you get the best. With more, you get one that can't be improved
-by moving one experiment or one block of samples, though a better one may exist. The limit is 60
-samples and 200 experiments, which take a second or two.
+by moving one experiment or one block of samples, or by swapping two samples. A better one may
+exist, so the screen then says "Not every order was tried." The limit is 60 samples and 200
+experiments, which take a second or two.
+
+## Limits
+- An empty limit allows any temperature, in loading too.
+- The morning temperature isn't checked against the loading range. The probe has no limit of its
+  own.
+- A file has no date, so yesterday's spoiled samples must be deleted by hand.
+- A new experiment's empty nucleus and temperature are those that the instrument starts with.
+- Groups are matched ignoring case, so Weiß is Weiss, but a doubled space makes another.
 
 ## What's proved
 These hold for every queue, though they don't rule out a panic. They're about what the program works
@@ -128,12 +146,16 @@ one, is only tested.
 **The manager's work** (src/app.stet, src/night.stet, src/main.stet)
 - Moving a sample or an experiment loses and repeats nothing. That a key makes the right move is
   only tested.
-- Every change can be undone, latest first, except an undo itself. `U`, and the warnings that `q`
-  gives, are only tested.
+- Every change can be undone, latest first. Each redo exactly reverses an undo, and what's undone
+  can be redone until another change is made.
+- A first request to quit is answered by a warning just when a deletion isn't undone, or something
+  other than a deletion can be redone. Which changes are recorded as deletions, the warning's words,
+  and that any other key clears it, are only tested.
 - Every change marks the queue as unsaved, and only a successful save of that queue clears the mark.
   What a save writes, and what it replaces, are only tested.
-- When the screen closes, an unsaved queue gets one more try, and is printed if that fails. If the
-  terminal has been closed by then, the printed copy is lost.
+- When the screen closes, a run that has changed the queue saves it, reads it back from the file, or
+  prints it. An earlier save isn't enough. If the terminal has been closed by then, the printed copy
+  is lost.
 
 ## What's only tested
 - The printed sheet: its words, times, groups, percentages and list of what's left out. On generated
@@ -142,6 +164,8 @@ one, is only tested.
 - The screen and its keys, including that each row has its own times or reason, the time bar,
   deleting, and that a form gives a sample the limits that were typed. So is that one stray key and
   then `q` loses nothing, and that from 80 columns up, the run sheet shows all of the printed one.
+- The words for each undo and redo, which are compared with a plain model on generated runs, and
+  that doing what a warning says brings back the change that it names.
 - That the morning temperature is the one that was typed, is saved and undone, and is empty in an
   old file.
 - That the search finds the best order, with the right tie, or one that no move improves, and so
@@ -152,6 +176,8 @@ one, is only tested.
 - Reading the file, and saving it within a fifth of a second, with a full or failing disk, crashes,
   signals, Ctrl-Z and a closed terminal. So is never replacing what someone else has saved, which is
   compared with a plain model on generated runs.
+- FILE CHANGED, and the file and exit code after each way to quit, when the file has been deleted,
+  replaced, damaged or made unreadable. So is that a run with no changes writes and prints nothing.
 
 The ranges of numbers and the names of nuclei are checked at run time, as they're typed or read from
 the file. The program doesn't control an instrument. NOTES.md has the choices made where the

@@ -1,4 +1,6 @@
 # Reviews
+The owner has since settled all of the questions below. 1, 2, 4, 6, 8 and 9 are mended, and
+README.md gives the rest as limits.
 
 ## 2027-01-07, at 7e05c87
 **No bug found.** All of this was tried on the built program.
