@@ -1,4 +1,4 @@
-import ./fixtures { DrawnNight }
+import ./testing/fixtures { DrawnNight }
 
 test "each row has its own runs or its own reason, in the order of the queue" (drawn: DrawnNight) {
   board = Board.new(drawn.night())

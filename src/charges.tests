@@ -1,4 +1,4 @@
-import ./fixtures { DrawnNight, small_night }
+import ./testing/fixtures { DrawnNight, small_night }
 
 test "a group pays for its experiments and the setup that they need" {
   expect by_group(Plan.new(small_night())).values() == [

@@ -1,4 +1,4 @@
-import ./fixtures { DrawnNight }
+import ./testing/fixtures { DrawnNight }
 
 test "a form that's saved as it was opened changes nothing" (drawn: DrawnNight) {
   original = drawn.night()

@@ -1,4 +1,4 @@
-import ./fixtures { example_night, small_night }
+import ./testing/fixtures { example_night, small_night }
 
 test "a night is the same after it's saved and read back" {
   expect Night.from_json(small_night().to_json()) == small_night()

@@ -1,5 +1,5 @@
-import ./fixtures { example_night, experiment, trial_evening }
-import ./ordering_model
+import ./testing/fixtures { example_night, experiment, trial_evening }
+import ./testing/ordering_model
 
 fn visited_orders(queue: Night) -> List<Order> {
   freedom = Freedom.new(queue)

@@ -1,6 +1,6 @@
 import random
-import ./fixtures { example_night, trial_evening }
-import ./ordering_model { badness }
+import ./testing/fixtures { example_night, trial_evening }
+import ./testing/ordering_model { badness }
 
 test "of any rearrangements, just those that are allowed and better pass the check" (seed: u64) {
   queue = trial_evening(seed, 3, 6)

@@ -1,4 +1,4 @@
-import ./fixtures { example_night, trial_evening }
+import ./testing/fixtures { example_night, trial_evening }
 import ./night { Night }
 import ./search { Search }
 

@@ -1,4 +1,4 @@
-import ./fixtures { DrawnNight, at, experiment, small_night }
+import ./testing/fixtures { DrawnNight, at, experiment, small_night }
 
 fn names_run(plan: Plan) -> List<Text> { plan.runs.map(run => plan.experiment(run.place).name) }
 

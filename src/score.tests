@@ -1,5 +1,5 @@
-import ./fixtures { example_night, trial_evening }
-import ./ordering_model
+import ./testing/fixtures { example_night, trial_evening }
+import ./testing/ordering_model
 
 test "the example leaves out the kinase, which spoils and is its group's only sample" {
   expect Score.of(Plan.new(example_night()))

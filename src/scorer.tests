@@ -1,6 +1,6 @@
 import random
-import ./fixtures { DrawnNight, at, ice_night, lone_night, trial_evening }
-import ./ordering_model
+import ./testing/fixtures { DrawnNight, at, ice_night, lone_night, trial_evening }
+import ./testing/ordering_model
 
 // Even orders that aren't allowed have to be scored as they'd be planned.
 fn expect_scores_of_plans(queue: Night, seed: u64) {

@@ -1,6 +1,6 @@
-import ./fixtures { DrawnNight, experiment, trial_evening }
+import ./testing/fixtures { DrawnNight, experiment, trial_evening }
 import ./night { Sample }
-import ./ordering_model { badness, keeps_pinned_runs }
+import ./testing/ordering_model { badness, keeps_pinned_runs }
 
 fn searched(queue: Night, work: Size = 100_000) -> Night {
   var search = Search.new(Plan.new(queue))

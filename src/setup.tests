@@ -1,4 +1,4 @@
-import ./fixtures { at, experiment }
+import ./testing/fixtures { at, experiment }
 
 const plain = Sample { name: "plain", group: "Okafor" }
 const delicate = Sample { ..plain, allowed: Range { low: 4, high: 30 } }

@@ -1,4 +1,6 @@
-import ./fixtures { DrawnNight, at, example_night, experiment, ice_night, lone_night, small_night }
+import ./testing/fixtures {
+  DrawnNight, at, example_night, experiment, ice_night, lone_night, small_night,
+}
 import ./night { Experiment, Place, Range, Sample }
 
 test "the sheet has the steps, the charges and what's left out" {

@@ -1,5 +1,5 @@
 // A Session runs the view with no terminal.
-import ./fixtures {
+import ./testing/fixtures {
   DrawnNight, at, example_night, experiment, ice_night, lone_night, small_night, trial_evening,
 }
 import ./night { Experiment, Instrument, Night, Range, Sample }

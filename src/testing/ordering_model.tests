@@ -1,8 +1,8 @@
 // A slow, plain version of the rules for proposing an order. It works on whole queues, in which no
 // two samples or experiments may have the same name.
 import unicode
-import ./night { Experiment, Night, Sample }
-import ./schedule { Plan }
+import ../night { Experiment, Night, Sample }
+import ../schedule { Plan }
 
 fn permutations<T: Copy>(items: [T]) -> List<List<T>> {
   if items.is_empty() { return [[]] }

@@ -1,9 +1,9 @@
 // Nights for the other tests to use. The instrument has its usual settings: it starts at 18:00, at
 // 25 °C and on 1H, and takes 4 minutes to load, 6 to tune, and 10 to settle after 2 °C a minute.
 import random
-import ./night { Experiment, Instrument, Night, Range, Sample, any_temperature }
-import ./nucleus { Nucleus }
-import ./units { Celsius, Minutes, Time }
+import ../night { Experiment, Instrument, Night, Range, Sample, any_temperature }
+import ../nucleus { Nucleus }
+import ../units { Celsius, Minutes, Time }
 
 pub fn at(hour: Int, minute: Int = 0) -> Time { (hour + 12) % 24 * 60 + minute }
 
@@ -35,7 +35,7 @@ pub fn small_night() -> Night {
   Night { samples: [polymer, enzyme] }
 }
 
-const example_json: [u8] = embed "../examples/thursday.json"
+const example_json: [u8] = embed "../../examples/thursday.json"
 
 pub fn example_night() -> Night { Night.from_json(example_json) }
 
