@@ -6,6 +6,9 @@ import server/scenarios {
   HostProcess, becomes_true, read_file, run_command, start_command, write_file,
 }
 import ./testing/fixtures { example_night, small_night, trial_evening }
+import ./testing/keys {
+  add_sample, clear, ctrl_c, ctrl_z, enter, escape, set_instrument, set_selected, type_in,
+}
 
 fn screen(process: HostProcess) -> Text {
   var pane = tui.Pane.new(80, 24, 0)
@@ -26,7 +29,7 @@ fn open_queue() -> HostProcess {
 }
 
 test "it shows the queue in the file until q or Ctrl-C" with scenarios {
-  (key, exit_code) = each(("q", 0), ("\x03", 130))
+  (key, exit_code) = each(("q", 0), (ctrl_c, 130))
   scenarios.run(main, autostart: false, () => {
     write_file("night.json", small_night().to_json())
     process = open_queue()
@@ -79,7 +82,7 @@ test "a change is saved at once, and so is one just before the end" with scenari
     expect screen(process).contains("Deleted") and saved_order() == ["enzyme", "polymer"]
     match each("q", "Ctrl-C", "SIGTERM", "SIGHUP") {
       "q" => process.type_text("qq")
-      "Ctrl-C" => process.type_text("\x03")
+      "Ctrl-C" => process.type_text(ctrl_c)
       "SIGTERM" => process.signal(:term)
       else => process.signal(:hup)
     }
@@ -102,7 +105,7 @@ test "the morning temperature is as it was left when the file is opened again" w
   scenarios.run(main, autostart: false, () => {
     write_file("night.json", example_night().to_json())
     first = open_queue()
-    first.type_text("i\t\t\t\t30\rq")
+    first.type_text(set_instrument(:morning, "30") + "q")
     expect first.wait_for_exit(1s) == 0
     printed = run_command("night.json --print").stdout
     expect printed.contains("13h53 used, 4h03 of it setup, 7m free")
@@ -110,7 +113,7 @@ test "the morning temperature is as it was left when the file is opened again" w
 
     second = open_queue()
     press(second, "i", "Morning °C 30 ")
-    second.type_text("\t\t\t\t\x15\rq")
+    second.type_text(type_in([(:morning, clear)]) + enter + "q")
     expect second.wait_for_exit(1s) == 0 and read_file("night.json") == example_night().to_json()
     press(open_queue(), "i", "Morning °C wherever the night leaves it")
   })
@@ -132,7 +135,11 @@ test "a limit that's undone and then redone is in the file" with scenarios {
   scenarios.run(main, autostart: false, () => {
     write_file("night.json", example_night().to_json())
     process = open_queue()
-    press(process, "\r\t\t\t50\ruq", "Undid editing polyolefin. U brings it back, q quits.")
+    press(
+      process,
+      set_selected(:highest, "50") + "uq",
+      "Undid editing polyolefin. U brings it back, q quits.",
+    )
     expect process.wait_for_exit(1s) is none
 
     process.type_text("Uq")
@@ -150,7 +157,7 @@ test "a second q quits with the deletions saved, and so do Ctrl-C and a signal" 
     expect screen(process).contains("├ HSQC")
     press(process, "j", "First of the night:")
     press(process, "q", warning)
-    (keys, exit_code) = each(("q", 0), ("\x03", 130), ("", 143))
+    (keys, exit_code) = each(("q", 0), (ctrl_c, 130), ("", 143))
     if keys.is_empty() { process.signal(:term) } else { process.type_text(keys) }
     expect process.wait_for_exit(1s) == exit_code
     expect saved_order() == ["kinase", "alkaloid", "fluoroarene"]
@@ -229,7 +236,7 @@ test "a change just before Ctrl-Z is saved while the program is suspended" with 
   scenarios.run(main, autostart: false, () => {
     write_file("night.json", small_night().to_json())
     process = open_queue()
-    process.type_text("J\x1a")
+    process.type_text("J" + ctrl_z)
     scenarios.wait(1s)
     expect saved_order() == ["enzyme", "polymer"]
   })
@@ -237,7 +244,7 @@ test "a change just before Ctrl-Z is saved while the program is suspended" with 
 
 // None of these changes the queue, but the terminal's library acts on some of them by itself.
 test "no control key, on any page, keeps a change from being saved in time" with scenarios {
-  (page, alt, key) = (each("", "r", "s"), each("", "\x1b"), each(0..32))
+  (page, alt, key) = (each("", "r", "s"), each("", escape), each(0..32))
   scenarios.run(main, autostart: false, () => {
     write_file("night.json", small_night().to_json())
     process = open_queue()
@@ -302,7 +309,7 @@ fn has_printed(process: HostProcess, queue: Night) -> Bool {
 fn open_and_add_sample() -> (HostProcess, Night) {
   write_file("night.json", example_night().to_json())
   process = open_queue()
-  process.type_text("snew\tg\r")
+  process.type_text(add_sample("new"))
   expect becomes_true(1s, () => saved_order().size == 6)
   (process, Night.from_json(read_file("night.json") else ""))
 }
@@ -351,7 +358,7 @@ test "however it ends, a run's changed queue is in the file or printed, and noth
   // end.
   (early, late) = each(("", ""), ("J", ""), ("Ju", ""), ("", "J"), ("J", "u"))
   fate = each(Fate.all)
-  (ending, usual_code) = each(("q", 0), ("\x03", 130), ("SIGTERM", 143), ("SIGHUP", 129))
+  (ending, usual_code) = each(("q", 0), (ctrl_c, 130), ("SIGTERM", 143), ("SIGHUP", 129))
   scenarios.run(main, autostart: false, () => {
     var ours = small_night()
     write_file("night.json", ours.to_json())
@@ -435,7 +442,7 @@ test "a new queue's file only counts as changed once there has been one" with sc
     scenarios.wait(2s)
     expect not screen(first).contains(file_changed)
 
-    first.type_text("spolymer\tOkafor\r")
+    first.type_text(add_sample("polymer", group: "Okafor"))
     scenarios.wait(2s)
     expect screen(second).contains(file_changed) and not screen(first).contains(file_changed)
 
@@ -471,10 +478,10 @@ test "a change that was refused doesn't make another copy's save look like ours"
 test "of two copies that start a new file, the second doesn't replace the first's" with scenarios {
   scenarios.run(main, autostart: false, () => {
     (first, second) = (open_queue(), open_queue())
-    first.type_text("spolymer\tOkafor\rq")
+    first.type_text(add_sample("polymer", group: "Okafor") + "q")
     expect first.wait_for_exit(1s) == 0
 
-    second.type_text("senzyme\tLindqvist\rq")
+    second.type_text(add_sample("enzyme", group: "Lindqvist") + "q")
     expect second.wait_for_exit(3s) == 1 and saved_order() == ["polymer"]
   })
 }
@@ -589,7 +596,7 @@ test "a proposal that's dropped leaves the file as it was" with scenarios {
     process = open_queue()
     press(process, "o", "Better order")
     if each(true, false) {
-      press(process, "dJ\x1b", "├ HSQC")
+      press(process, "dJ" + escape, "├ HSQC")
       press(process, "u", "There's nothing to undo.")
     }
 
@@ -602,7 +609,7 @@ test "a proposal that's accepted is saved" with scenarios {
   scenarios.run(main, autostart: false, () => {
     write_file("night.json", example_night().to_json())
     process = open_queue()
-    process.type_text("o\r")
+    process.type_text("o" + enter)
     scenarios.wait(210ms)
     expect saved_order() == ["Pd catalyst", "kinase", "fluoroarene", "alkaloid", "polyolefin"]
   })
@@ -640,7 +647,7 @@ test "q, Ctrl-C and a signal end a long search at once, with the queue saved" wi
     scenarios.wait(20ms)
     expect screen(process).contains("Searching")
 
-    (keys, exit_code) = each(("q", 0), ("\x03", 130), ("", 143))
+    (keys, exit_code) = each(("q", 0), (ctrl_c, 130), ("", 143))
     if keys.is_empty() { process.signal(:term) } else { process.type_text(keys) }
     expect process.wait_for_exit(1s) == exit_code and saved_order()[0] == "s1"
     expect not process.terminal_output().contains("Better order")

@@ -5,10 +5,11 @@ import ./testing/fixtures {
 import ./night { Experiment, Instrument, Night, Range, Sample }
 import ./nucleus { Nucleus }
 import ./schedule { Plan }
+import ./testing/keys {
+  add_experiment, add_sample, clear, ctrl_c, ctrl_z, delete_key, down, end_key, enter, escape,
+  every_key, extend_name, set_instrument, set_selected, shift_down, shift_up, tab, type_in,
+}
 import ./units { Celsius, Minutes, MinutesOrZero, Time }
-
-const down = "\x1b[B"
-const escape = "\x1b"
 
 type Desk { state: App, session: ui.Session }
 
@@ -99,7 +100,7 @@ test "a sample that spoils before the night starts is said to" {
 
 test "a sample's form says which times are today, whether or not one is typed" {
   var desk = Desk.new(small_night())
-  screen = desk.press(each("s", "jjj\r"))
+  screen = desk.press(each("s", "jjj" + enter))
   expect screen.contains("12:00 to 23:59 means today.")
   expect screen.contains("Leave the time empty if the sample lasts the night.")
 }
@@ -167,7 +168,7 @@ test "a wrapped sheet scrolls to its end" {
   queue.samples[1].experiments[1].name = "{"melt ".repeat(200)}finish"
   var desk = Desk.new(queue)
   expect not desk.press("r").contains("finish")
-  screen = desk.press("\x1b[F")
+  screen = desk.press(end_key)
   expect screen.contains("finish") and not screen.contains("…")
 }
 
@@ -182,7 +183,7 @@ fn Desk.outline(self) -> Text {
 
 test "a sample moves with its experiments, and the screen says how the setup changed" {
   var desk = Desk.new(small_night())
-  expect has_line(desk.press(each("J", "\x1b[1;2B")), "Moved. Setup 1h38 → 1h50, left out still 1.")
+  expect has_line(desk.press(each("J", shift_down)), "Moved. Setup 1h38 → 1h50, left out still 1.")
   expect desk.outline() == "enzyme(HSQC, melt) polymer(proton, hot carbon)"
   expect desk.state.selected == 3
 }
@@ -209,7 +210,7 @@ test "p pins or unpins the selected sample or experiment's sample, and can be un
 
 test "a pin stays with its sample when that's edited or moved by hand" {
   var desk = Desk.new(small_night())
-  expect desk.press("p\r 2\rJjJ").contains("*polymer 2")
+  expect desk.press("p" + extend_name(" 2") + "JjJ").contains("*polymer 2")
   expect desk.outline() == "enzyme(HSQC, melt) polymer 2(hot carbon, proton)"
   expect desk.state.queue().samples.map(sample => sample.is_pinned) == [false, true]
 }
@@ -238,7 +239,7 @@ test "d deletes what's selected, and nothing else" {
 }
 
 test "after a warning, any key but q does its usual job, and the next q warns again" {
-  keys = every_key().filter(key => key != "q" and key != "\x03")
+  keys = every_key().filter(key => key != "q" and key != ctrl_c)
   key = keys[each(0..keys.size)]
   var warned = Desk.new(small_night()), usual = Desk.new(small_night())
   _ = warned.press("jddq")
@@ -281,7 +282,7 @@ test "a long name doesn't push the keys out of the warning" {
 
 test "q warns after an addition is undone, and U brings it back" {
   var desk = Desk.new(small_night())
-  _ = desk.press(each("snew\tg\r", "enew\t5\r"))
+  _ = desk.press(each(add_sample("new"), add_experiment("new")))
   added = copy desk.state.queue()
   expect has_line(desk.press("uq"), "Undid adding new. U brings it back, q quits.")
   expect not desk.session.has_quit()
@@ -291,7 +292,7 @@ test "q warns after an addition is undone, and U brings it back" {
 
 test "any other change ends redoing, so U can't replace later work" {
   var desk = Desk.new(small_night())
-  _ = desk.press("Jsnew\tg\ru{each("K", "d", "uJ", "U")}")
+  _ = desk.press("J" + add_sample("new") + "u" + each("K", "d", "uJ", "U"))
   later = copy desk.state.queue()
   _ = desk.press("U")
   expect desk.state.queue() == later
@@ -299,17 +300,14 @@ test "any other change ends redoing, so U can't replace later work" {
 
 test "an undone addition doesn't hide the warning of a deletion" {
   var desk = Desk.new(small_night())
-  screen = desk.press("dsnew\tg\ruq")
+  screen = desk.press("d" + add_sample("new") + "uq")
   expect has_line(screen, "Undid adding new. U brings it back, q quits.")
   expect has_line(screen, "Deleted polymer. u undoes, q quits.")
 }
 
-// Sets the selected sample's "Highest °C" to 50.
-const set_limit = "\r\t\t\t50\r"
-
 test "q warns after an edit is undone, and U brings it back" {
   var desk = Desk.new(example_night())
-  _ = desk.press(set_limit)
+  _ = desk.press(set_selected(:highest, "50"))
   expect has_line(desk.press("u"), "Undid editing polyolefin. Setup 2h40 → 3h50, left out still 3.")
   expect has_line(desk.press("q"), "Undid editing polyolefin. U brings it back, q quits.")
   expect has_line(desk.press("U"), "Redid editing polyolefin. Setup 3h50 → 2h40, left out still 3.")
@@ -319,7 +317,7 @@ test "q warns after an edit is undone, and U brings it back" {
 
 test "two undone additions are both brought back" {
   var desk = Desk.new(example_night())
-  _ = desk.press("snew\tg\rex\t5\r")
+  _ = desk.press(add_sample("new") + add_experiment("x"))
   added = copy desk.state.queue()
   expect has_line(desk.press("uuq"), "Undid adding new and 1 more. U brings it back, q quits.")
   screen = desk.press("UU")
@@ -330,7 +328,10 @@ test "two undone additions are both brought back" {
 test "the warnings say how many other changes come before the one that they name" {
   var desk = Desk.new(example_night())
   warning = "Deleted fluoroarene. u undoes 1 later change first, q quits."
-  expect has_line(desk.press("{"j".repeat(14)}d{"k".repeat(13)}{set_limit}q"), warning)
+  expect has_line(
+    desk.press("{"j".repeat(14)}d{"k".repeat(13)}{set_selected(:highest, "50")}q"),
+    warning,
+  )
   expect desk.press("u").contains("Undid editing polyolefin. Setup ")
   expect desk.press("u").contains("Undid deleting fluoroarene. Setup ")
   expect has_line(
@@ -351,7 +352,7 @@ test "a warning counts the rest of its own kind apart from what comes first" {
 
 test "q doesn't warn once another change has ended redoing, or if U would only delete" {
   var desk = Desk.new(example_night())
-  _ = desk.press(each("snew\tg\rex\t5\ruupU", "{"j".repeat(14)}du"))
+  _ = desk.press(each(add_sample("new") + add_experiment("x") + "uupU", "{"j".repeat(14)}du"))
   expect item_names(desk.state.queue()) == item_names(example_night())
   _ = desk.press("q")
   expect desk.session.has_quit()
@@ -360,7 +361,7 @@ test "q doesn't warn once another change has ended redoing, or if U would only d
 test "q warns after an accepted order is undone, and U brings it back" {
   var desk = Desk.new(example_night())
   _ = desk.propose()
-  _ = desk.press("\r")
+  _ = desk.press(enter)
   accepted = copy desk.state.queue()
   expect has_line(desk.press("uq"), "Undid reordering. U brings it back, q quits.")
   expect desk.press("U").contains("Redid reordering.") and desk.state.queue() == accepted
@@ -389,7 +390,7 @@ type Diary { changes: List<Made> = [], in_effect: Size = 0 }
 // Does the work by its keys, and returns the words for it. It may change nothing.
 fn Desk.work(edit self, work: Work) -> Text {
   item = @state.selected_item() else {
-    _ = @press("sfirst\tg\r")
+    _ = @press(add_sample("first"))
     return "adding first"
   }
 
@@ -397,15 +398,15 @@ fn Desk.work(edit self, work: Work) -> Text {
   sample = copy @state.queue().samples[item.sample_position()]
   step: (Text, Text) = match work {
     :select => ("j", "")
-    :add_sample => ("snew\tg\r", "adding new")
-    :add_experiment => ("ex\t5\r", "adding x")
-    :rename => ("\r2\r", "editing {name}2")
+    :add_sample => (add_sample("new"), "adding new")
+    :add_experiment => (add_experiment("x"), "adding x")
+    :rename => (extend_name("2"), "editing {name}2")
     :delete => ("d", "deleting {name}")
     :move => ("J", "moving {name}")
     :transfer => (">", "moving {name}")
     :pin => ("p", "{if sample.is_pinned { "unpinning" } else { "pinning" }} {sample.name}")
-    :settings => ("i\t\t\t\t\x15{@state.selected}\r", "changing the instrument")
-    :reorder => (if @propose().starts_with("Better order") { "\r" } else { "" }, "reordering")
+    :settings => (set_instrument(:morning, "{@state.selected}"), "changing the instrument")
+    :reorder => (if @propose().starts_with("Better order") { enter } else { "" }, "reordering")
   }
 
   _ = @press(step.0)
@@ -488,15 +489,21 @@ fn item_names(queue: Night) -> List<Text> {
   queue.samples.map(sample => sample.name) + experiment_names(queue)
 }
 
-// Each key of the ASCII range, and those that a terminal sends as a sequence.
-fn every_key() -> List<Text> {
-  named = ["A", "B", "C", "D", "H", "F", "Z", "2~", "3~", "5~", "6~", "1;2A", "1;2B", "15~"]
-  List.filled_by(128, code => "{Char(u8(code))}") + named.map(name => "\x1b[{name}")
-}
-
 test "one stray key and then q never loses a sample or an experiment" {
   set_time_limit(120s)
-  earlier = each("", "j", "r", "J", "j>", "d", "dq", "du", "snew\tg\r", "enew\t5\r", "dsnew\tg\r")
+  earlier = each(
+    "",
+    "j",
+    "r",
+    "J",
+    "j>",
+    "d",
+    "dq",
+    "du",
+    add_sample("new"),
+    add_experiment("new"),
+    "d" + add_sample("new"),
+  )
   var desk = Desk.new(small_night())
   _ = desk.press(earlier)
   before = item_names(desk.state.queue())
@@ -532,25 +539,37 @@ test "reordering loses no experiment, and can all be undone" (
 test "a night can be typed in from nothing" {
   var desk = Desk.new(Night {})
   expect desk.press("e").contains("An experiment needs a sample.")
-  _ = desk.press("spolymer\tOkafor\r")
-  _ = desk.press("eproton\t10\r")
-  _ = desk.press("ehot carbon\t2h\tc\t80\r")
-  _ = desk.press("s enzyme \tLindqvist\t4\t30\t2:00\r")
-  _ = desk.press("eHSQC\t1h30\tn15\t20\r")
-  _ = desk.press("emelt{down}30{down}{down}45\r")
+  _ = desk.press(add_sample("polymer", group: "Okafor"))
+  _ = desk.press(add_experiment("proton", length: "10"))
+  carbon = type_in([(:name, "hot carbon"), (:length, "2h"), (:nucleus, "c"), (:temperature, "80")])
+  _ = desk.press("e" + carbon + enter)
+  enzyme = type_in([
+    (:name, " enzyme "),
+    (:group, "Lindqvist"),
+    (:lowest, "4"),
+    (:highest, "30"),
+    (:spoils_at, "2:00"),
+  ])
+  _ = desk.press("s" + enzyme + enter)
+  hsqc = type_in([(:name, "HSQC"), (:length, "1h30"), (:nucleus, "n15"), (:temperature, "20")])
+  _ = desk.press("e" + hsqc + enter)
+
+  // The down arrow also goes to the next field.
+  melt = type_in([(:name, "melt"), (:length, "30"), (:temperature, "45")])
+  _ = desk.press("e" + melt.replace(tab, down) + enter)
   expect desk.state.queue() == small_night()
 }
 
 test "editing a sample keeps its experiments, and a blank limit is none" {
   var desk = Desk.new(small_night())
-  expect desk.press("jjj\r\t\t\t\x15\r").contains("left out 1 → 0.")
+  expect desk.press("jjj" + set_selected(:highest, "")).contains("left out 1 → 0.")
   expect desk.outline() == "polymer(proton, hot carbon) enzyme(HSQC, melt)"
 }
 
 test "a form that's canceled or left as it was changes nothing" {
   var desk = Desk.new(small_night())
   _ = desk.press("j".repeat(each(0..6)))
-  _ = desk.press(each("\r\r", "i\r", "\rqd{escape}"))
+  _ = desk.press(each(enter + enter, "i" + enter, enter + "qd" + escape))
   expect desk.state.form is none and not desk.state.has_unsaved_changes
   expect not desk.session.has_quit()
 }
@@ -560,36 +579,85 @@ test "while a form is open, no key changes the queue behind it" {
   var desk = Desk.new(small_night())
   _ = desk.press("J")
   before = copy desk.state.queue()
-  _ = desk.press(each("\r", "j\r", "s", "e", "i"))
-  _ = desk.press(each("u", "d", "K", "<", "\x1b[3~", "\x1b[1;2A"))
+  _ = desk.press(each(enter, "j" + enter, "s", "e", "i"))
+  _ = desk.press(each("u", "d", "K", "<", delete_key, shift_up))
   expect desk.state.form is not none and desk.state.queue() == before
 }
 
 test "a wrong field is named, and gets the cursor" {
+  bad_morning = "Morning °C: must be a whole number from -273 to 999."
   (keys, field, message) = each(
-    ("s\tg\r", "name", "Name: can't be blank."),
-    ("sa\r", "group", "Research group: can't be blank."),
-    ("sa\tg\tcold\t\r", "lowest", "Lowest °C: must be a whole number"),
-    ("sa\tg\t5\t4\t\r", "highest", "Highest °C: can't be below 5."),
-    ("sa\tg\t\t\t2am\r", "spoils_at", "Spoils at: must be a 24-hour time"),
-    ("ea\t0\t\r", "length", "Takes: must be from 1 minute to 24h"),
-    ("ea\t5\t31C\t\r", "nucleus", "Nucleus: must be one such as"),
-    ("i\t\x1513:00\r", "end", "Night ends: must be after 18:00, and before noon."),
-    ("i\t\t\t\twarm\t\r", "morning", "Morning °C: must be a whole number from -273 to 999."),
-    ("i\t\t\t\t1000\t\r", "morning", "Morning °C: must be a whole number from -273 to 999."),
-    ("i\t\t\t\t\t\x1561\r", "highest_loading", "Loads up to °C: can't be below 61."),
-    ("i{"\t".repeat(9)}\x150\r", "rate", "Degrees a minute: must be a whole number from 1"),
-    ("i{"\t".repeat(10)}\x1525h\r", "settling", "Settling takes: must be from 0 to 24h."),
+    ("s" + type_in([(:group, "g")]), "name", "Name: can't be blank."),
+    ("s" + type_in([(:name, "a")]), "group", "Research group: can't be blank."),
+    (
+      "s" + type_in([(:name, "a"), (:group, "g"), (:lowest, "cold")]) + tab,
+      "lowest",
+      "Lowest °C: must be a whole number",
+    ),
+    (
+      "s" + type_in([(:name, "a"), (:group, "g"), (:lowest, "5"), (:highest, "4")]) + tab,
+      "highest",
+      "Highest °C: can't be below 5.",
+    ),
+    (
+      "s" + type_in([(:name, "a"), (:group, "g"), (:spoils_at, "2am")]),
+      "spoils_at",
+      "Spoils at: must be a 24-hour time",
+    ),
+    (
+      "e" + type_in([(:name, "a"), (:length, "0")]) + tab,
+      "length",
+      "Takes: must be from 1 minute to 24h",
+    ),
+    (
+      "e" + type_in([(:name, "a"), (:length, "5"), (:nucleus, "31C")]) + tab,
+      "nucleus",
+      "Nucleus: must be one such as",
+    ),
+    (
+      "i" + type_in([(:end, clear + "13:00")]),
+      "end",
+      "Night ends: must be after 18:00, and before noon.",
+    ),
+    ("i" + type_in([(:morning, "warm")]) + tab, "morning", bad_morning),
+    ("i" + type_in([(:morning, "1000")]) + tab, "morning", bad_morning),
+    (
+      "i" + type_in([(:lowest_loading, clear + "61")]),
+      "highest_loading",
+      "Loads up to °C: can't be below 61.",
+    ),
+    (
+      "i" + type_in([(:rate, clear + "0")]),
+      "rate",
+      "Degrees a minute: must be a whole number from 1",
+    ),
+    (
+      "i" + type_in([(:settling, clear + "25h")]),
+      "settling",
+      "Settling takes: must be from 0 to 24h.",
+    ),
   )
   var desk = Desk.new(small_night())
-  expect desk.press(keys).contains(message) and desk.session.focused_name() == field
+  expect desk.press(keys + enter).contains(message) and desk.session.focused_name() == field
   expect desk.state.queue() == small_night()
 }
 
 test "each of the instrument's settings can be changed" {
   var desk = Desk.new(small_night())
-  typed = ["19:30", "7:00", "f", "22", "28", "-10", "50", "3", "7", "5", "0"]
-  screen = desk.press("i\x15{typed.join("\t\x15")}\r")
+  typed = type_in([
+    (:start, clear + "19:30"),
+    (:end, clear + "7:00"),
+    (:first_nucleus, clear + "f"),
+    (:first_temperature, clear + "22"),
+    (:morning, clear + "28"),
+    (:lowest_loading, clear + "-10"),
+    (:highest_loading, clear + "50"),
+    (:loading, clear + "3"),
+    (:tuning, clear + "7"),
+    (:rate, clear + "5"),
+    (:settling, clear + "0"),
+  ])
+  screen = desk.press("i" + typed + enter)
   expect screen.contains("19:30 to 07:00")
     and desk.state.queue().instrument == Instrument {
       start: at(19, 30),
@@ -605,16 +673,14 @@ test "each of the instrument's settings can be changed" {
     }
 }
 
-fn Desk.set_morning(edit self, typed: Str) -> Text { @press("i\t\t\t\t\x15{typed}\r") }
-
 test "the morning temperature starts empty, and can be set, cleared and undone" {
   degrees = each(-273, 0, 999)
   var desk = Desk.new(each(Night {}, example_night()))
   expect desk.press("i").contains("Morning °C wherever the night leaves it")
   _ = desk.press(escape)
-  _ = desk.set_morning("{degrees}")
+  _ = desk.press(set_instrument(:morning, "{degrees}"))
   expect desk.state.queue().instrument.morning_temperature == degrees
-  _ = desk.set_morning(each("", " "))
+  _ = desk.press(set_instrument(:morning, each("", " ")))
   expect desk.state.queue().instrument.morning_temperature is none
   expect desk.press("ui").contains("Morning °C {degrees} ")
 }
@@ -642,7 +708,8 @@ test "the closing wait is on the bar, and in no row" {
 
 test "the wait for the morning temperature is in the heading, until it's undone" {
   var desk = Desk.new(example_night())
-  expect desk.set_morning("30").contains("13h53 used, 4h03 of it setup, 7m free")
+  expect desk.press(set_instrument(:morning, "30"))
+    .contains("13h53 used, 4h03 of it setup, 7m free")
   expect desk.press("u").contains("13h40 used") and desk.state.queue() == example_night()
 }
 
@@ -662,8 +729,31 @@ test "any keys work on a screen of any size" (
   set_time_limit(120s)
   var desk = Desk.new(drawn.night())
   desk.session.resize((Int(size.0), Int(size.1) / 4))
-  keys = ["j", "k", "J", "K", "<", ">", "d", "u", "r", "s", "e", "i", "\r", "\t", "5", escape][..]
-    + ["sa\tb\r", "ea\t5\r", "\x1b[F", "\x15", "p", "o", "U"]
+  keys: List<Text> = [
+    "j",
+    "k",
+    "J",
+    "K",
+    "<",
+    ">",
+    "d",
+    "u",
+    "r",
+    "s",
+    "e",
+    "i",
+    enter,
+    tab,
+    "5",
+    escape,
+    add_sample("a", group: "b"),
+    add_experiment("a"),
+    end_key,
+    clear,
+    "p",
+    "o",
+    "U",
+  ]
   for choice in choices.first_items(40) {
     _ = desk.press(keys[choice % keys.size])
     expect desk.state.selected < desk.state.board.rows.size or desk.state.selected == 0
@@ -697,7 +787,7 @@ test "the example's proposal is accepted as one change, and the same sample stay
   expect has_line(screen, "carbon polyolefin Okafor it wouldn't end by morning")
   expect desk.state.queue() == example_night() and not desk.state.has_unsaved_changes
 
-  expect desk.press("\r").contains("14h00 used, 3h40 of it setup, 0m free")
+  expect desk.press(enter).contains("14h00 used, 3h40 of it setup, 0m free")
   expect desk.outline()
     == "Pd catalyst(phosphorus, cold phosphorus, cold proton) kinase(HSQC, melt) "
       + "fluoroarene(fluorine) alkaloid(carbon, COSY, NOESY) polyolefin(proton, carbon)"
@@ -713,7 +803,7 @@ test "whichever row is selected stays selected when a proposal is accepted" {
   _ = desk.press("j".repeat(each(0..16)))
   before = desk.selected_names()
   _ = desk.propose()
-  _ = desk.press("\r")
+  _ = desk.press(enter)
   expect desk.state.queue() != example_night() and desk.selected_names() == before
 }
 
@@ -723,14 +813,14 @@ fn Desk.selected_names(self) -> Text? {
 }
 
 test "on a proposal's page, no key but Enter changes the queue, and only Esc and q leave" {
-  keys = every_key().filter(key => not ["\r", "\n", "\x03", escape, "q"].has(key))
+  keys = every_key().filter(key => not [enter, "\n", ctrl_c, escape, "q"].has(key))
   var desk = Desk.new(example_night())
   _ = desk.press("J")
   before = copy desk.state.queue()
   _ = desk.propose()
   key = keys[each(0..keys.size)]
   expect desk.press(key).contains("Enter accept") and desk.state.queue() == before
-  if key == "\x1a" { return }  // Ctrl-Z suspends a Session, which then takes no more keys.
+  if key == ctrl_z { return }  // Ctrl-Z suspends a Session, which then takes no more keys.
   expect desk.press(escape).contains("├ HSQC") and desk.state.queue() == before
   _ = desk.press("u")
   expect desk.state.queue() == example_night()
@@ -738,14 +828,14 @@ test "on a proposal's page, no key but Enter changes the queue, and only Esc and
 
 test "q drops a proposal, and then warns as usual" {
   (keys, warning) = each(
-    ("snew\tg\rd", "Deleted new. u undoes, q quits."),
-    ("snew\tg\ru", "Undid adding new. U brings it back, q quits."),
+    (add_sample("new") + "d", "Deleted new. u undoes, q quits."),
+    (add_sample("new") + "u", "Undid adding new. U brings it back, q quits."),
   )
   var desk = Desk.new(example_night())
   _ = desk.press(keys)
   expect desk.propose().starts_with("Better order")
   expect has_line(desk.press("q"), warning) and not desk.session.has_quit()
-  _ = desk.press("\r")
+  _ = desk.press(enter)
   expect desk.state.queue() == example_night()
 }
 
@@ -756,7 +846,7 @@ test "a pinned sample keeps its place in the example" {
   expect screen.starts_with("Better order: left out 3 → 2, setup 3h50 → 3h57.")
   expect has_line(screen, "HSQC kinase Lindqvist") and has_line(screen, "NOESY alkaloid Moreau")
   expect has_line(screen, "carbon alkaloid Moreau it wouldn't end by morning")
-  expect desk.press("\r").contains("*polyolefin")
+  expect desk.press(enter).contains("*polyolefin")
   expect desk.outline()
     == "polyolefin(proton, carbon) kinase(HSQC, melt) "
       + "Pd catalyst(phosphorus, cold phosphorus, cold proton) alkaloid(COSY, carbon, NOESY) "
@@ -772,7 +862,7 @@ test "a sample that spoils is rescued, but not if a pinned one then wouldn't run
   c = Sample { ..lone_sample("c", "C", 300), spoils_at: at(0) }
   var desk = Desk.new(Night { samples: [lone_sample("a", "A", 60), lone_sample("b", "B", 600), c] })
   expect desk.propose().contains("left out still 1, setup still 8m")
-  _ = desk.press("\r")
+  _ = desk.press(enter)
   expect desk.outline() == "c(c) a(a) b(b)"
   _ = desk.press("ujjp")
   expect has_line(desk.propose(), "No better order found.")
@@ -783,17 +873,18 @@ test "an order isn't better if the morning temperature takes back what it saves"
   b = Sample { name: "b", group: "B", experiments: [experiment("b", 60, "1H", 40)] }
   var desk = Desk.new(Night { samples: [a, b] })
   expect desk.propose().contains("left out still 0, setup 56m → 46m")
-  (key, order) = each(("\r", "b(b) a(a)"), (escape, "a(a) b(b)"))
+  (key, order) = each((enter, "b(b) a(a)"), (escape, "a(a) b(b)"))
   _ = desk.press(key)
-  expect desk.outline() == order and desk.set_morning("25").contains("1h14 of it setup")
+  expect desk.outline() == order
+    and desk.press(set_instrument(:morning, "25")).contains("1h14 of it setup")
   expect has_line(desk.propose(), "No better order found.")
 }
 
 test "the example's proposal leaves time for the morning temperature" {
   var desk = Desk.new(example_night())
-  _ = desk.set_morning("25")
+  _ = desk.press(set_instrument(:morning, "25"))
   expect desk.propose().starts_with("Better order: left out 3 → 2, setup 3h50 → 3h47.")
-  expect desk.press("\r").contains("13h07 used, 3h47 of it setup, 53m free")
+  expect desk.press(enter).contains("13h07 used, 3h47 of it setup, 53m free")
   expect desk.outline()
     == "Pd catalyst(phosphorus, cold phosphorus, cold proton) kinase(HSQC, melt) "
       + "polyolefin(carbon, proton) alkaloid(COSY, carbon, NOESY) fluoroarene(fluorine)"
@@ -811,7 +902,7 @@ test "an experiment stays after the heat that it follows, and empty lists are om
   screen = desk.propose()
   expect screen.contains("left out still 0, setup 1h18 → 1h06")
   expect not screen.contains("Now runs") and not screen.contains("No longer runs")
-  _ = desk.press("\r")
+  _ = desk.press(enter)
   expect desk.outline() == "s(a, c, b, d, e)"
 }
 
@@ -823,7 +914,7 @@ test "a group with no time gets some, even if more is then left out" {
   expect screen.contains("left out 1 → 2, setup 4m → 8m") and has_line(screen, "y1 y B")
   expect ["x2", "x3"].all(name => has_line(screen, "{name} x A it wouldn't end by morning"))
   expect has_line(screen, "A 814 → 274") and has_line(screen, "B 0 → 544")
-  _ = desk.press("\r")
+  _ = desk.press(enter)
   expect desk.outline() == "y(y1) x(x1, x2, x3)"
 }
 
@@ -832,7 +923,7 @@ test "thirty samples on two nuclei by turns are put in two blocks" {
     List.filled_by(30, i => lone_sample("s{i}", "g", 10, if i % 2 == 0 { "1H" } else { "13C" }))
   var desk = Desk.new(Night { samples })
   expect desk.propose().contains("left out still 0, setup 4h54 → 2h06")
-  _ = desk.press("\r")
+  _ = desk.press(enter)
   expect desk.state.queue().samples[..15].all(sample => sample.experiments[0].nucleus == "1H")
 }
 
@@ -851,7 +942,7 @@ test "among nine samples, two are swapped to save one, and it says that not ever
   screen = desk.propose()
   expect screen.starts_with("Better order: left out 1 → 0, setup 32m → 36m.")
   expect screen.lines()[1].starts_with("Not every order was tried.")
-  expect desk.press("\r").contains("7h36 used, 36m of it setup, 6h24 free")
+  expect desk.press(enter).contains("7h36 used, 36m of it setup, 6h24 free")
   expect has_line(desk.propose(), "No better order found. Not every order was tried.")
 }
 
@@ -859,7 +950,7 @@ test "among eight samples, every order is tried" {
   set_time_limit(120s)
   var desk = Desk.new(three_that_spoil(5))
   expect not desk.propose().contains("Not every order")
-  _ = desk.press("\r")
+  _ = desk.press(enter)
   expect desk.outline() == "c(c) b(b) a(a) s0(s0) s1(s1) s2(s2) s3(s3) s4(s4)"
   expect has_line(desk.propose(), "No better order found.")
 }
@@ -898,7 +989,7 @@ test "a long proposal scrolls to its end" {
   queue.samples[0].experiments[0].name = "{"long ".repeat(200)}finish"
   var desk = Desk.new(queue)
   expect not desk.propose().contains("finish")
-  screen = desk.press("\x1b[F")
+  screen = desk.press(end_key)
   expect screen.contains("finish") and not screen.contains("…")
 }
 
@@ -909,7 +1000,7 @@ test "no key changes the queue during a search, or what the search finds" {
   _ = busy.press("J")
   _ = quiet.press("J")
   _ = busy.press("o")
-  for key in every_key().filter(key => not ["\x03", "\x1a", escape, "q"].has(key)) {
+  for key in every_key().filter(key => not [ctrl_c, ctrl_z, escape, "q"].has(key)) {
     expect busy.press(key).contains("Searching for a better order.")
     expect busy.state.queue() == quiet.state.queue() and busy.state.form is none
   }
