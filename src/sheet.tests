@@ -39,6 +39,19 @@ test "a name can't put an escape code or a line of its own on the sheet" {
     and text.lines().size == to_text(Plan.new(small_night())).lines().size
 }
 
+test "Weiß and Weiss are charged as one group, but a doubled space makes another" {
+  groups: List<Text> = ["Weiß", "Weiss", "Van Dijk", "Van  Dijk"]
+  samples = groups.map(group => Sample { name: "s", group, experiments: [experiment("e", 60)] })
+  expect to_text(Plan.new(Night { samples })).ends_with("""
+    Group      Measuring  Setup  Charged  Minutes   Share
+    Weiß            2h00     8m     2h08      128   50.0%
+    Van Dijk        1h00     4m     1h04       64   25.0%
+    Van  Dijk       1h00     4m     1h04       64   25.0%
+    Total           4h00    16m     4h16      256  100.0%
+
+    """)
+}
+
 fn has(range: Range, temperature: Int) -> Bool { range.low <= temperature <= range.high }
 
 // Returns the words of each row of the printed table that begins with this heading.

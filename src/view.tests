@@ -23,6 +23,14 @@ fn Desk.press(edit self, keys: Str) -> Text {
   @session.render((edit provider) => with ui.View = edit provider { show(edit @state) }).text()
 }
 
+// Walks to the first row with this name, by j or k, and returns the text on the screen.
+fn Desk.select(edit self, name: Str) -> Text {
+  target = @state.board.rows.find_where(row => @state.queue().name_of(row.item) == name)
+    else panic("no row has that name")
+  steps = target - @state.selected
+  @press(if steps > 0 { "j".repeat(steps) } else { "k".repeat(-steps) })
+}
+
 // Whether a line of the screen is these words, however they're spaced.
 fn has_line(screen: Str, words: Str) -> Bool {
   screen.lines().any(line => line.words().list().join(" ") == words)
@@ -83,6 +91,30 @@ test "the selected row is explained" {
     "After hot carbon: 40m from 80 to 20 °C, 4m to load, 6m to tune.",
   )
   expect has_line(desk.press(down), "Left out: too hot for the sample.")
+}
+
+test "an experiment that's left out has its reason in place of its times" {
+  a = Sample {
+    name: "a",
+    group: "g",
+    allowed: Range { low: 26, high: 60 },
+    experiments: [experiment("a1", 10, "1H", 20)],
+  }
+
+  b = Sample {
+    name: "b",
+    group: "g",
+    allowed: Range { low: 61, high: 90 },
+    experiments: [experiment("b1", 10, "1H", 70)],
+  }
+
+  c = Sample { name: "c", group: "g", experiments: [experiment("c1", 15 * 60)] }
+  var desk = Desk.new(Night { samples: [a, b, c] })
+  screen = desk.press("")
+  expect has_line(screen, "└ a1 1H 20 10m too cold")
+  expect has_line(screen, "└ b1 1H 70 10m can't load")
+  expect has_line(screen, "└ c1 1H 25 15h00 no time")
+  expect has_line(screen, "18:00 to 08:00: 0m used, 0m of it setup, 14h00 free 3 left out")
 }
 
 test "a sample that spoils before the night starts is said to" {
@@ -188,6 +220,13 @@ test "a sample moves with its experiments, and the screen says how the setup cha
   expect desk.state.selected == 3
 }
 
+test "Shift with the up arrow, twice, rescues the example's kinase" {
+  var desk = Desk.new(example_night())
+  _ = desk.select("kinase")
+  screen = desk.press(shift_up + shift_up)
+  expect has_line(screen, "18:00 to 08:00: 13h35 used, 4h15 of it setup, 25m free 2 left out")
+}
+
 test "an experiment leaves its sample only by < or >" {
   var desk = Desk.new(small_night())
   _ = desk.press("jJJJ")
@@ -236,6 +275,23 @@ test "d deletes what's selected, and nothing else" {
   var desk = Desk.new(small_night())
   _ = desk.press("{"j".repeat(row)}d")
   expect desk.outline() == left
+}
+
+test "the Delete key deletes too, and says how to undo that" {
+  var desk = Desk.new(example_night())
+  _ = desk.select("fluoroarene")
+  screen = desk.press(delete_key)
+  expect has_line(screen, "Deleted fluoroarene (u undoes). Setup 3h50 → 3h40, left out still 3.")
+}
+
+test "pinning, unpinning, adding and editing each say what was done" {
+  figures = "Setup still 3h50, left out still 3."
+  var desk = Desk.new(example_night())
+  expect has_line(desk.press("p"), "Pinned polyolefin. {figures}")
+  expect has_line(desk.press("p"), "Unpinned polyolefin. {figures}")
+  expect has_line(desk.press(add_sample("new")), "Added. {figures}")
+  expect has_line(desk.press(set_selected(:name, "newer")), "Changed. {figures}")
+  expect has_line(desk.press("u"), "Undid editing newer. {figures}")
 }
 
 test "after a warning, any key but q does its usual job, and the next q warns again" {
@@ -296,6 +352,20 @@ test "any other change ends redoing, so U can't replace later work" {
   later = copy desk.state.queue()
   _ = desk.press("U")
   expect desk.state.queue() == later
+}
+
+test "what changes nothing doesn't end redoing, and U selects the row that u was pressed on" {
+  var desk = Desk.new(example_night())
+  _ = desk.press("p")
+  _ = desk.select("kinase")
+  _ = desk.press("u")
+  expect desk.state.selected_item() == :sample(0)
+
+  _ = desk.press(enter + enter + "K")
+  screen = desk.press("U")
+  expect has_line(screen, "Redid pinning polyolefin. Setup still 3h50, left out still 3.")
+  expect desk.state.selected_item() == :sample(2)
+  expect desk.press("U") == screen
 }
 
 test "an undone addition doesn't hide the warning of a deletion" {
@@ -558,6 +628,18 @@ test "a night can be typed in from nothing" {
   melt = type_in([(:name, "melt"), (:length, "30"), (:temperature, "45")])
   _ = desk.press("e" + melt.replace(tab, down) + enter)
   expect desk.state.queue() == small_night()
+}
+
+test "a new experiment's empty nucleus and temperature are those that the instrument starts with" {
+  var desk = Desk.new(Night {
+    instrument: Instrument { nucleus: "19F", temperature: 40 },
+    samples: [Sample { name: "s", group: "g" }],
+  })
+
+  expect has_line(desk.press(""), "Runs 0 of 0 experiments, in 0m.")
+  expect has_line(desk.press(add_experiment("x", length: "10")), "└ x 19F 40 +4m 10m 18:00-18:14")
+  expect has_line(desk.select("s"), "Runs 1 of 1 experiment, in 14m.")
+  expect has_line(desk.press(add_experiment("y", length: "10") + "kj"), "After x: no setup.")
 }
 
 test "editing a sample keeps its experiments, and a blank limit is none" {

@@ -1,18 +1,11 @@
 #!/usr/bin/env python3
 # Prints the sheets for the example, and for a queue that's far larger than any night's.
 import json
-import os
-import subprocess
 from pathlib import Path
 
+from program import EXAMPLE, sheet
 
-def sheet(path):
-    command = [os.environ["PROGRAM"], str(path), "--print"]
-    return subprocess.run(command, check=True, capture_output=True, timeout=60).stdout.decode()
-
-
-example = Path(__file__).resolve().parent.parent / "examples" / "thursday.json"
-assert "13h40 used, 3h50 of it setup, 20m free" in sheet(example)
+assert "13h40 used, 3h50 of it setup, 20m free" in sheet(EXAMPLE)
 
 samples = [
     {

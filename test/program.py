@@ -1,4 +1,4 @@
-# Runs the built program on a terminal of its own, with a queue in night.json.
+# The ways in which the scripts run the built program.
 import fcntl
 import json
 import os
@@ -10,7 +10,16 @@ import termios
 import time
 from pathlib import Path
 
+EXAMPLE = Path(__file__).resolve().parent.parent / "examples" / "thursday.json"
 
+
+# Returns what --print writes, and fails unless it exits with 0.
+def sheet(path):
+    command = [os.environ["PROGRAM"], str(path), "--print"]
+    return subprocess.run(command, check=True, capture_output=True, timeout=60).stdout.decode()
+
+
+# Runs it on a terminal of its own, with a queue in night.json.
 class Program:
     def __init__(self, queue):
         Path("night.json").write_text(json.dumps(queue))
