@@ -1,5 +1,6 @@
 // The state of the interface, and what the manager can do to it.
 import ./board { Board }
+import ./change { Change }
 import ./form { Form }
 import ./night { Direction, Item, Night, Place }
 import ./proposal { Proposal }
@@ -11,31 +12,6 @@ import ./units { compared, length_text }
 
 // How much of a search is done between two looks at the keys. It takes a few milliseconds.
 const search_slice = 500_000
-
-// A change to one sample or experiment has its name.
-type Change =
-  | added(Text)
-  | edited(Text)
-  | deleted(Text)
-  | moved(Text)
-  | pinned(Text)
-  | unpinned(Text)
-  | instrument
-  | reordered
-
-// Returns what follows "Undid" or "Redid".
-fn Change.words(self) -> Text {
-  match self {
-    :added(name) => "adding {name}"
-    :edited(name) => "editing {name}"
-    :deleted(name) => "deleting {name}"
-    :moved(name) => "moving {name}"
-    :pinned(name) => "pinning {name}"
-    :unpinned(name) => "unpinning {name}"
-    :instrument => "changing the instrument"
-    :reordered => "reordering"
-  }
-}
 
 // A queue to go back to, and the change that going there undoes or redoes.
 type Version { queue: Frozen<Night>, selected: Size, change: Change }
@@ -141,13 +117,13 @@ pub fn App.step(edit self, direction: Direction) {
 
 // Every new change to the queue comes through here. It selects `focus`, or else stays on the same
 // line.
-fn App.change_to(edit self, take queue: Night, focus: Item?, done: Str, take change: Change) {
+fn App.change_to(edit self, take queue: Night, focus: Item?, take change: Change) {
   claim @queue() == queue
 
   if queue != @queue() {
     @history.push(@version(change))
     @undone.clear()
-    @replan(queue, done)
+    @replan(queue, change.announcement())
   }
 
   rows = @board.rows
@@ -177,22 +153,22 @@ pub fn App.move(edit self, direction: Direction) {
   item = @selected_item() else return
   var queue = copy @queue()
   moved = queue.move(item, direction)
-  @change_to(queue, moved, "Moved", :moved(@queue().name_of(item)))
+  @change_to(queue, moved, :moved(@queue().name_of(item)))
 }
 
 pub fn App.transfer(edit self, direction: Direction) {
   some(:experiment(place)) = @selected_item() else return
   var queue = copy @queue()
   moved = queue.transfer(place, direction)
-  done = "Now under {queue.samples[moved.sample].name}"
-  @change_to(queue, Item.experiment(moved), done, :moved(@queue().name_of(:experiment(place))))
+  change = Change.transferred(queue.name_of(:experiment(moved)), queue.samples[moved.sample].name)
+  @change_to(queue, Item.experiment(moved), change)
 }
 
 pub fn App.remove(edit self) {
   item = @selected_item() else return
   var queue = copy @queue()
   name = queue.remove(item)
-  @change_to(queue, none, "Deleted {name} (u undoes)", :deleted(name))
+  @change_to(queue, none, :deleted(name))
 }
 
 // Pins or unpins the selected sample, or the selected experiment's.
@@ -201,9 +177,8 @@ pub fn App.toggle_pin(edit self) {
   var queue = copy @queue()
   edit sample = queue.samples[item.sample_position()]
   sample.is_pinned = not sample.is_pinned
-  done = "{if sample.is_pinned { "Pinned" } else { "Unpinned" }} {sample.name}"
   change: Change = if sample.is_pinned { :pinned(sample.name) } else { :unpinned(sample.name) }
-  @change_to(queue, item, done, change)
+  @change_to(queue, item, change)
 }
 
 // It goes after the selected sample.
@@ -236,20 +211,14 @@ pub fn App.begin_settings(edit self) { @form = Form.for_instrument(@queue().inst
 pub fn App.submit_form(edit self) {
   var queue = copy @queue()
   edit filled = @form else return
-  focus = filled.apply(edit queue) catch problem {
+  change = filled.apply(edit queue) catch problem {
     filled.problem = problem
     return
   }
 
-  is_new = filled.subject is :new_sample(_) | :new_experiment(_)
+  focus = filled.item()
   @form = none
-  item = focus else return @change_to(queue, none, "Changed", :instrument)
-  name = copy queue.name_of(item)
-  if is_new {
-    @change_to(queue, item, "Added", :added(name))
-  } else {
-    @change_to(queue, item, "Changed", :edited(name))
-  }
+  @change_to(queue, focus, change)
 }
 
 pub fn App.undo(edit self) {
@@ -266,7 +235,7 @@ pub fn App.undo(edit self) {
   }
 
   @undone.push(@version(version.change))
-  @replan(copy version.queue.value, "Undid {version.change.words()}")
+  @replan(copy version.queue.value, "Undid {version.change.description()}")
   @selected = version.selected
 }
 
@@ -280,7 +249,7 @@ pub fn App.redo(edit self) {
 
   version = @undone.pop() else return
   @history.push(@version(version.change))
-  @replan(copy version.queue.value, "Redid {version.change.words()}")
+  @replan(copy version.queue.value, "Redid {version.change.description()}")
   @selected = version.selected
 }
 
@@ -320,7 +289,7 @@ fn App.undo_warning(self) -> Text? {
   others = @undone[..at].count(version => version.change is not :deleted(_))
   first = @undone.size - 1 - at
   advice = if first == 0 { "U brings it back" } else { "U redoes {changes_first(first, "other")}" }
-  "Undid {@undone[at].change.words()}{and_more(others)}. {advice}, q quits."
+  "Undid {@undone[at].change.description()}{and_more(others)}. {advice}, q quits."
 }
 
 fn App.deletion_warning(self) -> Text? {
@@ -407,7 +376,7 @@ pub fn App.accept_proposal(edit self) {
 
   :proposal(offered, _) = @page else return
   focus = @selected_item().map(item => offered.order.destination(item))
-  @change_to(copy offered.after.night, focus, "Reordered", :reordered)
+  @change_to(copy offered.after.night, focus, :reordered)
 }
 
 pub fn App.mark_saved(edit self) {

@@ -1,5 +1,6 @@
 // The forms for adding and editing: their fields, and how what's typed gets into the queue.
 import unicode
+import ./change { Change }
 import ./night {
   DegreesPerMinute, Experiment, Instrument, Item, Name, Night, Place, Range, Sample,
   any_temperature,
@@ -126,29 +127,38 @@ fn experiment_entries(experiment: Experiment) -> List<Entry> {
   ]
 }
 
-// Puts what was typed into the queue, and returns the item to select. Fails with Invalid.
-pub fn Form.apply(self, edit queue: Night) -> Item? {
+// Returns where the form's sample or experiment is, once the form has been applied.
+pub fn Form.item(self) -> Item? {
+  match @subject {
+    :new_sample(position) | :sample(position) => Item.sample(position)
+    :new_experiment(place) | :experiment(place) => Item.experiment(place)
+    :instrument => none
+  }
+}
+
+// Puts what was typed into the queue, or fails with Invalid.
+pub fn Form.apply(self, edit queue: Night) -> Change {
   match @subject {
     :new_sample(position) => {
       queue.samples.insert(position, @read_sample(false, []))
-      Item.sample(position)
+      :added(@name(:name))
     }
     :sample(position) => {
       was = queue.samples[position]
       queue.samples[position] = @read_sample(was.is_pinned, copy was.experiments)
-      Item.sample(position)
+      :edited(@name(:name))
     }
     :new_experiment(place) => {
       queue.samples[place.sample].experiments.insert(place.experiment, @read_experiment())
-      Item.experiment(place)
+      :added(@name(:name))
     }
     :experiment(place) => {
       queue.samples[place.sample].experiments[place.experiment] = @read_experiment()
-      Item.experiment(place)
+      :edited(@name(:name))
     }
     :instrument => {
       queue.instrument = @read_instrument()
-      none
+      :instrument
     }
   }
 }
