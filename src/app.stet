@@ -2,6 +2,7 @@
 import ./board { Board }
 import ./change { Change }
 import ./form { Form }
+import ./history { History, Snapshot, Way, can_undo_or_redo, queues_in }
 import ./night { Direction, Item, Night, Place }
 import ./proposal { Proposal }
 import ./proposal_page
@@ -12,9 +13,6 @@ import ./units { compared, length_text }
 
 // How much of a search is done between two looks at the keys. It takes a few milliseconds.
 const search_slice = 500_000
-
-// A queue to go back to, and the change that going there undoes or redoes.
-type Version { queue: Frozen<Night>, selected: Size, change: Change }
 
 // What the screen shows. During a search, that's the queue, but it can't be changed.
 pub type Page =
@@ -45,9 +43,7 @@ pub type App {
   pub readonly save_problem: Text? = none,
   // Whether the file no longer holds the queue that was last read or saved.
   pub readonly has_file_changed: Bool = false,
-  // Undo takes the last of `history`, and redo the last of `undone`.
-  history: List<Version> = [],
-  undone: List<Version> = [],
+  pub readonly history: History,
 }
   // **No change is forgotten.** Whatever changes the queue marks it as unsaved, until it's saved.
   claim every method except [mark_saved] {
@@ -56,49 +52,43 @@ pub type App {
     }
   }
 
+  // The next three claims are about the history. They exempt `replan`, which is only the second
+  // half of `change_to` and `retrace`: it puts a queue in place once they have updated the history.
+
   // Neither saving nor undoing hides that this run has changed the queue.
   claim every method except [replan] {
-    has_any(@history, @undone)
-      == (has_any(old @history, old @undone) or @board.plan.night != old @board.plan.night)
+    can_undo_or_redo(@history)
+      == (can_undo_or_redo(old @history) or @board.plan.night != old @board.plan.night)
   }
 
   // **Every change can be undone.** The queue that it replaces is put on top of the earlier ones.
-  claim every method except [undo, redo, replan] {
+  claim every method except [retrace, replan] {
     was = old @board.plan.night
-    queues_in(@history)
-      == queues_in(old @history) + if @board.plan.night == was { [] } else { [was] }
+    queues_in(@history.to_undo)
+      == queues_in(old @history.to_undo) + if @board.plan.night == was { [] } else { [was] }
   }
 
   // **What's undone can be redone until the next change,** so a redo never replaces later work.
-  claim every method except [undo, redo, replan] {
+  claim every method except [retrace, replan] {
     if @board.plan.night == old @board.plan.night {
-      @undone == old @undone
+      @history.to_redo == old @history.to_redo
     } else {
-      @undone.is_empty()
+      @history.to_redo.is_empty()
     }
   }
 
   // **No stale proposal.** One that's on the screen was made for the queue as it is now.
   claim if @page is :proposal(offered, _) { offered.before == @board.plan }
 
-spec fn queues_in(history: [Version]) -> [Night] { history.map(version => version.queue.value) }
-
-spec fn has_any(history: [Version], undone: [Version]) -> Bool { history.size + undone.size > 0 }
-
 pub fn App.new(take queue: Night) -> App {
-  claim result.queue() == queue and not result.has_changed() and not result.has_unsaved_changes
+  claim result.queue() == queue
+    and not result.history.has_edits()
+    and not result.has_unsaved_changes
 
-  App { board: Frozen.of(Board.new(queue)) }
+  App { board: Frozen.of(Board.new(queue)), history: History.new() }
 }
 
 pub fn App.queue(self) -> read Night { @board.plan.night }
-
-// Whether this run has changed the queue, even if that has since been saved or undone.
-pub fn App.has_changed(self) -> Bool {
-  claim result == has_any(@history, @undone)
-
-  not @history.is_empty() or not @undone.is_empty()
-}
 
 pub fn App.selected_item(self) -> Item? { @board.rows.get(@selected)?.item }
 
@@ -121,18 +111,13 @@ fn App.change_to(edit self, take queue: Night, focus: Item?, take change: Change
   claim @queue() == queue
 
   if queue != @queue() {
-    @history.push(@version(change))
-    @undone.clear()
+    @history.record(Snapshot { queue: Frozen.of(@queue()), selected: @selected, change })
     @replan(queue, change.announcement())
   }
 
   rows = @board.rows
   @selected =
     rows.find_where(row => some(row.item) == focus) else min(@selected, max(rows.size - 1, 0))
-}
-
-fn App.version(self, take change: Change) -> Version {
-  Version { queue: Frozen.of(@queue()), selected: @selected, change }
 }
 
 fn App.replan(edit self, take queue: Night, done: Str) {
@@ -221,50 +206,47 @@ pub fn App.submit_form(edit self) {
   @change_to(queue, focus, change)
 }
 
-pub fn App.undo(edit self) {
-  // It brings back the queue from before the last change, and keeps the present one to redo.
-  claim if (old @history).is_empty() {
-    has_same_queues(old self, self)
-  } else {
-    is_one_change_behind(self, old self)
+// Undoes or redoes one change.
+pub fn App.retrace(edit self, way: Way) {
+  // An undo brings back the queue from before the last change, and keeps the present one to redo.
+  claim if way is :undo {
+    if (old @history).to_undo.is_empty() {
+      has_same_queues(old self, self)
+    } else {
+      is_one_change_behind(self, old self)
+    }
   }
 
-  version = @history.pop() else {
-    @notice = "There's nothing to undo."
+  // A redo is the exact reverse of an undo.
+  claim if way is :redo {
+    if (old @history).to_redo.is_empty() {
+      has_same_queues(old self, self)
+    } else {
+      is_one_change_behind(old self, self)
+    }
+  }
+
+  snapshot = @history.retrace(way, @board.plan.night, @selected) else {
+    if way is :undo { @notice = "There's nothing to undo." }
     return
   }
 
-  @undone.push(@version(version.change))
-  @replan(copy version.queue.value, "Undid {version.change.description()}")
-  @selected = version.selected
-}
-
-pub fn App.redo(edit self) {
-  // It's the exact reverse of an undo.
-  claim if (old @undone).is_empty() {
-    has_same_queues(old self, self)
-  } else {
-    is_one_change_behind(old self, self)
-  }
-
-  version = @undone.pop() else return
-  @history.push(@version(version.change))
-  @replan(copy version.queue.value, "Redid {version.change.description()}")
-  @selected = version.selected
+  @replan(copy snapshot.queue.value, "{way.verb} {snapshot.change.description()}")
+  @selected = snapshot.selected
 }
 
 spec fn has_same_queues(a: App, b: App) -> Bool {
-  a.queue() == b.queue() and a.history == b.history and a.undone == b.undone
+  a.queue() == b.queue() and a.history == b.history
 }
 
 spec fn is_one_change_behind(earlier: App, later: App) -> Bool {
-  queues_in(later.history) == queues_in(earlier.history) + [earlier.queue()]
-    and queues_in(earlier.undone) == queues_in(later.undone) + [later.queue()]
+  queues_in(later.history.to_undo) == queues_in(earlier.history.to_undo) + [earlier.queue()]
+    and queues_in(earlier.history.to_redo) == queues_in(later.history.to_redo) + [later.queue()]
 }
 
 spec fn would_lose_work(state: App) -> Bool {
-  (any version in state.history { version.change is :deleted(_) })
-    or any version in state.undone { version.change is not :deleted(_) }
+  (any snapshot in state.history.to_undo { snapshot.change is :deleted(_) })
+    or any snapshot in state.history.to_redo { snapshot.change is not :deleted(_) }
 }
 
 // Returns whether to quit. Undo and redo end with the program, so this first warns of what they
@@ -285,18 +267,18 @@ pub fn App.ask_to_quit(edit self) -> Bool {
 }
 
 fn App.undo_warning(self) -> Text? {
-  at = try @undone.find_last_where(version => version.change is not :deleted(_))
-  others = @undone[..at].count(version => version.change is not :deleted(_))
-  first = @undone.size - 1 - at
+  at = try @history.to_redo.find_last_where(snapshot => snapshot.change is not :deleted(_))
+  others = @history.to_redo[..at].count(snapshot => snapshot.change is not :deleted(_))
+  first = @history.to_redo.size - 1 - at
   advice = if first == 0 { "U brings it back" } else { "U redoes {changes_first(first, "other")}" }
-  "Undid {@undone[at].change.description()}{and_more(others)}. {advice}, q quits."
+  "Undid {@history.to_redo[at].change.description()}{and_more(others)}. {advice}, q quits."
 }
 
 fn App.deletion_warning(self) -> Text? {
-  at = try @history.find_last_where(version => version.change is :deleted(_))
-  :deleted(name) = @history[at].change else panic("it's a deletion")
-  others = @history[..at].count(version => version.change is :deleted(_))
-  first = @history.size - 1 - at
+  at = try @history.to_undo.find_last_where(snapshot => snapshot.change is :deleted(_))
+  :deleted(name) = @history.to_undo[at].change else panic("it's a deletion")
+  others = @history.to_undo[..at].count(snapshot => snapshot.change is :deleted(_))
+  first = @history.to_undo.size - 1 - at
   advice = if first == 0 { "u undoes" } else { "u undoes {changes_first(first, "later")}" }
   "Deleted {name}{and_more(others)}. {advice}, q quits."
 }

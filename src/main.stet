@@ -68,7 +68,7 @@ fn save_or_print(path: Path, edit state: App) {
   // **A changed queue ends in the file or printed.** An earlier save isn't enough.
   claim state.queue() == (old state).queue()
   claim if succeeds { not state.has_unsaved_changes }
-  claim if succeeds and (old state).has_changed() {
+  claim if succeeds and (old state).history.has_edits() {
     (any queue_file.save(_, queue) returned _ { queue == state.queue() })
       or any queue_file.read_again(_) returned found { found == some(state.queue()) }
   }
@@ -77,13 +77,13 @@ fn save_or_print(path: Path, edit state: App) {
     any Console.print(text) returned _ { text == state.queue().to_json() }
   }
 
-  claim if not (old state).has_changed() and not (old state).has_unsaved_changes {
+  claim if not (old state).history.has_edits() and not (old state).has_unsaved_changes {
     queue_file.save never called and Console.print never called
   }
 
   (if state.has_unsaved_changes {
     save_changes(path, edit state)
-  } else if state.has_changed() {
+  } else if state.history.has_edits() {
     queue_file.confirm_saved(path, state.queue())
   }) catch problem {
     Console.print(state.queue().to_json())

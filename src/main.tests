@@ -541,7 +541,7 @@ test "a change is saved if the file is as this copy left it, and otherwise never
         }
         :undo => {
           process.type_text("u")
-          ours.undo()
+          ours.retrace(:undo)
         }
         :another_saves(choice) => {
           in_file = choices[choice % choices.size]

@@ -111,8 +111,8 @@ fn queue_keys(edit state: App) {
   if ui.is_pressed(:char('>')) { state.transfer(:down) }
   if ui.is_pressed(:char('d')) or ui.is_pressed(:delete) { state.remove() }
   if ui.is_pressed(:char('p')) { state.toggle_pin() }
-  if ui.is_pressed(:char('u')) { state.undo() }
-  if ui.is_pressed(:char('U')) { state.redo() }
+  if ui.is_pressed(:char('u')) { state.retrace(:undo) }
+  if ui.is_pressed(:char('U')) { state.retrace(:redo) }
   if ui.is_pressed(:char('r')) { state.show_sheet() }
   if ui.is_pressed(:char('o')) { state.begin_search() }
 }
