@@ -6,6 +6,7 @@ import ./history { History, Snapshot, Way, can_undo_or_redo, queues_in }
 import ./night { Direction, Item, Night, Place }
 import ./proposal { Proposal }
 import ./proposal_page
+import ./quit_warning { would_lose_work }
 import ./schedule { Plan, Run }
 import ./search { Search, max_experiments, max_samples }
 import ./sheet
@@ -244,51 +245,17 @@ spec fn is_one_change_behind(earlier: App, later: App) -> Bool {
     and queues_in(earlier.history.to_redo) == queues_in(later.history.to_redo) + [later.queue()]
 }
 
-spec fn would_lose_work(state: App) -> Bool {
-  (any snapshot in state.history.to_undo { snapshot.change is :deleted(_) })
-    or any snapshot in state.history.to_redo { snapshot.change is not :deleted(_) }
-}
-
-// Returns whether to quit. Undo and redo end with the program, so this first warns of what they
-// could restore.
+// Returns whether to quit. If that would lose work, it takes a second request straight after.
 pub fn App.ask_to_quit(edit self) -> Bool {
   // **Quitting loses no work without a warning,** whether that was deleted or undone.
-  claim result == (old @quit_warning is not none or not would_lose_work(old self))
+  claim result == (old @quit_warning is not none or not would_lose_work(old @history))
   claim result or @quit_warning is not none
 
   if @quit_warning is not none { return true }
-  var warnings = List<Text>()
-  if @undo_warning() is some(warning) { warnings.push(warning) }
-  if @deletion_warning() is some(warning) { warnings.push(warning) }
-  if warnings.is_empty() { return true }
-  @quit_warning = warnings.join("\n")
+  warning = quit_warning.text(@history) else return true
+  @quit_warning = warning
   @show_queue()
   false
-}
-
-fn App.undo_warning(self) -> Text? {
-  at = try @history.to_redo.find_last_where(snapshot => snapshot.change is not :deleted(_))
-  others = @history.to_redo[..at].count(snapshot => snapshot.change is not :deleted(_))
-  first = @history.to_redo.size - 1 - at
-  advice = if first == 0 { "U brings it back" } else { "U redoes {changes_first(first, "other")}" }
-  "Undid {@history.to_redo[at].change.description()}{and_more(others)}. {advice}, q quits."
-}
-
-fn App.deletion_warning(self) -> Text? {
-  at = try @history.to_undo.find_last_where(snapshot => snapshot.change is :deleted(_))
-  :deleted(name) = @history.to_undo[at].change else panic("it's a deletion")
-  others = @history.to_undo[..at].count(snapshot => snapshot.change is :deleted(_))
-  first = @history.to_undo.size - 1 - at
-  advice = if first == 0 { "u undoes" } else { "u undoes {changes_first(first, "later")}" }
-  "Deleted {name}{and_more(others)}. {advice}, q quits."
-}
-
-fn and_more(count: Size) -> Text {
-  if count == 0 { "" } else { " and {count} more" }
-}
-
-fn changes_first(count: Size, kind: Str) -> Text {
-  "{count} {kind} {if count == 1 { "change" } else { "changes" }} first"
 }
 
 pub fn App.dismiss_warning(edit self) { @quit_warning = none }
