@@ -5,10 +5,10 @@ import ./form { Form }
 import ./history { History, Snapshot, Way, can_undo_or_redo, queues_in }
 import ./night { Direction, Item, Night, Place }
 import ./proposal { Proposal }
-import ./proposal_page
+import ./proposal_text
 import ./quit_warning { would_lose_work }
 import ./schedule { Plan, Run }
-import ./search { Search, max_experiments, max_samples }
+import ./search { Search }
 import ./sheet
 import ./units { compared, length_text }
 
@@ -16,11 +16,7 @@ import ./units { compared, length_text }
 const search_slice = 500_000
 
 // What the screen shows. During a search, that's the queue, but it can't be changed.
-pub type Page =
-  | queue
-  | sheet
-  | searching(Frozen<Search>)
-  | proposal(Frozen<Proposal>, tried_every_order: Bool)
+pub type Page = queue | sheet | searching(Frozen<Search>) | proposal(Frozen<Proposal>)
 
 // The text of the run sheet or the proposal, wrapped to `width` columns.
 pub data WrappedText { width: Size, lines: Frozen<List<Text>> }
@@ -79,7 +75,7 @@ pub type App {
   }
 
   // **No stale proposal.** One that's on the screen was made for the queue as it is now.
-  claim if @page is :proposal(offered, _) { offered.before == @board.plan }
+  claim if @page is :proposal(offered) { offered.before == @board.plan }
 
 pub fn App.new(take queue: Night) -> App {
   claim result.queue() == queue
@@ -261,7 +257,7 @@ pub fn App.ask_to_quit(edit self) -> Bool {
 pub fn App.dismiss_warning(edit self) { @quit_warning = none }
 
 fn App.show(edit self, take page: Page) {
-  proved require if page is :proposal(offered, _) { offered.before == @board.plan }
+  proved require if page is :proposal(offered) { offered.before == @board.plan }
 
   @page = page
   @page_text = none
@@ -277,8 +273,7 @@ pub fn App.fit_page(edit self, width: Size) {
   if @page_text?.width == some(width) { return }
   text = match @page {
     :sheet => sheet.to_text(@board.plan, width)
-    :proposal(offered, tried_every_order) =>
-      proposal_page.to_text(offered.value, tried_every_order, width)
+    :proposal(offered) => proposal_text.page(offered.value, width)
     :queue | :searching(_) => return
   }
 
@@ -291,8 +286,7 @@ pub fn App.begin_search(edit self) {
   claim @queue() == (old self).queue()
 
   if search.is_too_large(@queue()) {
-    @notice =
-      "Too many to order: the limit is {max_samples} samples and {max_experiments} experiments."
+    @notice = proposal_text.too_large()
     return
   }
 
@@ -306,24 +300,21 @@ pub fn App.continue_search(edit self) {
 
   :searching(paused) = @page else return
   var running = copy paused.value
-  if not running.proceed(search_slice) { return @show(:searching(Frozen.of(running))) }
-  if not running.has_found_better {
-    @notice = "No better order found."
-    if not running.tries_every_order() { @notice += " {proposal_page.partial_search_note}" }
-    return @show(:queue)
+  if not running.proceed(search_slice) {
+    @show(:searching(Frozen.of(running)))
+  } else if running.proposal(@board.plan) is some(offered) {
+    @show(:proposal(Frozen.of(offered)))
+  } else {
+    @notice = proposal_text.none_found(running)
+    @show(:queue)
   }
-
-  offered = Proposal.checked(@board.plan, running.best)
-    else panic("the search only keeps an order that's allowed and better")
-  @show(:proposal(Frozen.of(offered), running.tries_every_order()))
 }
 
 pub fn App.accept_proposal(edit self) {
   // **What was shown is what runs.** The night gets the very plan that was proposed.
-  claim @board.plan
-    == if old @page is :proposal(offered, _) { offered.after } else { old @board.plan }
+  claim @board.plan == if old @page is :proposal(offered) { offered.after } else { old @board.plan }
 
-  :proposal(offered, _) = @page else return
+  :proposal(offered) = @page else return
   focus = @selected_item().map(item => offered.order.destination(item))
   @change_to(copy offered.after.night, focus, :reordered)
 }

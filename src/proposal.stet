@@ -7,7 +7,13 @@ import ./schedule { Plan }
 import ./score { improves_on, is_better }
 
 // `after` is the plan for `before`'s queue in this order.
-pub type Proposal { pub readonly before: Plan, pub readonly order: Order, pub readonly after: Plan }
+pub type Proposal {
+  pub readonly before: Plan,
+  pub readonly order: Order,
+  pub readonly after: Plan,
+  // If the search didn't, a better order may exist.
+  pub readonly tried_every_order: Bool,
+}
   // **An allowed order.** Each sample is there once, with its own experiments in an allowed order.
   claim is_allowed(@before.night, @order) and is_arranged(@before.night, @order, @after.night)
   // **Nothing is lost,** and no sample meets its temperatures in another order.
@@ -68,7 +74,11 @@ spec fn is_arranged(before: Night, order: Order, after: Night) -> Bool {
 spec fn temperatures(sample: Sample) -> [Int] { sample.experiments.map(item => item.temperature) }
 
 // Returns none unless the order is allowed, and better than the present one.
-pub fn Proposal.checked(take before: Plan, take order: Order) -> Proposal? {
+pub fn Proposal.checked(
+  take before: Plan,
+  take order: Order,
+  tried_every_order: Bool,
+) -> Proposal? {
   claim if result is some(proposal) { proposal.before == before and proposal.order == order }
 
   if not has_allowed_places(before.night, order) { return none }
@@ -77,7 +87,7 @@ pub fn Proposal.checked(take before: Plan, take order: Order) -> Proposal? {
   if not improves_on(after, before) { return none }
   proof loses_nothing(before.night, order, after.night)
   proof keeps_temperatures(before.night, order, after.night)
-  Proposal { before, order, after }
+  Proposal { before, order, after, tried_every_order }
 }
 
 fn has_allowed_places(queue: Night, order: Order) -> Bool {

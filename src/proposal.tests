@@ -11,7 +11,7 @@ test "of any rearrangements, just those that are allowed and better pass the che
     is_good = allowed.has(arranged)
       and ordering_model.keeps_pinned_runs(queue, arranged)
       and badness(arranged) < badness(queue)
-    proposal = Proposal.checked(Plan.new(queue), order)
+    proposal = Proposal.checked(Plan.new(queue), order, tried_every_order: true)
     expect proposal?.after.night == if is_good { some(arranged) } else { none }
 
     order = Order.present(queue)
@@ -23,7 +23,7 @@ test "of any rearrangements, just those that are allowed and better pass the che
 test "an order that drops, repeats or invents something is refused" {
   present = Plan.new(example_night())
   var order = Order { ..Order.present(example_night()), samples: [2, 0, 1, 3, 4] }
-  expect Proposal.checked(present, order) is not none
+  expect Proposal.checked(present, order, tried_every_order: true) is not none
   match each(0..6) {
     0 => order.samples = [2, 0, 1, 3]
     1 => order.samples = [2, 0, 1, 4, 4]
@@ -33,5 +33,5 @@ test "an order that drops, repeats or invents something is refused" {
     else => order.experiments.truncate(4)
   }
 
-  expect Proposal.checked(present, order) is none
+  expect Proposal.checked(present, order, tried_every_order: true) is none
 }

@@ -1,6 +1,7 @@
 // Looks for a better order, a little at a time, so that the screen can answer keys in between.
 import ./night { Night }
 import ./order { Freedom, Move, Order }
+import ./proposal { Proposal }
 import ./schedule { Plan }
 import ./score { Score }
 import ./scorer { Scorer }
@@ -63,6 +64,13 @@ pub fn Search.proceed(edit self, work: Size) -> Bool {
   }
 
   false
+}
+
+// Returns the best order so far, unless that's the present one. `present` is as for `Search.new`.
+pub fn Search.proposal(self, present: Plan) -> Proposal? {
+  if not @has_found_better { return none }
+  Proposal.checked(present, @best, @tries_every_order())
+    else panic("the search only keeps an order that's allowed and better")
 }
 
 fn Search.next_order(edit self) -> Order? {

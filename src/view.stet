@@ -21,7 +21,7 @@ pub fn show(edit state: App) {
     :queue => queue_page(edit state)
     :sheet => sheet_page(edit state)
     :searching(_) => search_page(edit state)
-    :proposal(_, _) => proposal_page(edit state)
+    :proposal(_) => proposal_page(edit state)
   }
 
   // This sees even the keys that do nothing, and those that the table takes.

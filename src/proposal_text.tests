@@ -6,11 +6,11 @@ fn proposal_for(queue: Night) -> Proposal? {
   present = Plan.new(queue)
   var search = Search.new(present)
   while not search.proceed(100_000) {}
-  Proposal.checked(present, search.best)
+  search.proposal(present)
 }
 
 test "the example's page has what changes, each group's minutes and the new order" {
-  expect to_text(proposal_for(example_night()) else panic("there's none"), true, 79) == """
+  expect page(proposal_for(example_night()) else panic("there's none"), 79) == """
     Better order: left out 3 → 2, setup 3h50 → 3h40.
 
     Now runs  Sample    Group
@@ -48,20 +48,20 @@ test "the page says just what the printed run sheets do, before and after" (seed
   is_small = each(true, false)
   queue = if is_small { trial_evening(seed, 4, 8) } else { trial_evening(seed, 12, 24) }
   proposal = proposal_for(queue) else return
-  page = to_text(proposal, is_small, 1000)
+  shown = page(proposal, 1000)
   (before, after) = (sheet.to_text(Plan.new(queue)), sheet.to_text(Plan.new(proposal.after.night)))
   (was_out, is_out) = (rows_under(before, "Left out"), rows_under(after, "Left out"))
   (was_setup, is_setup) = (before.words().list()[7], after.words().list()[7])
   left_out = compared("{was_out.size}", "{is_out.size}")
-  expect page.lines()[0]
+  expect shown.lines()[0]
     == "Better order: left out {left_out}, setup {compared(was_setup, is_setup)}."
 
   gained = was_out.filter(row => is_out.all(other => other[0] != row[0])).map(row => copy row[..3])
   lost = is_out.filter(row => was_out.all(other => other[0] != row[0]))
-  expect rows_under(page, "Now runs").sorted() == gained.sorted()
-  expect rows_under(page, "No longer runs") == lost
-  expect page.contains("Now runs") == (gained.size > 0)
-  expect page.contains("No longer runs") == (lost.size > 0)
+  expect rows_under(shown, "Now runs").sorted() == gained.sorted()
+  expect rows_under(shown, "No longer runs") == lost
+  expect shown.contains("Now runs") == (gained.size > 0)
+  expect shown.contains("No longer runs") == (lost.size > 0)
 
   charged = rows_under(after, "Group").filter(row => row[0] != "Total").map(row => {
     was = rows_under(before, "Group")
@@ -71,10 +71,10 @@ test "the page says just what the printed run sheets do, before and after" (seed
     line
   })
 
-  expect rows_under(page, "Group").sorted() == charged.sorted()
+  expect rows_under(shown, "Group").sorted() == charged.sorted()
 
   // What's measured comes in the order that's listed.
-  listed = rows_under(page.replace(",", ""), "New order").flat_map(row => copy row[1..])
+  listed = rows_under(shown.replace(",", ""), "New order").flat_map(row => copy row[1..])
   measured = rows_under(after, "Time").filter(row => row[2] == "Measure").map(row => row[3])
   expect listed.filter(name => is_out.all(row => row[0] != name)) == measured
   expect listed.size == measured.size + is_out.size

@@ -1,16 +1,26 @@
-// A proposal in words: what it gains, what it costs, and the new order.
+// The answer to o in words: a proposal's page, or the status line that says why there's none.
 import ./charges
 import ./night { Place }
 import ./proposal { Proposal }
 import ./schedule { Plan }
+import ./search { Search, max_experiments, max_samples }
 import ./sheet { Table }
 import ./units { compared, length_text }
 
-pub const partial_search_note = "Not every order was tried."
+const partial_search_note = "Not every order was tried."
 
-// Returns the whole page, to show in `width` columns.
-pub fn to_text(proposal: Proposal, tried_every_order: Bool, width: Size) -> Text {
-  note = if tried_every_order { "" } else { "{partial_search_note}\n" }
+pub fn too_large() -> Text {
+  "Too many to order: the limit is {max_samples} samples and {max_experiments} experiments."
+}
+
+pub fn none_found(finished: Search) -> Text {
+  note = if finished.tries_every_order() { "" } else { " {partial_search_note}" }
+  "No better order found.{note}"
+}
+
+// Returns what the proposal gains, what it costs and the new order, to show in `width` columns.
+pub fn page(proposal: Proposal, width: Size) -> Text {
+  note = if proposal.tried_every_order { "" } else { "{partial_search_note}\n" }
   var sections: List<Text> = ["{heading(proposal.before, proposal.after)}\n{note}"]
   for table in [gains(proposal), losses(proposal), minutes(proposal), new_order(proposal.after)] {
     // The first row has the titles.
