@@ -4,8 +4,9 @@ import ./night { Place }
 import ./proposal { Proposal }
 import ./schedule { Plan }
 import ./search { Search, max_experiments, max_samples }
-import ./sheet { Table }
+import ./sheet
 import ./units { compared, length_text }
+import ./text_table
 
 const partial_search_note = "Not every order was tried."
 
@@ -36,16 +37,16 @@ fn heading(before: Plan, after: Plan) -> Text {
   "Better order: left out {left_out}, setup {setup}."
 }
 
-fn gains(proposal: Proposal) -> Table {
+fn gains(proposal: Proposal) -> text_table.Table {
   var rows: List<List<Text>> = [["Now runs", "Sample", "Group"]]
   for run in proposal.after.runs {
     if not runs_at_present(proposal, run.place) { rows.push(names(proposal.after, run.place)) }
   }
 
-  Table { rows, align: [] }
+  text_table.Table { rows, align: [] }
 }
 
-fn losses(proposal: Proposal) -> Table {
+fn losses(proposal: Proposal) -> text_table.Table {
   var rows: List<List<Text>> = [["No longer runs", "Sample", "Group", "Why"]]
   for item in proposal.after.left_out {
     if runs_at_present(proposal, item.place) {
@@ -53,7 +54,7 @@ fn losses(proposal: Proposal) -> Table {
     }
   }
 
-  Table { rows, align: [] }
+  text_table.Table { rows, align: [] }
 }
 
 // `place` is in the new order.
@@ -68,7 +69,7 @@ fn names(plan: Plan, place: Place) -> List<Text> {
 }
 
 // A group is spelled as it first is in the queue, so its name comes from the new plan.
-fn minutes(proposal: Proposal) -> Table {
+fn minutes(proposal: Proposal) -> text_table.Table {
   new_charges = charges.by_group(proposal.after)
   var rows: List<List<Text>> = [["Group", "Minutes charged"]]
   for key, before in charges.by_group(proposal.before) {
@@ -76,14 +77,14 @@ fn minutes(proposal: Proposal) -> Table {
     rows.push([after.group, "{before.minutes()} → {after.minutes()}"])
   }
 
-  Table { rows, align: [] }
+  text_table.Table { rows, align: [] }
 }
 
-fn new_order(plan: Plan) -> Table {
+fn new_order(plan: Plan) -> text_table.Table {
   var rows: List<List<Text>> = [["New order", "Experiments"]]
   for sample in plan.night.samples {
     rows.push([sample.name, sample.experiments.map(experiment => experiment.name).join(", ")])
   }
 
-  Table { rows, align: [] }
+  text_table.Table { rows, align: [] }
 }

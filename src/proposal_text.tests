@@ -1,4 +1,5 @@
 import ./testing/fixtures { example_night, trial_evening }
+import ./testing/reading { table_rows }
 import ./night { Night }
 import ./search { Search }
 
@@ -36,13 +37,6 @@ test "the example's page has what changes, each group's minutes and the new orde
     """
 }
 
-// Returns the words in each row of the table that begins with this title, or no rows if it's
-// absent.
-fn rows_under(text: Str, title: Str) -> List<List<Text>> {
-  table = text.split_text("\n\n").first_where(part => part.starts_with(title)) else return []
-  table.lines()[1..].map(line => line.words().map(word => Text(word)))
-}
-
 test "the page says just what the printed run sheets do, before and after" (seed: u64) {
   set_time_limit(120s)
   is_small = each(true, false)
@@ -50,7 +44,7 @@ test "the page says just what the printed run sheets do, before and after" (seed
   proposal = proposal_for(queue) else return
   shown = page(proposal, 1000)
   (before, after) = (sheet.to_text(Plan.new(queue)), sheet.to_text(Plan.new(proposal.after.night)))
-  (was_out, is_out) = (rows_under(before, "Left out"), rows_under(after, "Left out"))
+  (was_out, is_out) = (table_rows(before, "Left out"), table_rows(after, "Left out"))
   (was_setup, is_setup) = (before.words().list()[7], after.words().list()[7])
   left_out = compared("{was_out.size}", "{is_out.size}")
   expect shown.lines()[0]
@@ -58,24 +52,24 @@ test "the page says just what the printed run sheets do, before and after" (seed
 
   gained = was_out.filter(row => is_out.all(other => other[0] != row[0])).map(row => copy row[..3])
   lost = is_out.filter(row => was_out.all(other => other[0] != row[0]))
-  expect rows_under(shown, "Now runs").sorted() == gained.sorted()
-  expect rows_under(shown, "No longer runs") == lost
+  expect table_rows(shown, "Now runs").sorted() == gained.sorted()
+  expect table_rows(shown, "No longer runs") == lost
   expect shown.contains("Now runs") == (gained.size > 0)
   expect shown.contains("No longer runs") == (lost.size > 0)
 
-  charged = rows_under(after, "Group").filter(row => row[0] != "Total").map(row => {
-    was = rows_under(before, "Group")
+  charged = table_rows(after, "Group").filter(row => row[0] != "Total").map(row => {
+    was = table_rows(before, "Group")
         .first_where(other => { charges.group_key(other[0]) == charges.group_key(row[0]) })
       else panic("the group is new")
     line: List<Text> = [row[0], was[4], "→", row[4]]
     line
   })
 
-  expect rows_under(shown, "Group").sorted() == charged.sorted()
+  expect table_rows(shown, "Group").sorted() == charged.sorted()
 
   // What's measured comes in the order that's listed.
-  listed = rows_under(shown.replace(",", ""), "New order").flat_map(row => copy row[1..])
-  measured = rows_under(after, "Time").filter(row => row[2] == "Measure").map(row => row[3])
+  listed = table_rows(shown.replace(",", ""), "New order").flat_map(row => copy row[1..])
+  measured = table_rows(after, "Time").filter(row => row[2] == "Measure").map(row => row[3])
   expect listed.filter(name => is_out.all(row => row[0] != name)) == measured
   expect listed.size == measured.size + is_out.size
 }

@@ -2,13 +2,13 @@
 part sheet_rules
 
 import unicode
-import extra/prompt/tables
 import ./charges
 import ./night { Instrument, Night }
 import ./nucleus { Nucleus }
 import ./schedule { Plan }
 import ./setup { can_lift, is_wait_for, is_within }
 import ./units { Celsius, Time, celsius_text, clock_text, length_text }
+import ./text_table
 
 pub type Action =
   | change_temperature(from: Celsius, to: Celsius)
@@ -177,15 +177,13 @@ pub fn summary(plan: Plan) -> Text {
   "{hours}: {length_text(used)} used, {length_text(plan.setup_minutes())} of it setup, {free} free"
 }
 
-pub data Table { rows: List<List<Text>>, align: List<unicode.Align> }
-
-fn steps_table(plan: Plan) -> Table {
+fn steps_table(plan: Plan) -> text_table.Table {
   var rows: List<List<Text>> = [["Time", "Takes", "Step", "Group"]]
   for step in all_steps(plan) { rows.push(cells(plan, step)) }
-  Table { rows, align: [:left, :right] }
+  text_table.Table { rows, align: [:left, :right] }
 }
 
-fn charges_table(plan: Plan) -> Table {
+fn charges_table(plan: Plan) -> text_table.Table {
   used = plan.minutes_used()
   waiting = plan.setup_minutes()
   total = charges.Charge { group: "Total", setup: waiting, measuring: used - waiting }
@@ -201,30 +199,17 @@ fn charges_table(plan: Plan) -> Table {
     ])
   }
 
-  Table { rows, align: [:left, :right, :right, :right, :right, :right] }
+  text_table.Table { rows, align: [:left, :right, :right, :right, :right, :right] }
 }
 
-fn left_out_table(plan: Plan) -> Table {
+fn left_out_table(plan: Plan) -> text_table.Table {
   var rows: List<List<Text>> = [["Left out", "Sample", "Group", "Why"]]
   for item in plan.left_out {
     sample = plan.sample(item.place)
     rows.push([plan.experiment(item.place).name, sample.name, sample.group, item.reason.label])
   }
 
-  Table { rows, align: [] }
-}
-
-// A table that's too wide has its widest cells wrapped, so that its columns still line up.
-pub fn Table.to_text(self, width: Size?) -> Text {
-  text = unicode.format_table(@rows, @align)
-  limit = width else return text
-  if text.lines().all(line => unicode.display_width(line) <= limit) { return text }
-  tables.render(@rows, tables.Options {
-    border: :borderless,
-    align: @align,
-    width: limit,
-    has_header: false,
-  })
+  text_table.Table { rows, align: [] }
 }
 
 // Returns the whole sheet as plain text, to print and pin up, or to show in `width` columns.

@@ -1,6 +1,7 @@
 import ./testing/fixtures {
   DrawnNight, at, example_night, experiment, ice_night, lone_night, small_night,
 }
+import ./testing/reading { table_rows }
 import ./night { Experiment, Place, Range, Sample }
 
 test "the sheet has the steps, the charges and what's left out" {
@@ -53,12 +54,6 @@ test "Weiß and Weiss are charged as one group, but a doubled space makes anothe
 }
 
 fn has(range: Range, temperature: Int) -> Bool { range.low <= temperature <= range.high }
-
-// Returns the words of each row of the printed table that begins with this heading.
-fn table_rows(text: Str, heading: Str) -> List<List<Str>> {
-  section = text.split_text("\n\n").first_where(part => part.starts_with(heading)) else return []
-  section.lines()[1..].map(line => line.words().list())
-}
 
 fn minutes_in(length: Str) -> Int { units.parse_length(length) else panic("not a length") }
 
