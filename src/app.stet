@@ -1,25 +1,17 @@
 // The state of the interface, and what the manager can do to it.
+part app_pages
+
 import ./board { Board }
 import ./change { Change }
 import ./form { Form }
 import ./history { History, Snapshot, Way, can_undo_or_redo, queues_in }
 import ./night { Direction, Item, Night, Place }
-import ./proposal { Proposal }
+import ./page { Page, WrappedText }
 import ./proposal_text
 import ./quit_warning { would_lose_work }
 import ./schedule { Plan, Run }
 import ./search { Search }
-import ./sheet
 import ./units { compared, length_text }
-
-// How much of a search is done between two looks at the keys. It takes a few milliseconds.
-const search_slice = 500_000
-
-// What the screen shows. During a search, that's the queue, but it can't be changed.
-pub type Page = queue | sheet | searching(Frozen<Search>) | proposal(Frozen<Proposal>)
-
-// The text of the run sheet or the proposal, wrapped to `width` columns.
-pub data WrappedText { width: Size, lines: Frozen<List<Text>> }
 
 // What's large is frozen, since the whole App is copied for each key.
 pub type App {
@@ -255,69 +247,6 @@ pub fn App.ask_to_quit(edit self) -> Bool {
 }
 
 pub fn App.dismiss_warning(edit self) { @quit_warning = none }
-
-fn App.show(edit self, take page: Page) {
-  proved require if page is :proposal(offered) { offered.before == @board.plan }
-
-  @page = page
-  @page_text = none
-}
-
-pub fn App.show_sheet(edit self) { @show(:sheet) }
-
-// This drops any search or proposal.
-pub fn App.show_queue(edit self) { @show(:queue) }
-
-// The page is only laid out again if the width has changed.
-pub fn App.fit_page(edit self, width: Size) {
-  if @page_text?.width == some(width) { return }
-  text = match @page {
-    :sheet => sheet.to_text(@board.plan, width)
-    :proposal(offered) => proposal_text.page(offered.value, width)
-    :queue | :searching(_) => return
-  }
-
-  var lines = List<Text>()
-  for line in text.lines() { lines.push(line) }
-  @page_text = WrappedText { width, lines: Frozen.of(lines) }
-}
-
-pub fn App.begin_search(edit self) {
-  claim @queue() == (old self).queue()
-
-  if search.is_too_large(@queue()) {
-    @notice = proposal_text.too_large()
-    return
-  }
-
-  @notice.clear()
-  @show(:searching(Frozen.of(Search.new(@board.plan))))
-  @continue_search()  // Most searches are over before the screen is next drawn.
-}
-
-pub fn App.continue_search(edit self) {
-  claim @queue() == (old self).queue()
-
-  :searching(paused) = @page else return
-  var running = copy paused.value
-  if not running.proceed(search_slice) {
-    @show(:searching(Frozen.of(running)))
-  } else if running.proposal(@board.plan) is some(offered) {
-    @show(:proposal(Frozen.of(offered)))
-  } else {
-    @notice = proposal_text.none_found(running)
-    @show(:queue)
-  }
-}
-
-pub fn App.accept_proposal(edit self) {
-  // **What was shown is what runs.** The night gets the very plan that was proposed.
-  claim @board.plan == if old @page is :proposal(offered) { offered.after } else { old @board.plan }
-
-  :proposal(offered) = @page else return
-  focus = @selected_item().map(item => offered.order.destination(item))
-  @change_to(copy offered.after.night, focus, :reordered)
-}
 
 pub fn App.mark_saved(edit self) {
   @has_unsaved_changes = false
