@@ -1,5 +1,5 @@
-// The state of the interface, and what the manager can do to it.
-part app_pages
+// The state of the interface, and the rules that every change to the queue has to keep.
+part app_editing, app_pages
 
 import ./board { Board }
 import ./change { Change }
@@ -121,78 +121,6 @@ fn App.replan(edit self, take queue: Night, done: Str) {
 fn difference(before: Plan, after: Plan) -> Text {
   setup = compared(length_text(before.setup_minutes()), length_text(after.setup_minutes()))
   "Setup {setup}, left out {compared("{before.left_out.size}", "{after.left_out.size}")}."
-}
-
-pub fn App.move(edit self, direction: Direction) {
-  item = @selected_item() else return
-  var queue = copy @queue()
-  moved = queue.move(item, direction)
-  @change_to(queue, moved, :moved(@queue().name_of(item)))
-}
-
-pub fn App.transfer(edit self, direction: Direction) {
-  some(:experiment(place)) = @selected_item() else return
-  var queue = copy @queue()
-  moved = queue.transfer(place, direction)
-  change = Change.transferred(queue.name_of(:experiment(moved)), queue.samples[moved.sample].name)
-  @change_to(queue, Item.experiment(moved), change)
-}
-
-pub fn App.remove(edit self) {
-  item = @selected_item() else return
-  var queue = copy @queue()
-  name = queue.remove(item)
-  @change_to(queue, none, :deleted(name))
-}
-
-// Pins or unpins the selected sample, or the selected experiment's.
-pub fn App.toggle_pin(edit self) {
-  item = @selected_item() else return
-  var queue = copy @queue()
-  edit sample = queue.samples[item.sample_position()]
-  sample.is_pinned = not sample.is_pinned
-  change: Change = if sample.is_pinned { :pinned(sample.name) } else { :unpinned(sample.name) }
-  @change_to(queue, item, change)
-}
-
-// It goes after the selected sample.
-pub fn App.begin_sample(edit self) {
-  position = if @selected_item() is some(item) { item.sample_position() + 1 } else { 0 }
-  @form = Form.for_new_sample(position)
-}
-
-// It goes after the selected experiment, or last under the selected sample.
-pub fn App.begin_experiment(edit self) {
-  place = match @selected_item() {
-    some(:experiment(selected)) => Place { ..selected, experiment: selected.experiment + 1 }
-    some(:sample(sample)) => Place { sample, experiment: @queue().samples[sample].experiments.size }
-    none => {
-      @notice = "An experiment needs a sample. Press s to add one."
-      return
-    }
-  }
-
-  @form = Form.for_new_experiment(@queue(), place)
-}
-
-pub fn App.begin_edit(edit self) {
-  if @selected_item() is some(item) { @form = Form.for_item(@queue(), item) }
-}
-
-pub fn App.begin_settings(edit self) { @form = Form.for_instrument(@queue().instrument) }
-
-// If a field is wrong, the form stays open and says so.
-pub fn App.submit_form(edit self) {
-  var queue = copy @queue()
-  edit filled = @form else return
-  change = filled.apply(edit queue) catch problem {
-    filled.problem = problem
-    return
-  }
-
-  focus = filled.item()
-  @form = none
-  @change_to(queue, focus, change)
 }
 
 // Undoes or redoes one change.
