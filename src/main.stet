@@ -8,7 +8,7 @@ import terminal
 import extra/term_ui as ui
 import ./app { App }
 import ./night { Night }
-import ./queue_file { Problem, QueueFile, Versions }
+import ./queue_file { Expectation, Expected, Problem }
 import ./schedule { Plan }
 import ./sheet
 import ./view
@@ -61,7 +61,7 @@ fn autosave(path: Path, edit state: App) {
 }
 
 fn watch_file(path: Path, edit state: App) {
-  if ui.every("watch", watch_interval) { state.set_file_changed(queue_file.has_changed(path)) }
+  if ui.every("watch", watch_interval) { state.set_file_changed(queue_file.has_lost_queue(path)) }
 }
 
 fn save_or_print(path: Path, edit state: App) {
@@ -102,7 +102,7 @@ fn print_sheet(path: Path) -> u8 {
 
 fn edit_queue(path: Path) -> u8 {
   queue = queue_file.read(path)
-  with Versions = QueueFile.holding(queue) { run_screen(path, App.new(queue else Night {})) }
+  with Expected = Expectation.holding(queue) { run_screen(path, App.new(queue else Night {})) }
 }
 
 fn run_screen(path: Path, take opened: App) -> u8 {
