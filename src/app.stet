@@ -3,6 +3,7 @@ part app_editing, app_pages
 
 import ./board { Board }
 import ./change { Change }
+import ./file_status { FileStatus }
 import ./form { Form }
 import ./history { History, Snapshot, Way, can_undo_or_redo, queues_in }
 import ./night { Direction, Item, Night, Place }
@@ -28,10 +29,7 @@ pub type App {
   // What quitting would lose, from the q that it answers until the next key.
   pub readonly quit_warning: Text? = none,
   pub readonly has_unsaved_changes: Bool = false,
-  // Why the last save failed, if it did.
-  pub readonly save_problem: Text? = none,
-  // Whether the file no longer holds the queue that was last read or saved.
-  pub readonly has_file_changed: Bool = false,
+  pub file_status: FileStatus = FileStatus {},
   pub readonly history: History,
 }
   // **No change is forgotten.** Whatever changes the queue marks it as unsaved, until it's saved.
@@ -178,10 +176,5 @@ pub fn App.dismiss_warning(edit self) { @quit_warning = none }
 
 pub fn App.mark_saved(edit self) {
   @has_unsaved_changes = false
-  @save_problem = none
-  @has_file_changed = false
+  @file_status = FileStatus {}
 }
-
-pub fn App.mark_save_failed(edit self, take problem: Text) { @save_problem = problem }
-
-pub fn App.set_file_changed(edit self, has_changed: Bool) { @has_file_changed = has_changed }

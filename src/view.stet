@@ -10,11 +10,8 @@ import ./timeline
 const search_interval = 5ms
 
 pub fn show(edit state: App) {
-  alarm = Style { color: :red, bold: true, reverse: true }
-  if state.save_problem is some(problem) {
-    ui.label("NOT SAVED: {problem}", style: alarm)
-  } else if state.has_file_changed {
-    ui.label("FILE CHANGED: it no longer holds this queue.", style: alarm)
+  if state.file_status.warning() is some(warning) {
+    ui.label(warning, style: Style { color: :red, bold: true, reverse: true })
   }
 
   match state.page {
