@@ -50,115 +50,49 @@ pub table Reason | short: Str     | label: Str {
 // The measuring is over at `end`. `closing` only happens if nothing else runs after it.
 pub data Slot { start: Time, setup: Setup, end: Time, closing: Closing }
 
-fn temperature_wait(instrument: Instrument, from: Celsius, to: Celsius) -> Wait {
-  claim is_wait_for(instrument, from, to, result)
-  claim every other: Wait {
-    if is_wait_for(instrument, from, to, other) { other == result }
+// Fits an experiment in straight after whatever left the probe as it is, or fails with a Reason.
+// `position` is where its sample is in the queue.
+pub fn fit(
+  instrument: Instrument,
+  probe: Probe,
+  position: Size,
+  sample: Sample,
+  experiment: Experiment,
+) -> Slot {
+  claim if succeeds {
+    is_setup_from(instrument, probe, position, experiment, result.setup)
+      and is_loaded_safely(instrument, sample, result.setup)
+      and is_best_setup(instrument, probe, position, sample, experiment, result.setup)
+      and is_within(experiment.temperature, sample.allowed)
+      and result.start == probe.free_at
+      and result.end == result.start + setup_minutes(result.setup) + experiment.minutes
+      and is_closing_from(instrument, sample.allowed, experiment.temperature, result.closing)
+      and is_best_closing(instrument, sample.allowed, experiment.temperature, result.closing)
+      and result.end + closing_wait(result.closing) <= instrument.end
+      and (if sample.spoils_at is some(limit) { result.end <= limit })
   }
 
-  if from == to { return 0 }
-  (to - from).abs().ceil_div(instrument.degrees_per_minute) + instrument.settle_minutes
-}
-
-fn waits_via(instrument: Instrument, from: Celsius, stop: Celsius, to: Celsius) -> Size {
-  temperature_wait(instrument, from, stop) + temperature_wait(instrument, stop, to)
-}
-
-// Returns the temperatures at which a sample can go in or come out, if there are any.
-fn lift_range(instrument: Instrument, allowed: Range) -> Range? {
-  low = max(allowed.low, instrument.loading_range.low)
-  high = min(allowed.high, instrument.loading_range.high)
-  if low > high { none } else { Range { low, high } }
-}
-
-// Returns where in `exit` to eject, on the way from `now` to `next`. That's at once if it's safe.
-// Otherwise it's where the waits are shortest, and in a tie, the nearest to `next`.
-fn ejecting_temperature(
-  instrument: Instrument,
-  exit: Range,
-  now: Celsius,
-  next: Celsius,
-) -> Celsius {
-  claim is_within(result, exit) and if is_within(now, exit) { result == now }
-  claim every other: Celsius {
-    ours = waits_via(instrument, now, result, next)
-    theirs = waits_via(instrument, now, other, next)
-    if is_within(other, exit) and not is_within(now, exit) {
-      ours < theirs or (ours == theirs and (result - next).abs() <= (other - next).abs())
-    }
+  claim if fails {
+    is_impossible(instrument, probe, position, sample, experiment)
   }
 
-  if exit.low <= now <= exit.high { return now }
-  proof no_stop_saves_time(instrument, now, next)
-  if exit.low <= next <= exit.high { return next }
-
-  // Both ramps are rounded up, so stopping short, after whole minutes, can save one.
-  nearest = next.clamp(exit.low, exit.high)
-  short = now + (nearest - now) / instrument.degrees_per_minute * instrument.degrees_per_minute
-  proof rounding_on_the_way(instrument, exit, now, next, nearest, short)
-  is_quicker = exit.low <= short <= exit.high
-    and waits_via(instrument, now, short, next) < waits_via(instrument, now, nearest, next)
-  if is_quicker { short } else { nearest }
-}
-
-// Returns all the waits from `now` to `target`, if the next sample is loaded at `stop`.
-fn exchange_waits(
-  instrument: Instrument,
-  exit: Range,
-  now: Celsius,
-  stop: Celsius,
-  target: Celsius,
-) -> Size {
-  waits_via(instrument, now, ejecting_temperature(instrument, exit, now, stop), stop)
-    + temperature_wait(instrument, stop, target)
-}
-
-spec fn is_as_good(
-  instrument: Instrument,
-  exit: Range,
-  now: Celsius,
-  target: Celsius,
-  chosen: Celsius,
-  other: Celsius,
-) -> Bool {
-  ours = exchange_waits(instrument, exit, now, chosen, target)
-  theirs = exchange_waits(instrument, exit, now, other, target)
-  ours < theirs or (ours == theirs and wins_tie(chosen, other, now, target))
-}
-
-// Returns where in `entry` to load, so that the waits are shortest, with those for ejecting within
-// `exit`. In a tie, that's the present temperature, or else the nearest to the target.
-fn loading_temperature(
-  instrument: Instrument,
-  exit: Range,
-  entry: Range,
-  now: Celsius,
-  target: Celsius,
-) -> Celsius {
-  claim is_within(result, entry)
-  claim every other: Celsius {
-    if is_within(other, entry) { is_as_good(instrument, exit, now, target, result, other) }
+  claim if fails Reason(reason) {
+    reason == reason_for(instrument, probe, position, sample, experiment)
   }
 
-  (low, high) = (entry.low, entry.high)
-
-  // The ramps are rounded up, so the shortest isn't always the nearest, and each has to be tried.
-  var best: Celsius = if low <= now <= high { now } else { low }
-  var shortest = exchange_waits(instrument, exit, now, best, target)
-  for stop in low..high + 1 {
-    invariant low <= best <= high
-      and shortest == exchange_waits(instrument, exit, now, best, target)
-    invariant if low <= now <= high { is_as_good(instrument, exit, now, target, best, now) }
-    invariant every other: Celsius {
-      if low <= other < stop { is_as_good(instrument, exit, now, target, best, other) }
-    }
-
-    waits = exchange_waits(instrument, exit, now, stop, target)
-    is_nearer = best != now and (stop - target).abs() < (best - target).abs()
-    if waits < shortest or (waits == shortest and is_nearer) { (best, shortest) = (stop, waits) }
+  target = experiment.temperature
+  if target > sample.allowed.high { fail Reason.too_hot }
+  if target < sample.allowed.low { fail Reason.too_cold }
+  safe = lift_range(instrument, sample.allowed) else fail Reason.unloadable
+  setup = work_out(instrument, probe, position, sample, safe, experiment)
+  end = probe.free_at + setup.minutes() + experiment.minutes
+  if sample.spoils_at is some(limit) and limit < instrument.end and end > limit {
+    fail if limit <= instrument.start { Reason.spoiled } else { Reason.spoils }
   }
 
-  best
+  closing = closing_after(instrument, sample.allowed, safe, target)
+  if end + closing.minutes() > instrument.end { fail Reason.no_time }
+  Slot { start: probe.free_at, setup, end, closing }
 }
 
 // `entry` has the temperatures at which the experiment's sample can be loaded.
@@ -207,10 +141,6 @@ fn work_out(
   }
 }
 
-fn ejection(instrument: Instrument, from: Celsius, temperature: Celsius) -> Ejecting {
-  Ejecting { wait: temperature_wait(instrument, from, temperature), temperature }
-}
-
 // Ejects on the way to the morning temperature, or if there's none, at the nearest that's safe.
 fn closing_after(instrument: Instrument, allowed: Range, exit: Range, now: Celsius) -> Closing {
   proved require lift_range(instrument, allowed) == some(exit)
@@ -230,47 +160,104 @@ fn closing_after(instrument: Instrument, allowed: Range, exit: Range, now: Celsi
   }
 }
 
-// Fits an experiment in straight after whatever left the probe as it is, or fails with a Reason.
-// `position` is where its sample is in the queue.
-pub fn fit(
+// Returns where in `entry` to load, so that the waits are shortest, with those for ejecting within
+// `exit`. In a tie, that's the present temperature, or else the nearest to the target.
+fn loading_temperature(
   instrument: Instrument,
-  probe: Probe,
-  position: Size,
-  sample: Sample,
-  experiment: Experiment,
-) -> Slot {
-  claim if succeeds {
-    is_setup_from(instrument, probe, position, experiment, result.setup)
-      and is_loaded_safely(instrument, sample, result.setup)
-      and is_best_setup(instrument, probe, position, sample, experiment, result.setup)
-      and is_within(experiment.temperature, sample.allowed)
-      and result.start == probe.free_at
-      and result.end == result.start + setup_minutes(result.setup) + experiment.minutes
-      and is_closing_from(instrument, sample.allowed, experiment.temperature, result.closing)
-      and is_best_closing(instrument, sample.allowed, experiment.temperature, result.closing)
-      and result.end + closing_wait(result.closing) <= instrument.end
-      and (if sample.spoils_at is some(limit) { result.end <= limit })
+  exit: Range,
+  entry: Range,
+  now: Celsius,
+  target: Celsius,
+) -> Celsius {
+  claim is_within(result, entry)
+  claim every other: Celsius {
+    if is_within(other, entry) { is_as_good(instrument, exit, now, target, result, other) }
   }
 
-  claim if fails {
-    is_impossible(instrument, probe, position, sample, experiment)
+  (low, high) = (entry.low, entry.high)
+
+  // The ramps are rounded up, so the shortest isn't always the nearest, and each has to be tried.
+  var best: Celsius = if low <= now <= high { now } else { low }
+  var shortest = exchange_waits(instrument, exit, now, best, target)
+  for stop in low..high + 1 {
+    invariant low <= best <= high
+      and shortest == exchange_waits(instrument, exit, now, best, target)
+    invariant if low <= now <= high { is_as_good(instrument, exit, now, target, best, now) }
+    invariant every other: Celsius {
+      if low <= other < stop { is_as_good(instrument, exit, now, target, best, other) }
+    }
+
+    waits = exchange_waits(instrument, exit, now, stop, target)
+    is_nearer = best != now and (stop - target).abs() < (best - target).abs()
+    if waits < shortest or (waits == shortest and is_nearer) { (best, shortest) = (stop, waits) }
   }
 
-  claim if fails Reason(reason) {
-    reason == reason_for(instrument, probe, position, sample, experiment)
+  best
+}
+
+// Returns where in `exit` to eject, on the way from `now` to `next`. That's at once if it's safe.
+// Otherwise it's where the waits are shortest, and in a tie, the nearest to `next`.
+fn ejecting_temperature(
+  instrument: Instrument,
+  exit: Range,
+  now: Celsius,
+  next: Celsius,
+) -> Celsius {
+  claim is_within(result, exit) and if is_within(now, exit) { result == now }
+  claim every other: Celsius {
+    ours = waits_via(instrument, now, result, next)
+    theirs = waits_via(instrument, now, other, next)
+    if is_within(other, exit) and not is_within(now, exit) {
+      ours < theirs or (ours == theirs and (result - next).abs() <= (other - next).abs())
+    }
   }
 
-  target = experiment.temperature
-  if target > sample.allowed.high { fail Reason.too_hot }
-  if target < sample.allowed.low { fail Reason.too_cold }
-  safe = lift_range(instrument, sample.allowed) else fail Reason.unloadable
-  setup = work_out(instrument, probe, position, sample, safe, experiment)
-  end = probe.free_at + setup.minutes() + experiment.minutes
-  if sample.spoils_at is some(limit) and limit < instrument.end and end > limit {
-    fail if limit <= instrument.start { Reason.spoiled } else { Reason.spoils }
+  if exit.low <= now <= exit.high { return now }
+  proof no_stop_saves_time(instrument, now, next)
+  if exit.low <= next <= exit.high { return next }
+
+  // Both ramps are rounded up, so stopping short, after whole minutes, can save one.
+  nearest = next.clamp(exit.low, exit.high)
+  short = now + (nearest - now) / instrument.degrees_per_minute * instrument.degrees_per_minute
+  proof rounding_on_the_way(instrument, exit, now, next, nearest, short)
+  is_quicker = exit.low <= short <= exit.high
+    and waits_via(instrument, now, short, next) < waits_via(instrument, now, nearest, next)
+  if is_quicker { short } else { nearest }
+}
+
+// Returns all the waits from `now` to `target`, if the next sample is loaded at `stop`.
+fn exchange_waits(
+  instrument: Instrument,
+  exit: Range,
+  now: Celsius,
+  stop: Celsius,
+  target: Celsius,
+) -> Size {
+  waits_via(instrument, now, ejecting_temperature(instrument, exit, now, stop), stop)
+    + temperature_wait(instrument, stop, target)
+}
+
+fn ejection(instrument: Instrument, from: Celsius, temperature: Celsius) -> Ejecting {
+  Ejecting { wait: temperature_wait(instrument, from, temperature), temperature }
+}
+
+// Returns the temperatures at which a sample can go in or come out, if there are any.
+fn lift_range(instrument: Instrument, allowed: Range) -> Range? {
+  low = max(allowed.low, instrument.loading_range.low)
+  high = min(allowed.high, instrument.loading_range.high)
+  if low > high { none } else { Range { low, high } }
+}
+
+fn waits_via(instrument: Instrument, from: Celsius, stop: Celsius, to: Celsius) -> Size {
+  temperature_wait(instrument, from, stop) + temperature_wait(instrument, stop, to)
+}
+
+fn temperature_wait(instrument: Instrument, from: Celsius, to: Celsius) -> Wait {
+  claim is_wait_for(instrument, from, to, result)
+  claim every other: Wait {
+    if is_wait_for(instrument, from, to, other) { other == result }
   }
 
-  closing = closing_after(instrument, sample.allowed, safe, target)
-  if end + closing.minutes() > instrument.end { fail Reason.no_time }
-  Slot { start: probe.free_at, setup, end, closing }
+  if from == to { return 0 }
+  (to - from).abs().ceil_div(instrument.degrees_per_minute) + instrument.settle_minutes
 }

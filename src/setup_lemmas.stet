@@ -1,4 +1,4 @@
-// Why the temperatures that are chosen for ejecting make the shortest setup.
+// Why the temperatures that are chosen for ejecting and loading make the shortest setup.
 part of setup
 
 proof fn no_stop_saves_time(instrument: Instrument, now: Celsius, next: Celsius) {
@@ -33,6 +33,20 @@ proof fn rounding_on_the_way(
       waits_via(instrument, now, stop, next) >= waits_via(instrument, now, nearest, next)
     }
   }
+}
+
+// Whether loading at `chosen` is quicker than at `other`, or as quick and wins the tie.
+spec fn is_as_good(
+  instrument: Instrument,
+  exit: Range,
+  now: Celsius,
+  target: Celsius,
+  chosen: Celsius,
+  other: Celsius,
+) -> Bool {
+  ours = exchange_waits(instrument, exit, now, chosen, target)
+  theirs = exchange_waits(instrument, exit, now, other, target)
+  ours < theirs or (ours == theirs and wins_tie(chosen, other, now, target))
 }
 
 // Whether the setup is no shorter than ours for its loading temperature, and in a tie, ejects no
