@@ -116,7 +116,7 @@ fn model(queue: Night) -> Map<Text, Text> {
         (closing, out_at) = model_closing(queue, item.temperature, ways_out)
         morning = end + closing
         if sample.spoils_at is some(limit) and limit < min(end, instrument.end) {
-          if limit > instrument.start { "spoils" } else { "spoiled" }
+          if limit > instrument.start { "spoils_during_night" } else { "spoils_before_night" }
         } else if morning > instrument.end {
           "no_time"
         } else {

@@ -21,30 +21,35 @@ pub data Ejecting { wait: Wait, temperature: Celsius }
 pub data Loading { wait: Wait, temperature: Celsius, minutes: Minutes }
 
 // These happen in order. There's no ejecting or loading if the sample is in already, and no
-// ejecting if the probe is empty.
-pub data Setup { ejecting: Ejecting?, loading: Loading?, settling: Wait, tuning: MinutesOrZero }
+// ejecting if the probe is empty. `ramp_and_settle` is the wait for the experiment's temperature.
+pub data Setup {
+  ejecting: Ejecting?,
+  loading: Loading?,
+  ramp_and_settle: Wait,
+  tuning: MinutesOrZero,
+}
 
 pub fn Setup.minutes(self) -> Size {
   (if @ejecting is some(eject) { eject.wait } else { 0 })
     + (if @loading is some(load) { load.wait + load.minutes } else { 0 })
-    + @settling
+    + @ramp_and_settle
     + @tuning
 }
 
-// How a night ends. The last sample comes out, and then the empty probe takes `settling` minutes to
-// reach the morning temperature, if there is one.
-pub data Closing { ejecting: Ejecting, settling: Wait }
+// How a night ends. The last sample comes out, and then the empty probe takes `ramp_and_settle`
+// minutes to reach the morning temperature, if there is one.
+pub data Closing { ejecting: Ejecting, ramp_and_settle: Wait }
 
-pub fn Closing.minutes(self) -> Size { @ejecting.wait + @settling }
+pub fn Closing.minutes(self) -> Size { @ejecting.wait + @ramp_and_settle }
 
 // Why an experiment is left out. If several apply, it's the first.
-pub table Reason | short: Str     | label: Str {
-  too_hot        | "too hot"      | "too hot for the sample"
-  too_cold       | "too cold"     | "too cold for the sample"
-  unloadable     | "can't load"   | "the instrument can't load within the sample's range"
-  spoiled        | "spoils first" | "the sample spoils before the night starts"
-  spoils         | "spoils first" | "the sample spoils before it would end"
-  no_time        | "no time"      | "it wouldn't end by morning"
+pub table Reason      | short: Str     | label: Str {
+  too_hot             | "too hot"      | "too hot for the sample"
+  too_cold            | "too cold"     | "too cold for the sample"
+  unloadable          | "can't load"   | "the instrument can't load within the sample's range"
+  spoils_before_night | "spoils first" | "the sample spoils before the night starts"
+  spoils_during_night | "spoils first" | "the sample spoils before it would end"
+  no_time             | "no time"      | "it wouldn't end by morning"
 }
 
 // The measuring is over at `end`. `closing` only happens if nothing else runs after it.
@@ -84,10 +89,14 @@ pub fn fit(
   if target > sample.allowed.high { fail Reason.too_hot }
   if target < sample.allowed.low { fail Reason.too_cold }
   safe = lift_range(instrument, sample.allowed) else fail Reason.unloadable
-  setup = work_out(instrument, probe, position, sample, safe, experiment)
+  setup = shortest_setup(instrument, probe, position, sample, safe, experiment)
   end = probe.free_at + setup.minutes() + experiment.minutes
   if sample.spoils_at is some(limit) and limit < instrument.end and end > limit {
-    fail if limit <= instrument.start { Reason.spoiled } else { Reason.spoils }
+    fail if limit <= instrument.start {
+      Reason.spoils_before_night
+    } else {
+      Reason.spoils_during_night
+    }
   }
 
   closing = closing_after(instrument, sample.allowed, safe, target)
@@ -96,7 +105,7 @@ pub fn fit(
 }
 
 // `entry` has the temperatures at which the experiment's sample can be loaded.
-fn work_out(
+fn shortest_setup(
   instrument: Instrument,
   probe: Probe,
   position: Size,
@@ -112,8 +121,8 @@ fn work_out(
   (now, target) = (probe.temperature, experiment.temperature)
   tuning = if probe.nucleus == experiment.nucleus { 0 } else { instrument.tune_minutes }
   if probe.sample is some(inside) and inside.position == position {
-    settling = temperature_wait(instrument, now, target)
-    return Setup { ejecting: none, loading: none, settling, tuning }
+    ramp_and_settle = temperature_wait(instrument, now, target)
+    return Setup { ejecting: none, loading: none, ramp_and_settle, tuning }
   }
 
   exit = match probe.sample {
@@ -136,7 +145,7 @@ fn work_out(
   Setup {
     ejecting: if probe.sample is none { none } else { ejection(instrument, now, emptied_at) },
     loading: Loading { wait, temperature, minutes: instrument.load_minutes },
-    settling: temperature_wait(instrument, temperature, target),
+    ramp_and_settle: temperature_wait(instrument, temperature, target),
     tuning,
   }
 }
@@ -156,7 +165,7 @@ fn closing_after(instrument: Instrument, allowed: Range, exit: Range, now: Celsi
   emptied_at = ejecting_temperature(instrument, exit, now, left_at)
   Closing {
     ejecting: ejection(instrument, now, emptied_at),
-    settling: temperature_wait(instrument, emptied_at, left_at),
+    ramp_and_settle: temperature_wait(instrument, emptied_at, left_at),
   }
 }
 

@@ -31,30 +31,30 @@ fn loading(wait: Wait, temperature: Celsius) -> Loading? {
 test "nothing is set up if nothing changes" {
   expect slot(1, 25, plain, experiment("a", 10)) == Slot {
     start: at(22),
-    setup: Setup { ejecting: none, loading: none, settling: 0, tuning: 0 },
+    setup: Setup { ejecting: none, loading: none, ramp_and_settle: 0, tuning: 0 },
     end: at(22, 10),
-    closing: Closing { ejecting: ejecting(0, 25), settling: 0 },
+    closing: Closing { ejecting: ejecting(0, 25), ramp_and_settle: 0 },
   }
 }
 
 test "a new sample, nucleus and temperature each take their time" {
   result = slot(0, 25, plain, experiment("a", 10, "13C", 30))
   expect result.setup
-    == Setup { ejecting: ejecting(0, 25), loading: loading(0, 25), settling: 13, tuning: 6 }
+    == Setup { ejecting: ejecting(0, 25), loading: loading(0, 25), ramp_and_settle: 13, tuning: 6 }
   expect result.end == at(22, 33)
 }
 
 test "the probe cools or warms before a delicate sample goes in" {
   expect slot(0, 31, delicate, experiment("a", 10)).setup
-    == Setup { ejecting: ejecting(0, 31), loading: loading(13, 25), settling: 0, tuning: 0 }
+    == Setup { ejecting: ejecting(0, 31), loading: loading(13, 25), ramp_and_settle: 0, tuning: 0 }
   expect slot(0, -15, delicate, experiment("a", 10)).setup
-    == Setup { ejecting: ejecting(30, 25), loading: loading(0, 25), settling: 0, tuning: 0 }
+    == Setup { ejecting: ejecting(30, 25), loading: loading(0, 25), ramp_and_settle: 0, tuning: 0 }
   expect slot(0, 30, delicate, experiment("a", 10)).setup.loading == loading(0, 30)
 }
 
 test "between two hot samples, the instrument comes down to where it can load" {
   expect slot(0, 80, plain, experiment("a", 10, "1H", 80)).setup
-    == Setup { ejecting: ejecting(20, 60), loading: loading(0, 60), settling: 20, tuning: 0 }
+    == Setup { ejecting: ejecting(20, 60), loading: loading(0, 60), ramp_and_settle: 20, tuning: 0 }
 }
 
 test "an experiment outside its sample's range is refused" {
@@ -67,7 +67,7 @@ test "an experiment outside its sample's range is refused" {
 test "an experiment may end just as its sample spoils or the night ends, and no later" {
   fresh = Sample { ..plain, spoils_at: at(23) }
   expect slot(0, 25, fresh, experiment("a", 56)).end == at(23)
-  expect slot(0, 25, fresh, experiment("a", 57)) fails Reason.spoils
+  expect slot(0, 25, fresh, experiment("a", 57)) fails Reason.spoils_during_night
   expect slot(0, 25, plain, experiment("a", 596)).end == at(8)
   expect slot(0, 25, plain, experiment("a", 597)) fails Reason.no_time
 }
@@ -88,16 +88,16 @@ test "a sample is loaded where the waits before and after are shortest" {
 // Every odd temperature from 5 to 59 °C takes 85 minutes here, and the even ones take 86.
 test "of loading temperatures that are as quick, the nearest to the experiment's is chosen" {
   expect first_setup(-45, 85)
-    == Setup { ejecting: none, loading: loading(62, 59), settling: 23, tuning: 0 }
+    == Setup { ejecting: none, loading: loading(62, 59), ramp_and_settle: 23, tuning: 0 }
   expect first_setup(85, -46).loading == loading(50, 5)
   expect first_setup(86, -44).loading == loading(50, 6)
   expect slot(0, -45, plain, experiment("a", 10, "1H", 85)).setup
-    == Setup { ejecting: ejecting(62, 59), loading: loading(0, 59), settling: 23, tuning: 0 }
+    == Setup { ejecting: ejecting(62, 59), loading: loading(0, 59), ramp_and_settle: 23, tuning: 0 }
 }
 
 test "the present temperature wins a tie for loading" {
   expect slot(0, 20, plain, experiment("a", 10, "1H", 30)).setup
-    == Setup { ejecting: ejecting(0, 20), loading: loading(0, 20), settling: 15, tuning: 0 }
+    == Setup { ejecting: ejecting(0, 20), loading: loading(0, 20), ramp_and_settle: 15, tuning: 0 }
 }
 
 test "a sample that spoils just as the night ends is out of time, and not spoiled" {
@@ -112,7 +112,7 @@ test "a sample that spoils just as the night ends is out of time, and not spoile
     25,
     Sample { ..plain, spoils_at: at(7, 59) },
     experiment("a", 597),
-  ) fails Reason.spoils
+  ) fails Reason.spoils_during_night
 }
 
 // Ejecting at 51 °C would round both ramps up, and take a minute more.
@@ -124,7 +124,7 @@ test "a sample is ejected where the waits are shortest, and then nearest to the 
 }
 
 test "a last sample that can't come out at the morning temperature does so where it's quickest" {
-  (lowest, measured_at, morning, ejected, settling) = each(
+  (lowest, measured_at, morning, ejected, ramp_and_settle) = each(
     (50, 90, 20, ejecting(30, 50), 25),
     (51, 90, 20, ejecting(29, 52), 26),  // 51 °C would round both ramps up.
     (51, 90, 21, ejecting(30, 51), 25),
@@ -135,7 +135,7 @@ test "a last sample that can't come out at the morning temperature does so where
   instrument = Instrument { morning_temperature: morning }
   sample = Sample { ..plain, allowed: Range { low: lowest, high: 999 } }
   expect fit(instrument, holding(0, 25), 1, sample, experiment("a", 10, "1H", measured_at)).closing
-    == Closing { ejecting: ejected, settling }
+    == Closing { ejecting: ejected, ramp_and_settle }
 }
 
 test "a closing wait of days leaves the experiment out" {

@@ -50,10 +50,12 @@ pub spec fn is_closing_from(
   emptied_at = closing.ejecting.temperature
   left_at = instrument.morning_temperature else emptied_at
   is_ejection(instrument, allowed, from, closing.ejecting)
-    and is_wait_for(instrument, emptied_at, left_at, closing.settling)
+    and is_wait_for(instrument, emptied_at, left_at, closing.ramp_and_settle)
 }
 
-pub spec fn closing_wait(closing: Closing) -> Int { closing.ejecting.wait + closing.settling }
+pub spec fn closing_wait(closing: Closing) -> Int {
+  closing.ejecting.wait + closing.ramp_and_settle
+}
 
 // **The best closing.** No safe closing is shorter, and none that's as short ejects nearer to the
 // morning temperature. If there isn't one, it ejects at the nearest temperature that's safe.
@@ -97,12 +99,12 @@ pub spec fn is_setup_from(
   setup.tuning == tuning and match setup.loading {
     none => is_loaded
       and setup.ejecting is none
-      and is_wait_for(instrument, probe.temperature, experiment.temperature, setup.settling)
+      and is_wait_for(instrument, probe.temperature, experiment.temperature, setup.ramp_and_settle)
     some(load) => not is_loaded
       and is_emptied
       and load.minutes == instrument.load_minutes
       and is_wait_for(instrument, emptied_at, load.temperature, load.wait)
-      and is_wait_for(instrument, load.temperature, experiment.temperature, setup.settling)
+      and is_wait_for(instrument, load.temperature, experiment.temperature, setup.ramp_and_settle)
   }
 }
 
@@ -113,7 +115,7 @@ pub spec fn is_loaded_safely(instrument: Instrument, sample: Sample, setup: Setu
 pub spec fn setup_minutes(setup: Setup) -> Int {
   (if setup.ejecting is some(eject) { eject.wait } else { 0 })
     + (if setup.loading is some(load) { load.wait + load.minutes } else { 0 })
-    + setup.settling
+    + setup.ramp_and_settle
     + setup.tuning
 }
 
@@ -217,7 +219,7 @@ pub spec fn reason_for(
   if sample.spoils_at is some(limit)
       and limit < instrument.end
       and must_end_after(instrument, probe, position, sample, experiment, limit) {
-    return if limit <= instrument.start { :spoiled } else { :spoils }
+    return if limit <= instrument.start { :spoils_before_night } else { :spoils_during_night }
   }
 
   :no_time

@@ -81,9 +81,11 @@ pub fn steps_of(plan: Plan, index: Size) -> List<Step> {
 
   spec loaded = Machine { ..first, now, temperature, inside: run.place.sample }
   prove follow(plan, first, steps) == some(loaded)
-  prove is_wait_for(plan.night.instrument, temperature, experiment.temperature, waits.settling)
-  settling = Action.change_temperature(temperature, experiment.temperature)
-  add_step(edit steps, edit now, index, settling, waits.settling)
+  prove is_wait_for(
+    plan.night.instrument, temperature, experiment.temperature, waits.ramp_and_settle,
+  )
+  arriving = Action.change_temperature(temperature, experiment.temperature)
+  add_step(edit steps, edit now, index, arriving, waits.ramp_and_settle)
   spec settled = Machine { ..loaded, now, temperature: experiment.temperature }
   prove follow(plan, first, steps) == some(settled)
   add_step(edit steps, edit now, index, :tune, waits.tuning)
@@ -108,8 +110,8 @@ fn closing_steps(plan: Plan) -> List<Step> {
   add_step(edit steps, edit now, index, leaving, eject.wait)
   steps.push(Step { run: index, start: now, minutes: 0, action: :eject(eject.temperature) })
   if plan.night.instrument.morning_temperature is some(target) {
-    settling = Action.change_temperature(eject.temperature, target)
-    add_step(edit steps, edit now, index, settling, last.slot.closing.settling)
+    arriving = Action.change_temperature(eject.temperature, target)
+    add_step(edit steps, edit now, index, arriving, last.slot.closing.ramp_and_settle)
   }
 
   steps

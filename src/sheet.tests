@@ -121,7 +121,7 @@ test "the closing wait may end just as the night does, and no later" {
   // The measuring would end at 07:28, so spoiling then isn't the reason.
   late = Plan.new(ice_night(761, each(none, some(at(7, 28)))))
   expect late.minutes_used() == 0 and to_text(late).ends_with("  it wouldn't end by morning\n")
-  expect Plan.new(ice_night(761, at(7, 27))).left_out[0].reason == :spoils
+  expect Plan.new(ice_night(761, at(7, 27))).left_out[0].reason == :spoils_during_night
 }
 
 fn example_until(morning_temperature: Celsius) -> Night {
