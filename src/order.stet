@@ -89,17 +89,17 @@ pub fn Freedom.advance(self, edit order: Order) -> Bool {
   has_next
 }
 
-// Two neighbouring blocks change places: `start` up to `middle`, and `middle` up to `end`.
-pub data Exchange { start: Size, middle: Size, end: Size }
+// The block from `start` up to `middle` moves past the one from `middle` up to `end`.
+pub data BlockMove { start: Size, middle: Size, end: Size }
 
 // Samples are counted as if the pinned weren't there. `sample` is a present position.
-pub type Move = samples(Exchange) | swap(Size, Size) | experiments(sample: Size, Exchange)
+pub type Move = samples(BlockMove) | swap(Size, Size) | experiments(sample: Size, BlockMove)
 
 // Returns each allowed move once. They're the same from any allowed order.
 pub fn Freedom.moves(self) -> List<Move> {
-  var moves = exchanges(@unpinned.size).map(exchange => Move.samples(exchange))
+  var moves = block_moves(@unpinned.size).map(block_move => Move.samples(block_move))
   for first in 0..@unpinned.size {
-    // Swapping two neighbours is already one of the exchanges.
+    // Swapping two neighbours is already one of the block moves.
     for second in first + 2..@unpinned.size { moves.push(:swap(first, second)) }
   }
 
@@ -108,10 +108,10 @@ pub fn Freedom.moves(self) -> List<Move> {
       for from in stretch.start..stretch.end {
         for to in from + 1..stretch.end {
           // The first goes down to the last's place, or the last comes up to the first's.
-          down = Exchange { start: from, middle: from + 1, end: to + 1 }
+          down = BlockMove { start: from, middle: from + 1, end: to + 1 }
           moves.push(:experiments(sample, down))
           if to > from + 1 {
-            moves.push(:experiments(sample, Exchange { ..down, middle: to }))
+            moves.push(:experiments(sample, BlockMove { ..down, middle: to }))
           }
         }
       }
@@ -121,11 +121,11 @@ pub fn Freedom.moves(self) -> List<Move> {
   moves
 }
 
-fn exchanges(count: Size) -> List<Exchange> {
-  var all = List<Exchange>()
+fn block_moves(count: Size) -> List<BlockMove> {
+  var all = List<BlockMove>()
   for start in 0..count {
     for middle in start + 1..count {
-      for end in middle + 1..=count { all.push(Exchange { start, middle, end }) }
+      for end in middle + 1..=count { all.push(BlockMove { start, middle, end }) }
     }
   }
 
@@ -134,19 +134,19 @@ fn exchanges(count: Size) -> List<Exchange> {
 
 pub fn Freedom.moved(self, take order: Order, move: Move) -> Order {
   match move {
-    :samples(exchange) => {
+    :samples(block_move) => {
       var samples = @unpinned_samples(order)
-      exchange.apply(edit samples)
+      block_move.apply(edit samples)
       @place_unpinned(edit order, samples)
     }
     :swap(first, second) => order.samples.swap(@unpinned[first], @unpinned[second])
-    :experiments(sample, exchange) => exchange.apply(edit order.experiments[sample])
+    :experiments(sample, block_move) => block_move.apply(edit order.experiments[sample])
   }
 
   order
 }
 
-fn Exchange.apply(self, edit items: [Size]) { items[@start..@end].rotate_left(@middle - @start) }
+fn BlockMove.apply(self, edit items: [Size]) { items[@start..@end].rotate_left(@middle - @start) }
 
 fn Freedom.unpinned_samples(self, order: Order) -> List<Size> {
   @unpinned.map(position => order.samples[position])

@@ -13,18 +13,21 @@ pub data Score {
 }
 
 pub spec fn is_better(ours: Plan, theirs: Plan) -> Bool {
-  if spoiling(ours) != spoiling(theirs) { return spoiling(ours) < spoiling(theirs) }
-  if unserved(ours) != unserved(theirs) { return unserved(ours) < unserved(theirs) }
+  if perishable_left_out(ours) != perishable_left_out(theirs) {
+    return perishable_left_out(ours) < perishable_left_out(theirs)
+  }
+
+  if idle_groups(ours) != idle_groups(theirs) { return idle_groups(ours) < idle_groups(theirs) }
   if ours.left_out.size != theirs.left_out.size { return ours.left_out.size < theirs.left_out.size }
   if measuring(ours) != measuring(theirs) { return measuring(ours) > measuring(theirs) }
   ours.setup_minutes() < theirs.setup_minutes()
 }
 
-spec fn spoiling(plan: Plan) -> Int {
+spec fn perishable_left_out(plan: Plan) -> Int {
   plan.left_out.count(item => plan.night.samples[item.place.sample].spoils_at is not none)
 }
 
-spec fn unserved(plan: Plan) -> Int {
+spec fn idle_groups(plan: Plan) -> Int {
   charges.by_group(plan).values().count(charge => charge.measuring == 0)
 }
 
@@ -41,8 +44,9 @@ pub fn improves_on(ours: Plan, theirs: Plan) -> Bool {
 }
 
 pub fn Score.of(plan: Plan) -> Score {
-  claim result.perishable_left_out == spoiling(plan) and result.left_out == plan.left_out.size
-  claim result.idle_groups == unserved(plan)
+  claim result.perishable_left_out == perishable_left_out(plan)
+    and result.left_out == plan.left_out.size
+  claim result.idle_groups == idle_groups(plan)
   claim result.measuring == measuring(plan) and result.setup == plan.setup_minutes()
 
   Score {

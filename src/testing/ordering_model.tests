@@ -126,7 +126,8 @@ pub fn keeps_pinned_runs(queue: Night, order: Night) -> Bool {
 // Of two orders, the better has the smaller list.
 pub fn badness(queue: Night) -> List<Int> {
   runs = running(queue)
-  var spoiling = 0, left_out = 0, measuring = 0, groups = Set<Text>(), served = Set<Text>()
+  var perishable_left_out = 0, left_out = 0, measuring = 0
+  var groups = Set<Text>(), served = Set<Text>()
   for sample in queue.samples {
     groups.add(unicode.lower(sample.group))
     for item in sample.experiments {
@@ -135,11 +136,12 @@ pub fn badness(queue: Night) -> List<Int> {
         measuring += item.minutes
       } else {
         left_out += 1
-        if sample.spoils_at is not none { spoiling += 1 }
+        if sample.spoils_at is not none { perishable_left_out += 1 }
       }
     }
   }
 
   setup = Plan.new(queue).minutes_used() - measuring
-  [spoiling, groups.size - served.size, left_out, -measuring, setup]
+  idle_groups = groups.size - served.size
+  [perishable_left_out, idle_groups, left_out, -measuring, setup]
 }
