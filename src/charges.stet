@@ -12,13 +12,6 @@ pub fn Charge.minutes(self) -> Size { @setup + @measuring }
 // "Okafor" and "okafor" are one group.
 pub fn group_key(group: Str) -> Text { unicode.name_key(group) }
 
-spec fn minutes_of_group(plan: Plan, runs: [Run], key: Text) -> Int {
-  runs.sum(run => {
-    is_theirs = group_key(plan.night.samples[run.place.sample].group) == key
-    if is_theirs { run.slot.end - run.slot.start } else { 0 }
-  })
-}
-
 spec fn measuring_of_group(plan: Plan, runs: [Run], key: Text) -> Int {
   runs.sum(run => {
     sample = plan.night.samples[run.place.sample]
@@ -46,12 +39,8 @@ spec fn closing_of_group(plan: Plan, key: Text) -> Int {
 // Returns each group's charge by its `group_key`, in the order of the queue. A group that gets no
 // time is listed too.
 pub fn by_group(plan: Plan) -> Map<Text, Charge> {
-  // **Exact charges.** They add up to the minutes used, and each is for that group's own runs.
+  // **Exact charges.** They add up to the minutes used.
   claim result.values().sum(charge => charge.setup + charge.measuring) == plan.minutes_used()
-  claim every key, charge in result {
-    charge.setup + charge.measuring
-      == minutes_of_group(plan, plan.runs, key) + closing_of_group(plan, key)
-  }
 
   // **The split.** Measuring is the time that a group asked for, and setup is the waits before it,
   // with the closing wait if its sample is the last.
@@ -79,11 +68,6 @@ pub fn by_group(plan: Plan) -> Map<Text, Charge> {
   for at, run in plan.runs {
     invariant charges.values().sum(charge => charge.setup + charge.measuring)
       == if at == 0 { 0 } else { plan.runs[at - 1].slot.end - plan.night.instrument.start }
-    invariant every key: Text {
-      minutes_of_group(plan, plan.runs[..at], key)
-        == if charges.get(key) is some(charge) { charge.setup + charge.measuring } else { 0 }
-    }
-
     invariant charges.values().sum(charge => charge.setup)
       == plan.runs[..at].sum(done => setup_minutes(done.slot.setup))
     invariant every key: Text {

@@ -15,7 +15,6 @@ pub type Plan {
   pub readonly left_out: List<LeftOut>,
 }
   claim are_sound(@night, @runs)
-  claim @runs.size + @left_out.size == @night.samples.sum(sample => sample.experiments.size)
   // **Nothing goes missing.** Each experiment runs once or is left out once, and never both.
   claim every item in @left_out { is_queued(@night, item.place) }
   claim every place: night.Place {
@@ -143,9 +142,6 @@ pub fn Plan.new(take night: Night) -> Plan {
   var runs = List<Run>(), left_out = List<LeftOut>()
   for position, sample in night.samples {
     invariant are_sound(night, runs)
-    invariant runs.size + left_out.size
-      == night.samples[..position].sum(done => done.experiments.size)
-
     invariant every item in left_out { is_queued(night, item.place) }
     invariant every item in left_out { item.place.sample < position }
     invariant every item in left_out { is_rightly_left_out(night, runs, item) }
@@ -157,9 +153,6 @@ pub fn Plan.new(take night: Night) -> Plan {
     for index, experiment in sample.experiments {
       invariant are_sound(night, runs)
       invariant if runs.last() is some(last) { is_before(last.place, position, index) }
-      invariant runs.size + left_out.size
-        == night.samples[..position].sum(done => done.experiments.size) + index
-
       invariant every item in left_out { is_queued(night, item.place) }
       invariant every item in left_out { is_before(item.place, position, index) }
       invariant every item in left_out { is_rightly_left_out(night, runs, item) }

@@ -7,7 +7,7 @@ pub spec fn is_within(temperature: Int, range: Range) -> Bool {
 }
 
 // One lift takes samples in and out, so the loading range holds for both.
-pub spec fn can_lift(instrument: Instrument, allowed: Range, temperature: Int) -> Bool {
+spec fn can_lift(instrument: Instrument, allowed: Range, temperature: Int) -> Bool {
   is_within(temperature, allowed) and is_within(temperature, instrument.loading_range)
 }
 

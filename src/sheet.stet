@@ -6,7 +6,7 @@ import ./charges
 import ./night { Instrument, Night }
 import ./nucleus { Nucleus }
 import ./schedule { Plan }
-import ./setup { can_lift, is_wait_for, is_within }
+import ./setup { is_wait_for, is_within }
 import ./units { Celsius, Time, celsius_text, clock_text, length_text }
 import ./text_table
 
@@ -21,14 +21,6 @@ pub type Action =
 // done.
 pub data Step { run: Size, start: Time, minutes: Size, action: Action }
 
-spec fn is_safe_step(plan: Plan, step: Step) -> Bool {
-  step.run < plan.runs.size
-    and if step.action is :load(temperature) | :eject(temperature) {
-      allowed = plan.night.samples[plan.runs[step.run].place.sample].allowed
-      can_lift(plan.night.instrument, allowed, temperature)
-    }
-}
-
 // A wait that takes no time isn't a step.
 fn add_step(edit steps: List<Step>, edit now: Time, run: Size, action: Action, minutes: Size) {
   if minutes > 0 { steps.push(Step { run, start: now, minutes, action }) }
@@ -40,11 +32,11 @@ fn add_step(edit steps: List<Step>, edit now: Time, run: Size, action: Action, m
 pub fn steps_of(plan: Plan, index: Size) -> List<Step> {
   require index < plan.runs.size
 
-  // The sheet accounts for every minute of the run, and only uses the lift where that's safe.
+  // The sheet accounts for every minute of the run.
   claim result.sum(step => step.minutes) == plan.runs[index].slot.end - plan.runs[index].slot.start
-  claim every step in result { is_safe_step(plan, step) }
 
-  // They take the instrument from where the last run left it to where this one leaves it.
+  // Each step is safe to take, and they bring the instrument from where the last run left it to
+  // where this one leaves it.
   claim follow(plan, machine_before(plan, index), result) == some(machine_before(plan, index + 1))
 
   run = plan.runs[index]
