@@ -7,7 +7,7 @@ import ./sheet
 import ./timeline
 
 // A timer cuts short the wait for a key, so a much quicker one could keep keys from being read.
-const search_interval = 5ms
+pub const search_interval = 5ms
 
 pub fn show(edit state: App) {
   if state.file_status.warning() is some(warning) {

@@ -1,40 +1,18 @@
 // A Session runs the view with no terminal.
-import ./testing/fixtures {
-  DrawnNight, at, example_night, experiment, ice_night, lone_night, small_night, trial_evening,
-}
 import ./night { Experiment, Instrument, Night, Range, Sample }
 import ./nucleus { Nucleus }
 import ./schedule { Plan }
+import ./testing/desk { Desk }
+import ./testing/fixtures {
+  DrawnNight, at, drawn_name, example_night, experiment, ice_night, lone_night, small_night,
+  trial_evening,
+}
 import ./testing/keys {
   add_experiment, add_sample, clear, ctrl_c, ctrl_z, delete_key, down, end_key, enter, escape,
   every_key, extend_name, set_instrument, set_selected, shift_down, shift_up, tab, type_in,
 }
+import ./testing/reading { experiment_names, has_line, item_names, sorted_marks }
 import ./units { Celsius, Minutes, MinutesOrZero, Time }
-
-type Desk { state: App, session: ui.Session }
-
-fn Desk.new(take queue: Night) -> Desk {
-  Desk { state: App.new(queue), session: ui.Session.new((80, 24)) }
-}
-
-// Types the keys, and returns the text on the screen.
-fn Desk.press(edit self, keys: Str) -> Text {
-  @session.send_keys(keys)
-  @session.render((edit provider) => with ui.View = edit provider { show(edit @state) }).text()
-}
-
-// Walks to the first row with this name, by j or k, and returns the text on the screen.
-fn Desk.select(edit self, name: Str) -> Text {
-  target = @state.board.rows.find_where(row => @state.queue().name_of(row.item) == name)
-    else panic("no row has that name")
-  steps = target - @state.selected
-  @press(if steps > 0 { "j".repeat(steps) } else { "k".repeat(-steps) })
-}
-
-// Whether a line of the screen is these words, however they're spaced.
-fn has_line(screen: Str, words: Str) -> Bool {
-  screen.lines().any(line => line.words().list().join(" ") == words)
-}
 
 test "experiments are nested under their samples, with their setup and times" {
   var desk = Desk.new(small_night())
@@ -164,14 +142,6 @@ test "a long name hides neither who pays nor why something is left out" {
   expect not screen.contains("…")
 }
 
-// Returns a name of up to 15 words, which may be wide or too long for any line.
-fn drawn_name(choices: [u8]) -> Text {
-  words: List<Text> = ["a", "buffer", "flip-back,", "Ávila", "試料溶液", "x".repeat(90)]
-  (["n"] + choices.first_items(14).map(choice => words[choice % words.size])).join(" ")
-}
-
-fn sorted_marks(text: Str) -> List<Char> { text.words().list().join("").char_list().sorted() }
-
 test "at 80 columns or more, the screen has all that the printed sheet says" (
   names: (List<u8>, List<u8>, List<u8>),
   extra_columns: (u8, u8),
@@ -202,15 +172,6 @@ test "a wrapped sheet scrolls to its end" {
   expect not desk.press("r").contains("finish")
   screen = desk.press(end_key)
   expect screen.contains("finish") and not screen.contains("…")
-}
-
-// Returns the queue as "sample(experiment experiment) …".
-fn Desk.outline(self) -> Text {
-  @state.queue().samples
-    .map(sample => {
-      "{sample.name}({sample.experiments.map(item => item.name).join(", ")})"
-    })
-    .join(" ")
 }
 
 test "a sample moves with its experiments, and the screen says how the setup changed" {
@@ -555,10 +516,6 @@ test "each kind of change is named when it's undone and redone" {
   for action in [Action.undo, :undo, :redo, :redo] { desk.act(edit diary, action) }
 }
 
-fn item_names(queue: Night) -> List<Text> {
-  queue.samples.map(sample => sample.name) + experiment_names(queue)
-}
-
 test "one stray key and then q never loses a sample or an experiment" {
   set_time_limit(120s)
   earlier = each(
@@ -587,10 +544,6 @@ test "one stray key and then q never loses a sample or an experiment" {
   expect not desk.session.has_quit()
   _ = desk.press(if desk.press("").contains("U brings it back") { "U" } else { "u" })
   expect item_names(desk.state.queue()) == before
-}
-
-fn experiment_names(queue: Night) -> List<Text> {
-  queue.samples.flat_map(sample => sample.experiments.map(item => item.name)).sorted()
 }
 
 test "reordering loses no experiment, and can all be undone" (
@@ -849,17 +802,6 @@ test "all the keys are in the hints at 80 columns" {
   screen = desk.press("")
   expect has_line(screen, "s add sample e add experiment Enter edit d delete p pin i instrument")
   expect has_line(screen, "K J move < > to next sample o better order u undo r run sheet q quit")
-}
-
-// Presses o, and returns the screen once the search is over.
-fn Desk.propose(edit self) -> Text {
-  _ = @press("o")
-  @wait_for_search()
-}
-
-fn Desk.wait_for_search(edit self) -> Text {
-  while @press("").contains("Searching") { @session.advance(search_interval) }
-  @press("")
 }
 
 test "the example's proposal is accepted as one change, and the same sample stays selected" {

@@ -132,6 +132,12 @@ pub fn DrawnNight.short_night(self, samples: Size, experiments: Size) -> Night {
   made
 }
 
+// Returns a name of up to 15 words, which may be wide or too long for any line.
+pub fn drawn_name(choices: [u8]) -> Text {
+  words: List<Text> = ["a", "buffer", "flip-back,", "Ávila", "試料溶液", "x".repeat(90)]
+  (["n"] + choices.first_items(14).map(choice => words[choice % words.size])).join(" ")
+}
+
 // Returns a busy evening with the usual settings, which the seed decides. About a sixth of the
 // samples are pinned, a third spoil, and most experiments are at 25 °C. Names are as in a
 // DrawnNight.
