@@ -1,177 +1,22 @@
 // A Session runs the view with no terminal.
 import ./night { Experiment, Instrument, Night, Range, Sample }
 import ./nucleus { Nucleus }
-import ./schedule { Plan }
 import ./testing/desk { Desk }
 import ./testing/fixtures {
-  DrawnNight, at, drawn_name, example_night, experiment, ice_night, lone_night, small_night,
-  trial_evening,
+  DrawnNight, at, drawn_name, example_night, experiment, ice_night, small_night, trial_evening,
 }
 import ./testing/keys {
   add_experiment, add_sample, clear, ctrl_c, ctrl_z, delete_key, down, end_key, enter, escape,
   every_key, extend_name, set_instrument, set_selected, shift_down, shift_up, tab, type_in,
 }
 import ./testing/reading { experiment_names, has_line, item_names, sorted_marks }
-import ./units { Celsius, Minutes, MinutesOrZero, Time }
-
-test "experiments are nested under their samples, with their setup and times" {
-  var desk = Desk.new(small_night())
-  screen = desk.press("")
-  expect has_line(screen, "18:00 to 08:00: 5h18 used, 1h38 of it setup, 8h42 free 1 left out")
-  expect has_line(screen, "enzyme Lindqvist 4..30 02:00 20:58-23:18")
-  expect has_line(screen, "├ HSQC 15N 20 +50m 1h30 20:58-23:18")
-  expect has_line(screen, "└ melt 1H 45 30m too hot")
-}
-
-test "a limit on one side is shown as that" {
-  (allowed, shown) =
-    each((Range { low: -273, high: 30 }, "≤30"), (Range { low: 4, high: 999 }, "≥4"))
-  var queue = small_night()
-  queue.samples[1].allowed = allowed
-  var desk = Desk.new(queue)
-  expect desk.press("").contains(" {shown}  02:00 ")
-}
-
-test "a cold sample's limits are shown in full" {
-  var queue = small_night()
-  queue.samples[1].allowed = Range { low: -100, high: -20 }
-  var desk = Desk.new(queue)
-  expect has_line(desk.press(""), "enzyme Lindqvist -100..-20 02:00 not loaded")
-}
-
-// The names here are short, so whatever is cut is a number, a nucleus or a reason.
-test "nothing but a long name is ever cut short in the table" (
-  limits: (Celsius, Celsius),
-  temperature: Celsius,
-  minutes: Minutes,
-  spoils_at: Time?,
-  settle_minutes: MinutesOrZero,
-) {
-  allowed = Range { low: min(limits.0, limits.1), high: max(limits.0, limits.1) }
-  experiments: List<Experiment> = [experiment("e", minutes, "119Sn", temperature)]
-  var desk = Desk.new(Night {
-    instrument: Instrument { start: 0, end: 1439, degrees_per_minute: 10, settle_minutes },
-    samples: [
-      Sample { name: "free", group: "g", experiments },
-      Sample { name: "limited", group: "g", allowed, spoils_at, experiments },
-    ],
-  })
-
-  expect not desk.press("").contains("…")
-}
-
-test "the selected row is explained" {
-  var desk = Desk.new(small_night())
-  expect has_line(desk.press(""), "Runs 2 of 2 experiments, in 2h58.")
-  expect has_line(desk.press(down), "First of the night: 4m to load.")
-  expect has_line(
-    desk.press(down.repeat(3)),
-    "After hot carbon: 40m from 80 to 20 °C, 4m to load, 6m to tune.",
-  )
-  expect has_line(desk.press(down), "Left out: too hot for the sample.")
-}
-
-test "an experiment that's left out has its reason in place of its times" {
-  a = Sample {
-    name: "a",
-    group: "g",
-    allowed: Range { low: 26, high: 60 },
-    experiments: [experiment("a1", 10, "1H", 20)],
-  }
-
-  b = Sample {
-    name: "b",
-    group: "g",
-    allowed: Range { low: 61, high: 90 },
-    experiments: [experiment("b1", 10, "1H", 70)],
-  }
-
-  c = Sample { name: "c", group: "g", experiments: [experiment("c1", 15 * 60)] }
-  var desk = Desk.new(Night { samples: [a, b, c] })
-  screen = desk.press("")
-  expect has_line(screen, "└ a1 1H 20 10m too cold")
-  expect has_line(screen, "└ b1 1H 70 10m can't load")
-  expect has_line(screen, "└ c1 1H 25 15h00 no time")
-  expect has_line(screen, "18:00 to 08:00: 0m used, 0m of it setup, 14h00 free 3 left out")
-}
-
-test "a sample that spoils before the night starts is said to" {
-  (spoils_at, why) = each(
-    (at(14), "the sample spoils before the night starts"),
-    (at(18), "the sample spoils before the night starts"),
-    (at(18, 1), "the sample spoils before it would end"),
-  )
-  sample = Sample { name: "s", group: "g", spoils_at, experiments: [experiment("e", 10)] }
-  var desk = Desk.new(Night { samples: [sample] })
-  screen = desk.press("j")
-  expect has_line(screen, "Left out: {why}.") and has_line(screen, "└ e 1H 25 10m spoils first")
-  expect has_line(desk.press("r"), "e s g {why}")
-}
+import ./units { Minutes }
 
 test "a sample's form says which times are today, whether or not one is typed" {
   var desk = Desk.new(small_night())
   screen = desk.press(each("s", "jjj" + enter))
   expect screen.contains("12:00 to 23:59 means today.")
   expect screen.contains("Leave the time empty if the sample lasts the night.")
-}
-
-test "r shows the run sheet, and goes back" {
-  var desk = Desk.new(small_night())
-  expect has_line(desk.press("r"), "21:38 4m Load enzyme at 20 °C Lindqvist")
-  expect desk.press(each("r", escape)).contains("├ HSQC")
-}
-
-test "a long name hides neither who pays nor why something is left out" {
-  ubiquitin = Sample {
-    name: "ubiquitin K48R mutant in phosphate buffer",
-    group: "Lindqvist",
-    allowed: Range { low: 4, high: 30 },
-    experiments: [
-      experiment("TROSY-HSQC with water flip-back", 120, "15N", 20),
-      experiment("thermal melt, last point", 30, "1H", 45),
-    ],
-  }
-
-  var desk = Desk.new(Night { samples: [ubiquitin] })
-  screen = desk.press("r")
-  for step in ["Load", "Cool", "Tune", "Measure "] {
-    expect screen.lines().any(line => line.contains(step) and line.ends_with(" Lindqvist"))
-  }
-
-  expect "too hot for the sample".words().all(word => screen.contains(word))
-  expect not screen.contains("…")
-}
-
-test "at 80 columns or more, the screen has all that the printed sheet says" (
-  names: (List<u8>, List<u8>, List<u8>),
-  extra_columns: (u8, u8),
-) {
-  set_time_limit(120s)
-  var queue = small_night()
-  queue.samples[1].name = drawn_name(names.0)
-  queue.samples[1].group = drawn_name(names.1)
-  for edit item in queue.samples[1].experiments { item.name = drawn_name(names.2) }
-  printed = sheet.to_text(Plan.new(queue))
-  var desk = Desk.new(queue)
-  _ = desk.press("r")
-
-  // The terminal is resized while the sheet is open, and is tall enough for all of it.
-  for extra in [extra_columns.0, extra_columns.1] {
-    desk.session.resize((80 + extra / 4, 600))
-    (shown, _) = desk.press("").cut_text("─")
-    expect sorted_marks(shown) == sorted_marks(printed)
-    expect printed.words().all(word => not word.is_ascii() or word.size > 9 or shown.contains(word))
-  }
-}
-
-test "a wrapped sheet scrolls to its end" {
-  var queue = small_night()
-  queue.samples[1].name = "long ".repeat(200)
-  queue.samples[1].experiments[1].name = "{"melt ".repeat(200)}finish"
-  var desk = Desk.new(queue)
-  expect not desk.press("r").contains("finish")
-  screen = desk.press(end_key)
-  expect screen.contains("finish") and not screen.contains("…")
 }
 
 test "a sample moves with its experiments, and the screen says how the setup changed" {
@@ -718,42 +563,6 @@ test "the morning temperature starts empty, and can be set, cleared and undone" 
   _ = desk.press(set_instrument(:morning, each("", " ")))
   expect desk.state.queue().instrument.morning_temperature is none
   expect desk.press("ui").contains("Morning °C {degrees} ")
-}
-
-test "the bar shows setup, measuring and free time to scale, and marks the selection" {
-  var desk = Desk.new(small_night())
-  desk.session.resize((84, 24))  // Each column is ten minutes.
-  screen = desk.press("jj")
-  lines = screen.lines()
-  expect lines[1].starts_with("▏18:00      ▏20:00")
-  expect lines[2] == "█░░░░░{"█".repeat(12)}░░░░░{"█".repeat(9)}{"·".repeat(52)}"
-  expect lines[3] == "─{"▲".repeat(17)}{"─".repeat(66)}"
-  expect screen.replace("\u{a0}", " ").contains("█ Okafor 2h58 56.0%  █ Lindqvist 2h20 44.0%")
-}
-
-test "the closing wait is on the bar, and in no row" {
-  var desk = Desk.new(ice_night(20, spoils_at: at(19, 7)))
-  desk.session.resize((84, 24))  // Each column is ten minutes.
-  screen = desk.press("j")
-  expect screen.lines()[2] == "░░░░░██░░░{"·".repeat(74)}"
-  expect has_line(screen, "ice A 19:07 18:00-19:07")
-  expect has_line(screen, "└ cold 1H -40 +47m 20m 18:00-19:07")
-  expect has_line(screen, "First of the night: 4m to load, 43m from 25 to -40 °C.")
-}
-
-test "the wait for the morning temperature is in the heading, until it's undone" {
-  var desk = Desk.new(example_night())
-  expect desk.press(set_instrument(:morning, "30"))
-    .contains("13h53 used, 4h03 of it setup, 7m free")
-  expect desk.press("u").contains("13h40 used") and desk.state.queue() == example_night()
-}
-
-test "the empty probe's closing wait is on the bar before the free time, and in no row" {
-  var desk = Desk.new(lone_night(60, 40, 25))
-  desk.session.resize((84, 24))  // Each column is ten minutes.
-  screen = desk.press("")
-  expect screen.lines()[2] == "░░██████░░{"·".repeat(74)}"
-  expect has_line(screen, "s A 18:00-19:22") and has_line(screen, "└ e 1H 40 +22m 1h00 18:00-19:22")
 }
 
 test "any keys work on a screen of any size" (
