@@ -2,25 +2,16 @@
 import ./night { Experiment, Night, Sample }
 import ./nucleus { Nucleus }
 import ./testing/desk { Desk }
+import ./testing/diary { Action, Work, desk_after }
 import ./testing/fixtures {
   DrawnNight, at, drawn_name, example_night, experiment, ice_night, small_night, trial_evening,
 }
 import ./testing/keys {
-  add_experiment, add_sample, clear, ctrl_c, ctrl_z, end_key, enter, escape, every_key, extend_name,
+  add_experiment, add_sample, clear, ctrl_c, ctrl_z, end_key, enter, escape, every_key,
   set_instrument, set_selected, tab,
 }
 import ./testing/reading { has_line, item_names, sorted_marks }
 import ./units { Minutes }
-
-test "a deletion can be undone" {
-  var desk = Desk.new(small_night())
-  _ = desk.press("jjjjjjjd")
-  expect desk.outline() == "polymer(proton, hot carbon) enzyme(HSQC)" and desk.state.selected == 4
-  _ = desk.press("kkkkkkddd")
-  expect desk.outline() == ""
-  expect has_line(desk.press("uuuu"), "There's nothing to undo.")
-  expect desk.state.queue() == small_night() and desk.state.selected == 5
-}
 
 test "after a warning, any key but q does its usual job, and the next q warns again" {
   keys = every_key().filter(key => key != "q" and key != ctrl_c)
@@ -74,28 +65,6 @@ test "q warns after an addition is undone, and U brings it back" {
   expect desk.state.queue() == added and desk.session.has_quit()
 }
 
-test "any other change ends redoing, so U can't replace later work" {
-  var desk = Desk.new(small_night())
-  _ = desk.press("J" + add_sample("new") + "u" + each("K", "d", "uJ", "U"))
-  later = copy desk.state.queue()
-  _ = desk.press("U")
-  expect desk.state.queue() == later
-}
-
-test "what changes nothing doesn't end redoing, and U selects the row that u was pressed on" {
-  var desk = Desk.new(example_night())
-  _ = desk.press("p")
-  _ = desk.select("kinase")
-  _ = desk.press("u")
-  expect desk.state.selected_item() == :sample(0)
-
-  _ = desk.press(enter + enter + "K")
-  screen = desk.press("U")
-  expect has_line(screen, "Redid pinning polyolefin. Setup still 3h50, left out still 3.")
-  expect desk.state.selected_item() == :sample(2)
-  expect desk.press("U") == screen
-}
-
 test "an undone addition doesn't hide the warning of a deletion" {
   var desk = Desk.new(small_night())
   screen = desk.press("d" + add_sample("new") + "uq")
@@ -111,16 +80,6 @@ test "q warns after an edit is undone, and U brings it back" {
   expect has_line(desk.press("U"), "Redid editing polyolefin. Setup 3h50 → 2h40, left out still 3.")
   _ = desk.press("q")
   expect desk.session.has_quit() and desk.state.queue().samples[0].allowed.high == 50
-}
-
-test "two undone additions are both brought back" {
-  var desk = Desk.new(example_night())
-  _ = desk.press(add_sample("new") + add_experiment("x"))
-  added = copy desk.state.queue()
-  expect has_line(desk.press("uuq"), "Undid adding new and 1 more. U brings it back, q quits.")
-  screen = desk.press("UU")
-  expect desk.state.queue() == added
-  expect desk.press("U") == screen and desk.state.queue() == added
 }
 
 test "the warnings say how many other changes come before the one that they name" {
@@ -165,103 +124,6 @@ test "q warns after an accepted order is undone, and U brings it back" {
   expect desk.press("U").contains("Redid reordering.") and desk.state.queue() == accepted
 }
 
-type Work =
-  | select
-  | add_sample
-  | add_experiment
-  | rename
-  | delete
-  | move
-  | transfer
-  | pin
-  | settings
-  | reorder
-
-type Action = work(Work) | undo | redo
-
-// `words` name the change, as in "editing enzyme".
-data Made { words: Text, before: Night, after: Night }
-
-// A plain version of undo and redo. The first `in_effect` of the changes haven't been undone.
-type Diary { changes: List<Made> = [], in_effect: Size = 0 }
-
-// Does the work by its keys, and returns the words for it. It may change nothing.
-fn Desk.work(edit self, work: Work) -> Text {
-  item = @state.selected_item() else {
-    _ = @press(add_sample("first"))
-    return "adding first"
-  }
-
-  name = Text(@state.queue().name_of(item))
-  sample = copy @state.queue().samples[item.sample_position()]
-  step: (Text, Text) = match work {
-    :select => ("j", "")
-    :add_sample => (add_sample("new"), "adding new")
-    :add_experiment => (add_experiment("x"), "adding x")
-    :rename => (extend_name("2"), "editing {name}2")
-    :delete => ("d", "deleting {name}")
-    :move => ("J", "moving {name}")
-    :transfer => (">", "moving {name}")
-    :pin => ("p", "{if sample.is_pinned { "unpinning" } else { "pinning" }} {sample.name}")
-    :settings => (set_instrument(:morning, "{@state.selected}"), "changing the instrument")
-    :reorder => (if @propose().starts_with("Better order") { enter } else { "" }, "reordering")
-  }
-
-  _ = @press(step.0)
-  step.1
-}
-
-// Expects an undo or a redo to give the diary's queue, and to name its change.
-fn Desk.act(edit self, edit diary: Diary, action: Action) {
-  before = copy @state.queue()
-  match action {
-    :work(work) => {
-      words = @work(work)
-      if @state.queue() == before { return }
-      diary.changes.truncate(diary.in_effect)
-      diary.changes.push(Made { words, before, after: @state.queue() })
-      diary.in_effect += 1
-    }
-    :undo | :redo => {
-      is_undo = action is :undo
-      screen = @press(if is_undo { "u" } else { "U" })
-      made = diary.changes.get(diary.in_effect - if is_undo { 1 } else { 0 }) else {
-        expect @state.queue() == before
-        return
-      }
-
-      expect @state.queue() == if is_undo { made.before } else { made.after }
-      expect screen.contains("{if is_undo { "Undid" } else { "Redid" }} {made.words}. Setup ")
-      diary.in_effect += if is_undo { -1 } else { 1 }
-    }
-  }
-}
-
-// The work comes first, so that there's plenty to undo.
-fn desk_after(work: [Work], actions: [Action]) -> (Desk, Diary) {
-  var desk = Desk.new(small_night()), diary = Diary {}
-  for item in work.first_items(12) { desk.act(edit diary, :work(item)) }
-  for action in actions.first_items(20) { desk.act(edit diary, action) }
-  (desk, diary)
-}
-
-test "whatever is undone can be redone, and q doesn't lose it without a warning" (
-  work: List<Work>,
-  actions: List<Action>,
-) {
-  set_time_limit(120s)
-  var (desk, diary) = desk_after(work, actions)
-  (queue, in_effect) = (copy desk.state.queue(), diary.in_effect)
-  for _ in 0..in_effect { desk.act(edit diary, :undo) }
-  for _ in 0..in_effect { desk.act(edit diary, :redo) }
-  expect desk.state.queue() == queue
-
-  loses_work = diary.changes[..in_effect].any(made => made.is_deletion())
-    or diary.changes[in_effect..].any(made => not made.is_deletion())
-  _ = desk.press("q")
-  expect desk.session.has_quit() != loses_work
-}
-
 test "doing what a warning says brings back the change that it names" {
   set_time_limit(120s)
   var work = List<Work>()
@@ -274,13 +136,6 @@ test "doing what a warning says brings back the change that it names" {
   (named, some(advice)) = warning.trim_prefix(opening).cut('.') else panic("there's no advice")
   others_first = advice.words().filter_map(word => word.to_int()).sum()
   expect desk.press(key.repeat(others_first + 1)).contains("{outcome} {named.cut_text(" and ").0}.")
-}
-
-fn Made.is_deletion(self) -> Bool { @words.starts_with("deleting ") }
-
-test "each kind of change is named when it's undone and redone" {
-  var (desk, diary) = desk_after([each(Work.pin, :select)], [:work(each(Work.all))])
-  for action in [Action.undo, :undo, :redo, :redo] { desk.act(edit diary, action) }
 }
 
 test "one stray key and then q never loses a sample or an experiment" {
