@@ -70,7 +70,7 @@ fn run_screen(path: Path, take opened: App) -> u8 {
   }
 }
 
-fn main() -> u8 {
+pub fn main() -> u8 {
   options = cli.read<Options>("nightqueue") catch e { return cli.report(e) }
   path = options.file.path()
   (if options.print { print_sheet(path) } else { edit_queue(path) }) catch problem {

@@ -1,38 +1,19 @@
 // These tests run the real main on a simulated machine.
 import json
 import sim
-import extra/tui
-import server/scenarios {
-  HostProcess, becomes_true, read_file, run_command, start_command, write_file,
-}
+import server/scenarios { HostProcess, becomes_true, run_command, write_file }
 import ./testing/fixtures { example_night, small_night, trial_evening }
 import ./testing/keys {
   add_sample, clear, ctrl_c, ctrl_z, enter, escape, set_instrument, set_selected, type_in,
 }
-
-fn screen(process: HostProcess) -> Text {
-  var pane = tui.Pane.new(80, 24, 0)
-  _ = pane.push(process.terminal_output().bytes)
-  pane.frame(0).text()
-}
-
-// Types the keys, and waits for the screen to show the text.
-fn press(process: HostProcess, keys: Str, expected: Str) {
-  process.type_text(keys)
-  expect becomes_true(2s, () => screen(process).contains(expected))
-}
-
-fn open_queue() -> HostProcess {
-  process = start_command("night.json", has_terminal: true)
-  expect becomes_true(2s, () => screen(process).contains("quit"))
-  process
+import ./testing/machine {
+  file_name, file_text, has_printed, on_machine, open_queue, press, saved_order, saved_queue,
+  screen, set_disk_full, with_open, write_queue,
 }
 
 test "it shows the queue in the file until q or Ctrl-C" with scenarios {
   (key, exit_code) = each(("q", 0), (ctrl_c, 130))
-  scenarios.run(main, autostart: false, () => {
-    write_file("night.json", small_night().to_json())
-    process = open_queue()
+  with_open(small_night(), process => {
     press(process, "", "enzyme")
     process.type_text(key)
     expect process.wait_for_exit(1s) == exit_code
@@ -40,39 +21,33 @@ test "it shows the queue in the file until q or Ctrl-C" with scenarios {
 }
 
 test "a file that isn't a queue is left alone" with scenarios {
-  scenarios.run(main, autostart: false, () => {
-    write_file("night.json", "shopping list")
-    result = run_command("night.json", has_terminal: true)
-    expect result.exit_code == 1 and read_file("night.json") == "shopping list"
+  on_machine(() => {
+    write_file(file_name, "shopping list")
+    result = run_command(file_name, has_terminal: true)
+    expect result.exit_code == 1 and file_text() == "shopping list"
   })
 }
 
 test "it says so if there's no terminal" with scenarios {
-  scenarios.run(main, autostart: false, () => {
-    result = run_command("night.json")
+  on_machine(() => {
+    result = run_command(file_name)
     expect result.exit_code == 1 and result.stderr.contains("can't use the terminal")
   })
 }
 
 test "--print writes the run sheet, but not for a file that's missing" with scenarios {
-  scenarios.run(main, autostart: false, () => {
-    missing = run_command("night.json --print")
+  on_machine(() => {
+    missing = run_command("{file_name} --print")
     expect missing.exit_code == 1 and missing.stderr.contains("no such file")
 
-    write_file("night.json", small_night().to_json())
-    result = run_command("night.json --print")
+    write_queue(small_night())
+    result = run_command("{file_name} --print")
     expect result.exit_code == 0 and result.stdout == sheet.to_text(Plan.new(small_night()))
   })
 }
 
-fn saved_order() -> List<Text> {
-  Night.from_json(read_file("night.json") else "").samples.map(sample => sample.name)
-}
-
 test "a change is saved at once, and so is one just before the end" with scenarios {
-  scenarios.run(main, autostart: false, () => {
-    write_file("night.json", small_night().to_json())
-    process = open_queue()
+  with_open(small_night(), process => {
     press(process, "J", "Moved")
     expect becomes_true(1s, () => saved_order() == ["enzyme", "polymer"])
 
@@ -92,9 +67,7 @@ test "a change is saved at once, and so is one just before the end" with scenari
 }
 
 test "a pin is still there when the file is opened again" with scenarios {
-  scenarios.run(main, autostart: false, () => {
-    write_file("night.json", example_night().to_json())
-    first = open_queue()
+  with_open(example_night(), first => {
     first.type_text("pq")
     expect first.wait_for_exit(1s) == 0
     press(open_queue(), "", "*polyolefin")
@@ -102,39 +75,33 @@ test "a pin is still there when the file is opened again" with scenarios {
 }
 
 test "the morning temperature is as it was left when the file is opened again" with scenarios {
-  scenarios.run(main, autostart: false, () => {
-    write_file("night.json", example_night().to_json())
-    first = open_queue()
+  with_open(example_night(), first => {
     first.type_text(set_instrument(:morning, "30") + "q")
     expect first.wait_for_exit(1s) == 0
-    printed = run_command("night.json --print").stdout
+    printed = run_command("{file_name} --print").stdout
     expect printed.contains("13h53 used, 4h03 of it setup, 7m free")
     expect printed.contains("07:40    13m  Warm from 25 to 30 °C")
 
     second = open_queue()
     press(second, "i", "Morning °C 30 ")
     second.type_text(type_in([(:morning, clear)]) + enter + "q")
-    expect second.wait_for_exit(1s) == 0 and read_file("night.json") == example_night().to_json()
+    expect second.wait_for_exit(1s) == 0 and file_text() == example_night().to_json()
     press(open_queue(), "i", "Morning °C wherever the night leaves it")
   })
 }
 
 test "q warns after a deletion, which can then be undone" with scenarios {
-  scenarios.run(main, autostart: false, () => {
-    write_file("night.json", example_night().to_json())
-    process = open_queue()
+  with_open(example_night(), process => {
     press(process, "dq", "Deleted polyolefin. u undoes, q quits.")
     expect process.wait_for_exit(1s) is none
 
     process.type_text("uq")
-    expect process.wait_for_exit(1s) == 0 and read_file("night.json") == example_night().to_json()
+    expect process.wait_for_exit(1s) == 0 and file_text() == example_night().to_json()
   })
 }
 
 test "a limit that's undone and then redone is in the file" with scenarios {
-  scenarios.run(main, autostart: false, () => {
-    write_file("night.json", example_night().to_json())
-    process = open_queue()
+  with_open(example_night(), process => {
     press(
       process,
       set_selected(:highest, "50") + "uq",
@@ -144,14 +111,12 @@ test "a limit that's undone and then redone is in the file" with scenarios {
 
     process.type_text("Uq")
     expect process.wait_for_exit(1s) == 0
-    expect Night.from_json(read_file("night.json") else "").samples[0].allowed.high == 50
+    expect saved_queue().samples[0].allowed.high == 50
   })
 }
 
 test "a second q quits with the deletions saved, and so do Ctrl-C and a signal" with scenarios {
-  scenarios.run(main, autostart: false, () => {
-    write_file("night.json", example_night().to_json())
-    process = open_queue()
+  with_open(example_night(), process => {
     warning = "Deleted Pd catalyst and 1 more. u undoes, q quits."
     press(process, "ddrq", warning)
     expect screen(process).contains("├ HSQC")
@@ -166,9 +131,8 @@ test "a second q quits with the deletions saved, and so do Ctrl-C and a signal" 
 
 test "of two copies that change the queue at once, one is saved and the other says so"
     with scenarios {
-  scenarios.run(main, autostart: false, () => {
-    write_file("night.json", small_night().to_json())
-    (first, second) = (open_queue(), open_queue())
+  with_open(small_night(), first => {
+    second = open_queue()
     first.type_text("J")
     second.type_text("d")
     warning = "NOT SAVED: someone else has changed the file"
@@ -188,23 +152,19 @@ test "of two copies that change the queue at once, one is saved and the other sa
 }
 
 test "a save that finds the disk full is tried again" with scenarios {
-  scenarios.run(main, autostart: false, () => {
-    write_file("night.json", small_night().to_json())
-    process = open_queue()
-    scenarios.main_host().edit_disk(disk => disk.free_bytes = 0)
+  with_open(small_night(), process => {
+    set_disk_full(true)
     press(process, "J", "NOT SAVED")
     expect saved_order() == ["polymer", "enzyme"]
 
-    scenarios.main_host().edit_disk(disk => disk.free_bytes = 1 << 30)
+    set_disk_full(false)
     expect becomes_true(1s, () => not screen(process).contains("NOT SAVED"))
     expect saved_order() == ["enzyme", "polymer"]
   })
 }
 
 test "a crash or a failing disk leaves the old queue or the new one" with scenarios {
-  scenarios.run(main, autostart: false, () => {
-    write_file("night.json", small_night().to_json())
-    process = open_queue()
+  with_open(small_night(), process => {
     simulate(() => {
       process.type_text("J")
       _ = process.wait_for_exit(1s)
@@ -219,9 +179,7 @@ test "a crash or a failing disk leaves the old queue or the new one" with scenar
 test "a change is saved within a fifth of a second, even while keys keep coming" with scenarios {
   // The manager does nothing more, walks down the queue, or types a name into a form.
   (first, repeated) = each(("", ""), ("", "j"), ("s", "a"))
-  scenarios.run(main, autostart: false, () => {
-    write_file("night.json", small_night().to_json())
-    process = open_queue()
+  with_open(small_night(), process => {
     process.type_text("J{first}")
     for _ in 0..21 {
       process.type_text(repeated)
@@ -233,9 +191,7 @@ test "a change is saved within a fifth of a second, even while keys keep coming"
 }
 
 test "a change just before Ctrl-Z is saved while the program is suspended" with scenarios {
-  scenarios.run(main, autostart: false, () => {
-    write_file("night.json", small_night().to_json())
-    process = open_queue()
+  with_open(small_night(), process => {
     process.type_text("J" + ctrl_z)
     scenarios.wait(1s)
     expect saved_order() == ["enzyme", "polymer"]
@@ -245,9 +201,7 @@ test "a change just before Ctrl-Z is saved while the program is suspended" with 
 // None of these changes the queue, but the terminal's library acts on some of them by itself.
 test "no control key, on any page, keeps a change from being saved in time" with scenarios {
   (page, alt, key) = (each("", "r", "s"), each("", escape), each(0..32))
-  scenarios.run(main, autostart: false, () => {
-    write_file("night.json", small_night().to_json())
-    process = open_queue()
+  with_open(small_night(), process => {
     process.type_text("J{page}{alt}{Char(u8(key))}")
     _ = process.wait_for_exit(210ms)
     expect saved_order() == ["enzyme", "polymer"]
@@ -255,9 +209,7 @@ test "no control key, on any page, keeps a change from being saved in time" with
 }
 
 test "a change is saved when the terminal goes away" with scenarios {
-  scenarios.run(main, autostart: false, () => {
-    write_file("night.json", small_night().to_json())
-    process = open_queue()
+  with_open(small_night(), process => {
     process.type_text("J")
     scenarios.wait(50ms)
     expect screen(process).contains("Moved") and saved_order() == ["polymer", "enzyme"]
@@ -270,9 +222,8 @@ test "a change is saved when the terminal goes away" with scenarios {
 }
 
 test "a copy that only looks at the queue leaves another's changes alone" with scenarios {
-  scenarios.run(main, autostart: false, () => {
-    write_file("night.json", small_night().to_json())
-    (reader, writer) = (open_queue(), open_queue())
+  with_open(small_night(), reader => {
+    writer = open_queue()
     writer.type_text("Jq")
     expect writer.wait_for_exit(1s) == 0
 
@@ -285,51 +236,43 @@ test "a copy that only looks at the queue leaves another's changes alone" with s
 test "what someone else writes is never replaced, and our queue is printed whole" with scenarios {
   // The first is a queue that this copy has held, but has since saved over.
   theirs = each(small_night().to_json(), Night {}.to_json(), "half an edit \{")
-  scenarios.run(main, autostart: false, () => {
-    write_file("night.json", small_night().to_json())
-    process = open_queue()
+  with_open(small_night(), process => {
     press(process, "J", "Moved")
     expect becomes_true(1s, () => saved_order() == ["enzyme", "polymer"])
 
-    write_file("night.json", theirs)
+    write_file(file_name, theirs)
     press(process, "d", "NOT SAVED")
     process.type_text("qq")
-    expect process.wait_for_exit(3s) == 1 and read_file("night.json") == theirs
+    expect process.wait_for_exit(3s) == 1 and file_text() == theirs
 
     ours = Night { samples: [small_night().samples[1]] }
     expect has_printed(process, ours)
   })
 }
 
-fn has_printed(process: HostProcess, queue: Night) -> Bool {
-  process.terminal_output().replace("\r\n", "\n").contains(queue.to_json())
-}
-
 // Adds a sixth sample to the example, and returns the queue once it's saved.
-fn open_and_add_sample() -> (HostProcess, Night) {
-  write_file("night.json", example_night().to_json())
-  process = open_queue()
+fn add_sixth_sample(process: HostProcess) -> Night {
   process.type_text(add_sample("new"))
   expect becomes_true(1s, () => saved_order().size == 6)
-  (process, Night.from_json(read_file("night.json") else ""))
+  saved_queue()
 }
 
 test "q writes the file again if it was deleted after the last save" with scenarios {
-  scenarios.run(main, autostart: false, () => {
-    (process, ours) = open_and_add_sample()
-    scenarios.remove_file("night.json")
+  with_open(example_night(), process => {
+    ours = add_sixth_sample(process)
+    scenarios.remove_file(file_name)
     process.type_text("q")
-    expect process.wait_for_exit(1s) == 0 and read_file("night.json") == ours.to_json()
+    expect process.wait_for_exit(1s) == 0 and file_text() == ours.to_json()
   })
 }
 
 test "q prints the queue if the file was replaced after the last save" with scenarios {
   theirs = each(example_night().to_json(), "\{")
-  scenarios.run(main, autostart: false, () => {
-    (process, ours) = open_and_add_sample()
-    write_file("night.json", theirs)
+  with_open(example_night(), process => {
+    ours = add_sixth_sample(process)
+    write_file(file_name, theirs)
     process.type_text("q")
-    expect process.wait_for_exit(1s) == 1 and read_file("night.json") == theirs
+    expect process.wait_for_exit(1s) == 1 and file_text() == theirs
     expect has_printed(process, ours)
   })
 }
@@ -340,13 +283,12 @@ type Fate = untouched | laid_out_anew | deleted | replaced | spoiled | emptied |
 fn Fate.befall(self) {
   match self {
     :untouched => {}
-    :laid_out_anew =>
-      write_file("night.json", json.encode(Night.from_json(read_file("night.json") else "")))
-    :deleted => scenarios.remove_file("night.json")
-    :replaced => write_file("night.json", Night {}.to_json())
-    :spoiled => write_file("night.json", "\{")
-    :emptied => write_file("night.json", "")
-    :unreadable => scenarios.main_host().edit_disk(disk => disk.denied = ["night.json"])
+    :laid_out_anew => write_file(file_name, json.encode(saved_queue()))
+    :deleted => scenarios.remove_file(file_name)
+    :replaced => write_queue(Night {})
+    :spoiled => write_file(file_name, "\{")
+    :emptied => write_file(file_name, "")
+    :unreadable => scenarios.main_host().edit_disk(disk => disk.denied = [file_name])
   }
 }
 
@@ -359,14 +301,12 @@ test "however it ends, a run's changed queue is in the file or printed, and noth
   (early, late) = each(("", ""), ("J", ""), ("Ju", ""), ("", "J"), ("J", "u"))
   fate = each(Fate.all)
   (ending, usual_code) = each(("q", 0), (ctrl_c, 130), ("SIGTERM", 143), ("SIGHUP", 129))
-  scenarios.run(main, autostart: false, () => {
+  with_open(small_night(), process => {
     var ours = small_night()
-    write_file("night.json", ours.to_json())
-    process = open_queue()
     process.type_text(early)
     scenarios.wait(300ms)
     fate.befall()
-    theirs = read_file("night.json")
+    theirs = file_text()
     process.type_text(late)
     scenarios.wait(50ms)
     match ending {
@@ -382,16 +322,15 @@ test "however it ends, a run's changed queue is in the file or printed, and noth
     expect process.wait_for_exit(3s) == exit_code and has_printed(process, ours) == must_print
 
     must_write = has_changed and not must_print and (fate is :deleted or late != "")
-    expect read_file("night.json") == if must_write { some(ours.to_json()) } else { theirs }
+    expect file_text() == if must_write { some(ours.to_json()) } else { theirs }
   })
 }
 
 const file_changed = "FILE CHANGED: it no longer holds this queue."
 
 test "a second copy says so while the file doesn't hold its queue" with scenarios {
-  scenarios.run(main, autostart: false, () => {
-    write_file("night.json", example_night().to_json())
-    (first, second) = (open_queue(), open_queue())
+  with_open(example_night(), first => {
+    second = open_queue()
     press(second, "r", "Run sheet")
     for (key, is_changed) in [("J", true), ("u", false), ("U", true)] {
       first.type_text(key)
@@ -418,26 +357,24 @@ test "every page says when the file has lost the queue, until it holds it again"
     ("i", "Night starts"),
   )
   fate = each(Fate.all)
-  scenarios.run(main, autostart: false, () => {
-    write_file("night.json", example_night().to_json())
-    process = open_queue()
+  with_open(example_night(), process => {
     press(process, keys, shown)
     scenarios.wait(2s)
-    (held, before) = (read_file("night.json") else "", screen(process))
+    (held, before) = (file_text() else "", screen(process))
     fate.befall()
     scenarios.wait(2s)
     expect screen(process).starts_with(file_changed) == (fate is not :untouched | :laid_out_anew)
     expect screen(process).contains(shown)
 
     scenarios.main_host().edit_disk(disk => disk.denied = [])
-    write_file("night.json", held)
+    write_file(file_name, held)
     scenarios.wait(2s)
     expect screen(process) == before and not before.contains(file_changed)
   })
 }
 
 test "a new queue's file only counts as changed once there has been one" with scenarios {
-  scenarios.run(main, autostart: false, () => {
+  on_machine(() => {
     (first, second) = (open_queue(), open_queue())
     scenarios.wait(2s)
     expect not screen(first).contains(file_changed)
@@ -446,7 +383,7 @@ test "a new queue's file only counts as changed once there has been one" with sc
     scenarios.wait(2s)
     expect screen(second).contains(file_changed) and not screen(first).contains(file_changed)
 
-    scenarios.remove_file("night.json")
+    scenarios.remove_file(file_name)
     scenarios.wait(2s)
     expect screen(first).contains(file_changed) and not screen(second).contains(file_changed)
 
@@ -458,9 +395,8 @@ test "a new queue's file only counts as changed once there has been one" with sc
 }
 
 test "a change that was refused doesn't make another copy's save look like ours" with scenarios {
-  scenarios.run(main, autostart: false, () => {
-    write_file("night.json", small_night().to_json())
-    (first, second) = (open_queue(), open_queue())
+  with_open(small_night(), first => {
+    second = open_queue()
     press(first, "J", "Moved")
     expect becomes_true(1s, () => saved_order() == ["enzyme", "polymer"])
 
@@ -476,7 +412,7 @@ test "a change that was refused doesn't make another copy's save look like ours"
 }
 
 test "of two copies that start a new file, the second doesn't replace the first's" with scenarios {
-  scenarios.run(main, autostart: false, () => {
+  on_machine(() => {
     (first, second) = (open_queue(), open_queue())
     first.type_text(add_sample("polymer", group: "Okafor") + "q")
     expect first.wait_for_exit(1s) == 0
@@ -487,18 +423,16 @@ test "of two copies that start a new file, the second doesn't replace the first'
 }
 
 test "a file that can't be read isn't taken for an empty queue" with scenarios {
-  scenarios.run(main, autostart: false, () => {
-    write_file("night.json/inside", "")
-    result = run_command("night.json", has_terminal: true)
+  on_machine(() => {
+    write_file("{file_name}/inside", "")
+    result = run_command(file_name, has_terminal: true)
     expect result.exit_code == 1 and result.stderr.contains("can't read the queue")
   })
 }
 
 // A save can fail after it has replaced the file, which mustn't look like someone else's change.
 test "once a failing disk recovers, the next change is saved" with scenarios {
-  scenarios.run(main, autostart: false, () => {
-    write_file("night.json", small_night().to_json())
-    process = open_queue()
+  with_open(small_night(), process => {
     simulate(() => {
       process.type_text("J")
       _ = process.wait_for_exit(300ms)
@@ -523,9 +457,7 @@ test "a change is saved if the file is as this copy left it, and otherwise never
   happenings: List<Happening>,
 ) with scenarios {
   set_time_limit(120s)
-  scenarios.run(main, autostart: false, () => {
-    write_file("night.json", small_night().to_json())
-    process = open_queue()
+  with_open(small_night(), process => {
     var ours = App.new(small_night()), is_full = false
     var in_file = small_night(), as_we_left_it = small_night()
     var choices: List<Night> = [Night { samples: [small_night().samples[0]] }, small_night()]
@@ -545,12 +477,11 @@ test "a change is saved if the file is as this copy left it, and otherwise never
         }
         :another_saves(choice) => {
           in_file = choices[choice % choices.size]
-          write_file("night.json", in_file.to_json())
+          write_queue(in_file)
         }
         :disk_fills | :disk_clears => {
           is_full = happening is :disk_fills
-          scenarios.main_host()
-            .edit_disk(disk => disk.free_bytes = if is_full { 0 } else { 1 << 30 })
+          set_disk_full(is_full)
         }
       }
 
@@ -562,7 +493,7 @@ test "a change is saved if the file is as this copy left it, and otherwise never
       }
 
       scenarios.wait(500ms)
-      expect read_file("night.json") == in_file.to_json()
+      expect file_text() == in_file.to_json()
       expect screen(process).contains("NOT SAVED") == ours.has_unsaved_changes
 
       scenarios.wait(1500ms)
@@ -573,10 +504,7 @@ test "a change is saved if the file is as this copy left it, and otherwise never
 }
 
 test "a save that replaced the file, but couldn't sync it, still counts as ours" with scenarios {
-  scenarios.run(main, autostart: false, () => {
-    write_file("night.json", small_night().to_json())
-    process = open_queue()
-
+  with_open(small_night(), process => {
     // The new file is synced, but not the folder that it's then renamed in.
     scenarios.main_host().edit_disk(disk => disk.syncs_before_failure = 1)
     press(process, "J", "NOT SAVED")
@@ -590,9 +518,9 @@ test "a save that replaced the file, but couldn't sync it, still counts as ours"
 }
 
 test "a proposal that's dropped leaves the file as it was" with scenarios {
-  scenarios.run(main, autostart: false, () => {
+  on_machine(() => {
     written = json.encode(example_night())  // A save would indent it.
-    write_file("night.json", written)
+    write_file(file_name, written)
     process = open_queue()
     press(process, "o", "Better order")
     if each(true, false) {
@@ -601,14 +529,12 @@ test "a proposal that's dropped leaves the file as it was" with scenarios {
     }
 
     process.type_text("q")
-    expect process.wait_for_exit(1s) == 0 and read_file("night.json") == written
+    expect process.wait_for_exit(1s) == 0 and file_text() == written
   })
 }
 
 test "a proposal that's accepted is saved" with scenarios {
-  scenarios.run(main, autostart: false, () => {
-    write_file("night.json", example_night().to_json())
-    process = open_queue()
+  with_open(example_night(), process => {
     process.type_text("o" + enter)
     scenarios.wait(210ms)
     expect saved_order() == ["Pd catalyst", "kinase", "fluoroarene", "alkaloid", "polyolefin"]
@@ -618,7 +544,7 @@ test "a proposal that's accepted is saved" with scenarios {
 // Makes a change, types `keys` just before it's due to be saved, and returns how long the save
 // took.
 fn time_to_save(keys: Str, expected: Str) -> Duration {
-  write_file("night.json", trial_evening(1, 60, 200).to_json())
+  write_queue(trial_evening(1, 60, 200))
   process = open_queue()
   process.type_text("J")
   changed_at = Clock.monotonic()
@@ -632,7 +558,7 @@ fn time_to_save(keys: Str, expected: Str) -> Duration {
 test "a change is saved as soon during a long search as without one" with scenarios {
   set_time_limit(120s)
   sim.set_max_delay(0ms)
-  scenarios.run(main, autostart: false, () => {
+  on_machine(() => {
     usual = time_to_save("", "Moved")
     expect time_to_save("o", "Searching") <= usual
   })
@@ -640,9 +566,7 @@ test "a change is saved as soon during a long search as without one" with scenar
 
 test "q, Ctrl-C and a signal end a long search at once, with the queue saved" with scenarios {
   set_time_limit(120s)
-  scenarios.run(main, autostart: false, () => {
-    write_file("night.json", trial_evening(1, 60, 200).to_json())
-    process = open_queue()
+  with_open(trial_evening(1, 60, 200), process => {
     process.type_text("Jo")
     scenarios.wait(20ms)
     expect screen(process).contains("Searching")
