@@ -7,8 +7,8 @@ import ./testing/keys {
   add_sample, clear, ctrl_c, ctrl_z, enter, escape, set_instrument, set_selected, type_in,
 }
 import ./testing/machine {
-  file_name, file_text, has_printed, on_machine, open_queue, press, saved_order, saved_queue,
-  screen, set_disk_full, with_open, write_queue,
+  Ending, file_name, file_text, has_printed, on_machine, open_queue, press, saved_order,
+  saved_queue, screen, set_disk_full, with_open, write_queue,
 }
 
 test "it shows the queue in the file until q or Ctrl-C" with scenarios {
@@ -55,13 +55,7 @@ test "a change is saved at once, and so is one just before the end" with scenari
     process.type_text("d")
     scenarios.wait(50ms)
     expect screen(process).contains("Deleted") and saved_order() == ["enzyme", "polymer"]
-    match each("q", "Ctrl-C", "SIGTERM", "SIGHUP") {
-      "q" => process.type_text("qq")
-      "Ctrl-C" => process.type_text(ctrl_c)
-      "SIGTERM" => process.signal(:term)
-      else => process.signal(:hup)
-    }
-
+    each(Ending.all).send(process, q_warns: true)
     expect process.wait_for_exit(2s) is not none and saved_order() == ["enzyme"]
   })
 }
@@ -122,9 +116,9 @@ test "a second q quits with the deletions saved, and so do Ctrl-C and a signal" 
     expect screen(process).contains("├ HSQC")
     press(process, "j", "First of the night:")
     press(process, "q", warning)
-    (keys, exit_code) = each(("q", 0), (ctrl_c, 130), ("", 143))
-    if keys.is_empty() { process.signal(:term) } else { process.type_text(keys) }
-    expect process.wait_for_exit(1s) == exit_code
+    ending = each(Ending.all)
+    ending.send(process)
+    expect process.wait_for_exit(1s) == ending.exit_code
     expect saved_order() == ["kinase", "alkaloid", "fluoroarene"]
   })
 }
@@ -300,7 +294,7 @@ test "however it ends, a run's changed queue is in the file or printed, and noth
   // end.
   (early, late) = each(("", ""), ("J", ""), ("Ju", ""), ("", "J"), ("J", "u"))
   fate = each(Fate.all)
-  (ending, usual_code) = each(("q", 0), (ctrl_c, 130), ("SIGTERM", 143), ("SIGHUP", 129))
+  ending = each(Ending.all)
   with_open(small_night(), process => {
     var ours = small_night()
     process.type_text(early)
@@ -309,16 +303,12 @@ test "however it ends, a run's changed queue is in the file or printed, and noth
     theirs = file_text()
     process.type_text(late)
     scenarios.wait(50ms)
-    match ending {
-      "SIGTERM" => process.signal(:term)
-      "SIGHUP" => process.signal(:hup)
-      else => process.type_text(if early + late == "Ju" and ending == "q" { "qq" } else { ending })
-    }
+    ending.send(process, q_warns: early + late == "Ju")
 
     if early + late == "J" { ours.samples.reverse() }
     has_changed = early + late != ""
     must_print = has_changed and fate is not :untouched | :laid_out_anew | :deleted
-    exit_code = if must_print and not ending.starts_with("SIG") { 1 } else { usual_code }
+    exit_code = if must_print and ending is :q | :ctrl_c { 1 } else { ending.exit_code }
     expect process.wait_for_exit(3s) == exit_code and has_printed(process, ours) == must_print
 
     must_write = has_changed and not must_print and (fate is :deleted or late != "")
@@ -571,9 +561,9 @@ test "q, Ctrl-C and a signal end a long search at once, with the queue saved" wi
     scenarios.wait(20ms)
     expect screen(process).contains("Searching")
 
-    (keys, exit_code) = each(("q", 0), (ctrl_c, 130), ("", 143))
-    if keys.is_empty() { process.signal(:term) } else { process.type_text(keys) }
-    expect process.wait_for_exit(1s) == exit_code and saved_order()[0] == "s1"
+    ending = each(Ending.all)
+    ending.send(process)
+    expect process.wait_for_exit(1s) == ending.exit_code and saved_order()[0] == "s1"
     expect not process.terminal_output().contains("Better order")
   })
 }

@@ -2,6 +2,7 @@
 import extra/tui
 import server/scenarios { HostProcess, becomes_true, read_file, start_command, write_file }
 import ../night { Night }
+import ./keys { ctrl_c }
 import ../main as program
 
 pub const file_name = "night.json"
@@ -34,6 +35,24 @@ pub fn screen(process: HostProcess) -> Text {
 pub fn press(process: HostProcess, keys: Str, expected: Str) {
   process.type_text(keys)
   expect becomes_true(2s, () => screen(process).contains(expected))
+}
+
+// The ways to end a run, and its exit code if all goes well.
+pub table Ending | exit_code: Int {
+  q              | 0
+  ctrl_c         | 130
+  sigterm        | 143
+  sighup         | 129
+}
+
+// If q would warn first, it's pressed twice.
+pub fn Ending.send(self, process: HostProcess, q_warns: Bool = false) {
+  match self {
+    :q => process.type_text(if q_warns { "qq" } else { "q" })
+    :ctrl_c => process.type_text(ctrl_c)
+    :sigterm => process.signal(:term)
+    :sighup => process.signal(:hup)
+  }
 }
 
 pub fn has_printed(process: HostProcess, queue: Night) -> Bool {
