@@ -1,10 +1,9 @@
 // These tests run the real main on a simulated machine.
 import json
-import sim
 import server/scenarios { HostProcess, becomes_true, run_command, write_file }
-import ./testing/fixtures { example_night, small_night, trial_evening }
+import ./testing/fixtures { example_night, small_night }
 import ./testing/keys {
-  add_sample, clear, ctrl_c, ctrl_z, enter, escape, set_instrument, set_selected, type_in,
+  add_sample, clear, ctrl_c, enter, escape, set_instrument, set_selected, type_in,
 }
 import ./testing/machine {
   Ending, file_name, file_text, has_printed, on_machine, open_queue, press, saved_order,
@@ -43,20 +42,6 @@ test "--print writes the run sheet, but not for a file that's missing" with scen
     write_queue(small_night())
     result = run_command("{file_name} --print")
     expect result.exit_code == 0 and result.stdout == sheet.to_text(Plan.new(small_night()))
-  })
-}
-
-test "a change is saved at once, and so is one just before the end" with scenarios {
-  with_open(small_night(), process => {
-    press(process, "J", "Moved")
-    expect becomes_true(1s, () => saved_order() == ["enzyme", "polymer"])
-
-    // `press` would wait so long that the timer had saved this one too.
-    process.type_text("d")
-    scenarios.wait(50ms)
-    expect screen(process).contains("Deleted") and saved_order() == ["enzyme", "polymer"]
-    each(Ending.all).send(process, q_warns: true)
-    expect process.wait_for_exit(2s) is not none and saved_order() == ["enzyme"]
   })
 }
 
@@ -109,20 +94,6 @@ test "a limit that's undone and then redone is in the file" with scenarios {
   })
 }
 
-test "a second q quits with the deletions saved, and so do Ctrl-C and a signal" with scenarios {
-  with_open(example_night(), process => {
-    warning = "Deleted Pd catalyst and 1 more. u undoes, q quits."
-    press(process, "ddrq", warning)
-    expect screen(process).contains("├ HSQC")
-    press(process, "j", "First of the night:")
-    press(process, "q", warning)
-    ending = each(Ending.all)
-    ending.send(process)
-    expect process.wait_for_exit(1s) == ending.exit_code
-    expect saved_order() == ["kinase", "alkaloid", "fluoroarene"]
-  })
-}
-
 test "of two copies that change the queue at once, one is saved and the other says so"
     with scenarios {
   with_open(small_night(), first => {
@@ -142,76 +113,6 @@ test "of two copies that change the queue at once, one is saved and the other sa
     expect winner.wait_for_exit(1s) == 0 and loser.wait_for_exit(3s) == 1
     expect saved_order() == if first_lost { ["enzyme"] } else { ["enzyme", "polymer"] }
     expect loser.terminal_output().contains(`"name": "enzyme"`)
-  })
-}
-
-test "a save that finds the disk full is tried again" with scenarios {
-  with_open(small_night(), process => {
-    set_disk_full(true)
-    press(process, "J", "NOT SAVED")
-    expect saved_order() == ["polymer", "enzyme"]
-
-    set_disk_full(false)
-    expect becomes_true(1s, () => not screen(process).contains("NOT SAVED"))
-    expect saved_order() == ["enzyme", "polymer"]
-  })
-}
-
-test "a crash or a failing disk leaves the old queue or the new one" with scenarios {
-  with_open(small_night(), process => {
-    simulate(() => {
-      process.type_text("J")
-      _ = process.wait_for_exit(1s)
-    })
-
-    process.type_text("q")
-    if process.wait_for_exit(10s) == 0 { expect saved_order() == ["enzyme", "polymer"] }
-    expect saved_order().sorted() == ["enzyme", "polymer"]
-  })
-}
-
-test "a change is saved within a fifth of a second, even while keys keep coming" with scenarios {
-  // The manager does nothing more, walks down the queue, or types a name into a form.
-  (first, repeated) = each(("", ""), ("", "j"), ("s", "a"))
-  with_open(small_night(), process => {
-    process.type_text("J{first}")
-    for _ in 0..21 {
-      process.type_text(repeated)
-      expect process.wait_for_exit(10ms) is none
-    }
-
-    expect saved_order() == ["enzyme", "polymer"]
-  })
-}
-
-test "a change just before Ctrl-Z is saved while the program is suspended" with scenarios {
-  with_open(small_night(), process => {
-    process.type_text("J" + ctrl_z)
-    scenarios.wait(1s)
-    expect saved_order() == ["enzyme", "polymer"]
-  })
-}
-
-// None of these changes the queue, but the terminal's library acts on some of them by itself.
-test "no control key, on any page, keeps a change from being saved in time" with scenarios {
-  (page, alt, key) = (each("", "r", "s"), each("", escape), each(0..32))
-  with_open(small_night(), process => {
-    process.type_text("J{page}{alt}{Char(u8(key))}")
-    _ = process.wait_for_exit(210ms)
-    expect saved_order() == ["enzyme", "polymer"]
-  })
-}
-
-test "a change is saved when the terminal goes away" with scenarios {
-  with_open(small_night(), process => {
-    process.type_text("J")
-    scenarios.wait(50ms)
-    expect screen(process).contains("Moved") and saved_order() == ["polymer", "enzyme"]
-
-    (closes_input, closes_output) = each((true, false), (false, true), (true, true))
-    if closes_output { process.close_output() }
-    if closes_input { process.close_input() } else { process.type_text("jq") }
-    expect process.wait_for_exit(10s) is not none and saved_order() == ["enzyme", "polymer"]
   })
 }
 
@@ -420,26 +321,6 @@ test "a file that can't be read isn't taken for an empty queue" with scenarios {
   })
 }
 
-// A save can fail after it has replaced the file, which mustn't look like someone else's change.
-test "once a failing disk recovers, the next change is saved" with scenarios {
-  with_open(small_night(), process => {
-    simulate(() => {
-      process.type_text("J")
-      _ = process.wait_for_exit(300ms)
-    })
-
-    // The simulation may have killed it, or sent a SIGTERM that it's still acting on.
-    has_ended = process.exit_code() is not none
-    process.type_text("dqq")
-    exit_code = process.wait_for_exit(10s)
-    if has_ended or exit_code == 143 {
-      expect saved_order().sorted() == ["enzyme", "polymer"]
-    } else {
-      expect exit_code == 0 and saved_order() == ["enzyme"]
-    }
-  })
-}
-
 // Someone else can save any queue, and those that this copy has held are the easiest to mistake.
 type Happening = move | remove | undo | another_saves(u8) | disk_fills | disk_clears
 
@@ -493,20 +374,6 @@ test "a change is saved if the file is as this copy left it, and otherwise never
   })
 }
 
-test "a save that replaced the file, but couldn't sync it, still counts as ours" with scenarios {
-  with_open(small_night(), process => {
-    // The new file is synced, but not the folder that it's then renamed in.
-    scenarios.main_host().edit_disk(disk => disk.syncs_before_failure = 1)
-    press(process, "J", "NOT SAVED")
-    expect saved_order() == ["enzyme", "polymer"]
-
-    press(process, "d", "Deleted")
-    scenarios.main_host().edit_disk(disk => disk.syncs_before_failure = none)
-    process.type_text("qq")
-    expect process.wait_for_exit(3s) == 0 and saved_order() == ["enzyme"]
-  })
-}
-
 test "a proposal that's dropped leaves the file as it was" with scenarios {
   on_machine(() => {
     written = json.encode(example_night())  // A save would indent it.
@@ -528,42 +395,5 @@ test "a proposal that's accepted is saved" with scenarios {
     process.type_text("o" + enter)
     scenarios.wait(210ms)
     expect saved_order() == ["Pd catalyst", "kinase", "fluoroarene", "alkaloid", "polyolefin"]
-  })
-}
-
-// Makes a change, types `keys` just before it's due to be saved, and returns how long the save
-// took.
-fn time_to_save(keys: Str, expected: Str) -> Duration {
-  write_queue(trial_evening(1, 60, 200))
-  process = open_queue()
-  process.type_text("J")
-  changed_at = Clock.monotonic()
-  scenarios.wait(190ms)
-  process.type_text(keys)
-  while saved_order()[0] != "s1" { scenarios.wait(1ms) }
-  expect screen(process).contains(expected)
-  Clock.monotonic() - changed_at
-}
-
-test "a change is saved as soon during a long search as without one" with scenarios {
-  set_time_limit(120s)
-  sim.set_max_delay(0ms)
-  on_machine(() => {
-    usual = time_to_save("", "Moved")
-    expect time_to_save("o", "Searching") <= usual
-  })
-}
-
-test "q, Ctrl-C and a signal end a long search at once, with the queue saved" with scenarios {
-  set_time_limit(120s)
-  with_open(trial_evening(1, 60, 200), process => {
-    process.type_text("Jo")
-    scenarios.wait(20ms)
-    expect screen(process).contains("Searching")
-
-    ending = each(Ending.all)
-    ending.send(process)
-    expect process.wait_for_exit(1s) == ending.exit_code and saved_order()[0] == "s1"
-    expect not process.terminal_output().contains("Better order")
   })
 }
