@@ -7,6 +7,8 @@ import ../main as program
 
 pub const file_name = "night.json"
 
+pub const file_changed = "FILE CHANGED: it no longer holds this queue."
+
 // The machine starts with no file, and nothing running.
 pub fn on_machine(scene: fn()) { scenarios.run(program.main, autostart: false, () => scene()) }
 
