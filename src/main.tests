@@ -3,18 +3,18 @@
 import json
 import server/scenarios { run_command, write_file }
 import ./testing/fixtures { example_night, small_night }
-import ./testing/keys { clear, ctrl_c, enter, escape, set_instrument, set_selected, type_in }
+import ./testing/keys { clear, enter, escape, set_instrument, set_selected, type_in }
 import ./testing/machine {
-  file_name, file_text, on_machine, open_queue, press, saved_order, saved_queue, with_open,
+  Ending, file_name, file_text, on_machine, open_queue, press, saved_order, saved_queue, with_open,
   write_queue,
 }
 
 test "it shows the queue in the file until q or Ctrl-C" with scenarios {
-  (key, exit_code) = each(("q", 0), (ctrl_c, 130))
+  ending = each(Ending.q, :ctrl_c)
   with_open(small_night(), process => {
     press(process, "", "enzyme")
-    process.type_text(key)
-    expect process.wait_for_exit(1s) == exit_code
+    ending.send(process)
+    expect process.wait_for_exit(1s) == ending.exit_code
   })
 }
 

@@ -4,6 +4,23 @@ import ./testing/fixtures {
 import ./testing/reading { table_rows }
 import ./night { Experiment, Place, Range, Sample }
 
+fn has(range: Range, temperature: Int) -> Bool { range.low <= temperature <= range.high }
+
+fn minutes_in(length: Str) -> Int { units.parse_length(length) else panic("not a length") }
+
+// Returns the printed steps, with single spaces.
+fn printed_steps(take queue: Night) -> List<Text> {
+  table_rows(to_text(Plan.new(queue)), "Time").map(row => row.join(" "))
+}
+
+fn charged(take queue: Night) -> List<Text> {
+  charges.by_group(Plan.new(queue)).values().map(charge => "{charge.group} {charge.minutes()}")
+}
+
+fn example_until(morning_temperature: Celsius) -> Night {
+  Night { ..example_night(), instrument: Instrument { morning_temperature } }
+}
+
 test "the sheet has the steps, the charges and what's left out" {
   expect to_text(Plan.new(small_night())) == """
     Run sheet, 18:00 to 08:00: 5h18 used, 1h38 of it setup, 8h42 free
@@ -51,19 +68,6 @@ test "Weiß and Weiss are charged as one group, but a doubled space makes anothe
     Total           4h00    16m     4h16      256  100.0%
 
     """)
-}
-
-fn has(range: Range, temperature: Int) -> Bool { range.low <= temperature <= range.high }
-
-fn minutes_in(length: Str) -> Int { units.parse_length(length) else panic("not a length") }
-
-// Returns the printed steps, with single spaces.
-fn printed_steps(take queue: Night) -> List<Text> {
-  table_rows(to_text(Plan.new(queue)), "Time").map(row => row.join(" "))
-}
-
-fn charged(take queue: Night) -> List<Text> {
-  charges.by_group(Plan.new(queue)).values().map(charge => "{charge.group} {charge.minutes()}")
 }
 
 test "the example's samples come out at 25 °C, and nobody pays more for it" {
@@ -124,10 +128,6 @@ test "the closing wait may end just as the night does, and no later" {
   expect Plan.new(ice_night(761, at(7, 27))).left_out[0].reason == :spoils_during_night
 }
 
-fn example_until(morning_temperature: Celsius) -> Night {
-  Night { ..example_night(), instrument: Instrument { morning_temperature } }
-}
-
 test "the example's last group pays to reach the morning temperature, unless it's there already" {
   expect summary(Plan.new(example_until(30))).ends_with("13h53 used, 4h03 of it setup, 7m free")
   expect printed_steps(example_until(30)).last_items(2)
@@ -163,7 +163,6 @@ test "the probe may settle just as the night ends, and is left alone if nothing 
   expect printed_steps(late).is_empty() and charged(late) == ["A 0"]
 }
 
-// NOTES.md has an open question about this.
 test "12h31 at 90 °C leaves time to reach a morning temperature of 30" {
   expect summary(Plan.new(lone_night(751, 90, 30)))
     .ends_with("13h58 used, 1h27 of it setup, 2m free")

@@ -30,7 +30,8 @@ fn main() {
   terminal = Exec.stream(child, :input) else panic("it has no terminal")
   var screen = tui.Pane.new(80, 24, 0)
   wait_for(terminal, edit screen, "queue is empty")
-  terminal.add("spolymer\tOkafor\reproton\t10\r".bytes)
+  (sample, group, experiment, length) = ("polymer", "Okafor", "proton", "10")
+  terminal.add("s{sample}\t{group}\re{experiment}\t{length}\r".bytes)
   wait_for(terminal, edit screen, "18:00-18:14")
   terminal.add("q".bytes)
 

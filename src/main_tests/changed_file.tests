@@ -3,7 +3,7 @@ import json
 import server/scenarios { HostProcess, becomes_true, write_file }
 import ../night { Night }
 import ../testing/fixtures { example_night, small_night }
-import ../testing/keys { add_sample }
+import ../testing/keys { add_sample, type_in }
 import ../testing/machine {
   Ending, file_changed, file_name, file_text, has_printed, on_machine, open_queue, press,
   saved_order, saved_queue, screen, with_open, write_queue,
@@ -56,7 +56,7 @@ test "every page says when the file has lost the queue, until it holds it again"
     ("dq", "q quits."),
     ("r", "Run sheet"),
     ("o", "Better order"),
-    ("shalf", "half"),
+    ("s" + type_in([(:name, "half")]), "half"),
     ("i", "Night starts"),
   )
   fate = each(Fate.all)
