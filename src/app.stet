@@ -41,6 +41,7 @@ pub type App {
 
   // The next three claims are about the history. They exempt `replan`, which is only the second
   // half of `change_to` and `retrace`: it puts a queue in place once they have updated the history.
+  // The two that are about new changes also exempt `retrace`, which has claims of its own.
 
   // Neither saving nor undoing hides that this run has changed the queue.
   claim every method except [replan] {

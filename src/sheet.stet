@@ -1,14 +1,13 @@
 // The run sheet: what the instrument does through the night, one step to a line.
 part sheet_rules
 
-import unicode
 import ./charges
 import ./night { Instrument, Night }
 import ./nucleus { Nucleus }
 import ./schedule { Plan }
 import ./setup { is_wait_for, is_within }
+import ./text_table { Table }
 import ./units { Celsius, Time, celsius_text, clock_text, length_text }
-import ./text_table
 
 pub type Action =
   | change_temperature(from: Celsius, to: Celsius)
@@ -171,13 +170,13 @@ pub fn summary(plan: Plan) -> Text {
   "{hours}: {length_text(used)} used, {length_text(plan.setup_minutes())} of it setup, {free} free"
 }
 
-fn steps_table(plan: Plan) -> text_table.Table {
+fn steps_table(plan: Plan) -> Table {
   var rows: List<List<Text>> = [["Time", "Takes", "Step", "Group"]]
   for step in all_steps(plan) { rows.push(cells(plan, step)) }
-  text_table.Table { rows, align: [:left, :right] }
+  Table { rows, align: [:left, :right] }
 }
 
-fn charges_table(plan: Plan) -> text_table.Table {
+fn charges_table(plan: Plan) -> Table {
   used = plan.minutes_used()
   waiting = plan.setup_minutes()
   total = charges.Charge { group: "Total", setup: waiting, measuring: used - waiting }
@@ -193,17 +192,17 @@ fn charges_table(plan: Plan) -> text_table.Table {
     ])
   }
 
-  text_table.Table { rows, align: [:left, :right, :right, :right, :right, :right] }
+  Table { rows, align: [:left, :right, :right, :right, :right, :right] }
 }
 
-fn left_out_table(plan: Plan) -> text_table.Table {
+fn left_out_table(plan: Plan) -> Table {
   var rows: List<List<Text>> = [["Left out", "Sample", "Group", "Why"]]
   for item in plan.left_out {
     sample = plan.sample(item.place)
     rows.push([plan.experiment(item.place).name, sample.name, sample.group, item.reason.label])
   }
 
-  text_table.Table { rows, align: [] }
+  Table { rows, align: [] }
 }
 
 // Returns the whole sheet as plain text, to print and pin up, or to show in `width` columns.

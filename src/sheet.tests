@@ -1,3 +1,4 @@
+import unicode
 import ./testing/fixtures {
   DrawnNight, at, example_night, experiment, ice_night, lone_night, small_night,
 }
