@@ -4,9 +4,8 @@ import ./night { Place }
 import ./proposal { Proposal }
 import ./schedule { Plan }
 import ./search { Search, max_experiments, max_samples }
-import ./sheet
+import ./text_table { Table }
 import ./units { compared, length_text }
-import ./text_table
 
 const partial_search_note = "Not every order was tried."
 
@@ -37,16 +36,16 @@ fn heading(before: Plan, after: Plan) -> Text {
   "Better order: left out {left_out}, setup {setup}."
 }
 
-fn gains(proposal: Proposal) -> text_table.Table {
+fn gains(proposal: Proposal) -> Table {
   var rows: List<List<Text>> = [["Now runs", "Sample", "Group"]]
   for run in proposal.after.runs {
     if not runs_at_present(proposal, run.place) { rows.push(names(proposal.after, run.place)) }
   }
 
-  text_table.Table { rows, align: [] }
+  Table { rows, align: [] }
 }
 
-fn losses(proposal: Proposal) -> text_table.Table {
+fn losses(proposal: Proposal) -> Table {
   var rows: List<List<Text>> = [["No longer runs", "Sample", "Group", "Why"]]
   for item in proposal.after.left_out {
     if runs_at_present(proposal, item.place) {
@@ -54,7 +53,7 @@ fn losses(proposal: Proposal) -> text_table.Table {
     }
   }
 
-  text_table.Table { rows, align: [] }
+  Table { rows, align: [] }
 }
 
 // `place` is in the new order.
@@ -69,7 +68,7 @@ fn names(plan: Plan, place: Place) -> List<Text> {
 }
 
 // A group is spelled as it first is in the queue, so its name comes from the new plan.
-fn minutes(proposal: Proposal) -> text_table.Table {
+fn minutes(proposal: Proposal) -> Table {
   new_charges = charges.by_group(proposal.after)
   var rows: List<List<Text>> = [["Group", "Minutes charged"]]
   for key, before in charges.by_group(proposal.before) {
@@ -77,14 +76,14 @@ fn minutes(proposal: Proposal) -> text_table.Table {
     rows.push([after.group, "{before.minutes()} → {after.minutes()}"])
   }
 
-  text_table.Table { rows, align: [] }
+  Table { rows, align: [] }
 }
 
-fn new_order(plan: Plan) -> text_table.Table {
+fn new_order(plan: Plan) -> Table {
   var rows: List<List<Text>> = [["New order", "Experiments"]]
   for sample in plan.night.samples {
     rows.push([sample.name, sample.experiments.map(experiment => experiment.name).join(", ")])
   }
 
-  text_table.Table { rows, align: [] }
+  Table { rows, align: [] }
 }

@@ -1,7 +1,7 @@
 import ./testing/fixtures { example_night, trial_evening }
 import ./testing/reading { table_rows }
 import ./night { Night }
-import ./search { Search }
+import ./sheet
 
 fn proposal_for(queue: Night) -> Proposal? {
   present = Plan.new(queue)
