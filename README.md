@@ -146,8 +146,9 @@ rule out its stopping with an internal error.
   the true reason, because it can't run when its turn comes.
 - **The charges are exact.** They add up to the minutes used, and each group pays for just its own
   experiments and their setup, with the closing wait if its sample is the last.
-- **A proposal keeps the rules above, and is better.** The search's answer is checked on every call,
-  and it's that check which is proved. Accepting gives exactly the plan that was proposed.
+- **A proposal is allowed, and better.** The search isn't proved, so its answer is checked on every
+  call. The check passes only an order that loses nothing, keeps to the rules on pins and heat, and
+  wins by the five measures. Accepting it gives exactly the plan that was proposed.
 - **Your work is kept.** Moving loses nothing, every change can be undone, and a redo exactly
   reverses an undo. `q` warns just as the table says, going by which changes were recorded as
   deletions. When the screen closes, a changed queue is saved, read back from the file or printed.
